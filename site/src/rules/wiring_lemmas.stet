@@ -1,0 +1,60 @@
+// The lemmas about paths that wiring's claims rest on.
+part of wiring
+
+proof fn route_leads(wires: Wires, route: Route, from: NodeId, to: NodeId) {
+  require is_path(wires, route.path, from, to)
+
+  claim leads_to(wires, from, to)
+}
+
+proof fn leads_on(wires: Wires, from: NodeId, through: NodeId, to: NodeId) {
+  require leads_to(wires, from, through) and feeds(wires, through, to)
+
+  claim leads_to(wires, from, to)
+
+  prove every route: Route {
+    if is_path(wires, route.path, from, through) { leads_to(wires, from, to) }
+  } by {
+    route_leads(wires, Route { path: route.path + [to] }, from, to)
+  }
+}
+
+// Whether no wire leaves this group of nodes.
+spec fn is_closed(wires: Wires, group: [NodeId]) -> Bool {
+  every from in group {
+    every to: NodeId {
+      if feeds(wires, from, to) { group.has(to) }
+    }
+  }
+}
+
+proof fn path_stays_in(wires: Wires, group: [NodeId], path: [NodeId], step: Int) {
+  require 0 <= step < path.size and is_path(wires, path, path[0], path[path.size - 1])
+  require is_closed(wires, group) and group.has(path[0])
+
+  claim group.has(path[step])
+
+  if step > 0 { path_stays_in(wires, group, path, step - 1) }
+}
+
+proof fn stays_downstream(wires: Wires, group: [NodeId], inside: NodeId, outside: NodeId) {
+  require is_closed(wires, group) and group.has(inside) and not group.has(outside)
+
+  claim not leads_to(wires, inside, outside)
+
+  prove every route: Route { not is_path(wires, route.path, inside, outside) } by {
+    if is_path(wires, route.path, inside, outside) {
+      path_stays_in(wires, group, route.path, route.path.size - 1)
+    }
+  }
+}
+
+spec fn turn_of(wiring: Wiring, node: NodeId) -> Int { wiring.order.find(node) else 0 }
+
+proof fn path_runs_forward(wiring: Wiring, path: [NodeId], step: Int) {
+  require 0 < step < path.size and is_path(wiring.wires, path, path[0], path[path.size - 1])
+
+  claim turn_of(wiring, path[0]) < turn_of(wiring, path[step])
+
+  if step > 1 { path_runs_forward(wiring, path, step - 1) }
+}
