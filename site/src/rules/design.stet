@@ -1,0 +1,100 @@
+// What the player builds: blocks on a board, the knobs' settings, and the wires.
+import ./nodes { BlockKind, Input, Node, Percent, Pigment, Sense }
+import ./wiring { NodeId, Socket, Wiring, leads_to, node_count }
+
+// The senses have the first ids, then the pigments, and blocks may take the rest.
+const first_pigment = 7
+const first_block = 10
+pub const most_blocks = node_count - first_block
+
+// A block's top left corner on the board, in pixels.
+pub data Position { x: u16, y: u16 }
+pub data Block { kind: BlockKind, position: Position }
+
+pub type Refusal = would_loop | missing_end
+
+pub type Design {
+  pub readonly blocks: Map<NodeId, Block>,
+  pub readonly wiring: Wiring,
+  knobs: Map<Socket, Percent>,
+}
+  claim every id, _ in @blocks { id >= first_block }
+  // No wire hangs from a block that has gone.
+  claim every to, from in @wiring.wires { exists(@blocks, from) and exists(@blocks, to.node) }
+
+fn exists(blocks: Map<NodeId, Block>, id: NodeId) -> Bool { id < first_block or blocks.has(id) }
+
+pub fn sense_id(sense: Sense) -> NodeId { Int(sense) }
+pub fn pigment_id(pigment: Pigment) -> NodeId { first_pigment + Int(pigment) }
+pub fn pigment_socket(pigment: Pigment) -> Socket { Socket { node: pigment_id(pigment), input: 0 } }
+
+pub fn Design.new() -> Design { Design { blocks: Map(), wiring: Wiring(), knobs: Map() } }
+
+pub fn Design.node(self, id: NodeId) -> Node? {
+  if id < first_pigment { return Node.sense(Sense.all[id]) }
+  if id < first_block { return Node.pigment(Pigment.all[id - first_pigment]) }
+  Node.block((try @blocks.get(id)).kind)
+}
+
+pub fn Design.input(self, socket: Socket) -> Input? {
+  (try @node(socket.node)).inputs().get(socket.input)
+}
+
+// A node's name. Blocks of one kind are told apart by a number, from the second on.
+pub fn Design.title(self, id: NodeId) -> Text {
+  node = @node(id) else return ""
+  earlier = @blocks.count((other, block) => other < id and Node.block(block.kind) == node)
+  if earlier == 0 { node.title() } else { "{node.title()} {earlier + 1}" }
+}
+
+pub fn Design.source(self, socket: Socket) -> NodeId? { @wiring.wires.get(socket) }
+
+pub fn Design.knob(self, socket: Socket) -> Percent {
+  @knobs.get(socket) else @input(socket)?.usual else 0
+}
+
+pub fn Design.set_knob(edit self, socket: Socket, setting: Percent) {
+  if @input(socket) is not none and setting != @knob(socket) { @knobs[socket] = setting }
+}
+
+pub fn Design.is_full(self) -> Bool { @blocks.size >= most_blocks }
+
+// Returns none if the board is full.
+pub fn Design.add(edit self, kind: BlockKind, position: Position) -> NodeId? {
+  for id in first_block..node_count {
+    if @blocks.has(id) { continue }
+    @blocks[id] = Block { kind, position }
+    return id
+  }
+
+  none
+}
+
+pub fn Design.move(edit self, id: NodeId, position: Position) {
+  if edit @blocks.get(id) is some(block) { block.position = position }
+}
+
+// Removes a block with its wires and knobs, so that the next block to get its id starts clean.
+pub fn Design.remove(edit self, id: NodeId) {
+  if not @blocks.has(id) { return }
+  @wiring.isolate(id)
+  @knobs.retain((socket, _) => socket.node != id)
+  _ = @blocks.swap_remove(id)
+}
+
+fn Design.has_ends(self, from: NodeId, to: Socket) -> Bool {
+  @node(from) is some(source) and source.has_output() and @input(to) is not none
+}
+
+// Runs a wire into a socket, in place of any that was there.
+pub fn Design.connect(edit self, from: NodeId, to: Socket) {
+  claim succeeds == (old @has_ends(from, to) and not leads_to(old @wiring.wires, to.node, from))
+  claim if fails { identical(self, old self) } else { @source(to) == from }
+  claim identical(self, Design { ..old self, wiring: @wiring })
+  claim every other: Socket { other == to or @source(other) == (old self).source(other) }
+
+  if not @has_ends(from, to) { fail Refusal.missing_end }
+  @wiring.connect(from, to) catch _ { fail Refusal.would_loop }
+}
+
+pub fn Design.disconnect(edit self, socket: Socket) { @wiring.disconnect(socket) }

@@ -1,0 +1,49 @@
+const corner = Position { x: 0, y: 0 }
+
+fn added(edit design: Design, kind: BlockKind) -> NodeId {
+  design.add(kind, corner) else panic("the board has room")
+}
+
+test "each sense and pigment is found by its id" (sense: Sense, pigment: Pigment) {
+  expect Design().node(sense_id(sense)) == Node.sense(sense)
+  expect Design().node(pigment_id(pigment)) == Node.pigment(pigment)
+}
+
+test "a refused wire doesn't knock out the one that it would have replaced" {
+  var design = Design()
+  blur = added(edit design, :blur)
+  invert = added(edit design, :invert)
+  design.connect(sense_id(:darkness), Socket { node: blur, input: 0 })
+  design.connect(blur, Socket { node: invert, input: 0 })
+  before = copy design
+  expect design.connect(invert, Socket { node: blur, input: 0 }) fails Refusal.would_loop
+  expect design == before
+}
+
+test "a wire needs an output at one end and an input at the other" {
+  var design = Design()
+  invert = added(edit design, :invert)
+  grain = sense_id(:grain)
+  expect design.connect(pigment_id(:red), pigment_socket(:brown)) fails Refusal.missing_end
+  expect design.connect(invert + 1, pigment_socket(:brown)) fails Refusal.missing_end
+  expect design.connect(invert, Socket { node: grain, input: 0 }) fails Refusal.missing_end
+  expect design.connect(grain, Socket { node: invert, input: 1 }) fails Refusal.missing_end
+}
+
+test "a new block inherits nothing from the one whose id it takes" {
+  var design = Design()
+  blur = added(edit design, :blur)
+  design.connect(sense_id(:darkness), Socket { node: blur, input: 0 })
+  design.connect(blur, pigment_socket(:brown))
+  design.set_knob(Socket { node: blur, input: 1 }, 7)
+  design.remove(blur)
+  expect added(edit design, :mix) == blur
+  expect design.wiring.wires.size == 0 and design.knob(Socket { node: blur, input: 1 }) == 100
+}
+
+test "the board holds twelve blocks, each with a name of its own" {
+  var design = Design()
+  for _ in 0..12 { _ = added(edit design, :blur) }
+  expect design.is_full() and design.add(:blur, corner) is none
+  expect [10, 11, 21].map(id => design.title(id)) == ["Blur", "Blur 2", "Blur 12"]
+}
