@@ -9,6 +9,10 @@ pub Tint is vector
 pub data Density { red: F64 = 0.0, green: F64 = 0.0, blue: F64 = 0.0 }
 pub Density is vector
 
+pub fn Density.times(self, other: Density) -> Density {
+  Density { red: @red * other.red, green: @green * other.green, blue: @blue * other.blue }
+}
+
 const bare_skin: Color = 0xeef5ee
 const yellow_layer = Density { red: 0.02, green: 0.28, blue: 1.7 }
 const red_layer = Density { red: 0.16, green: 1.5, blue: 1.3 }

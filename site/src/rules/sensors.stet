@@ -1,0 +1,121 @@
+// What the octopus can tell of the ground. This is the only way from the seabed to the skin.
+import ./body { Place }
+import ./figure { may_hide }
+import ./noise { blend }
+import ./picture { Color, Picture, Point, height, width }
+import ./survey { Survey, Weave }
+import ./tint { Tint }
+
+pub const patch_side = 28
+const patch_size = patch_side * patch_side
+
+// The middle of each sensor's patch, measured from the middle of the octopus.
+pub table Sensor | x: Int | y: Int {
+  right          | 75     | 0
+  lower_right    | 48     | 66
+  lower_left     | -48    | 66
+  left           | -75    | 0
+  upper_left     | -48    | -66
+  upper_right    | 48     | -66
+}
+
+const touched_count = Sensor.all.size * patch_size
+
+// `tints` has the mean color of each sensor's patch. One patch is too small to judge a texture by,
+// so the rest are judged from all of them together. Each goes from 0 to 1.
+pub data Report { tints: List<Tint>, contrast: F64, grain: F64, slant: F64, streaks: F64 }
+
+// The wavelengths in pixels that a grain of 0 and a grain of 1 stand for.
+const finest_grain = 5.0
+const coarsest_grain = 35.0
+
+pub fn wavelength(grain: F64) -> F64 { blend(finest_grain, coarsest_grain, grain) }
+
+// A wave of brown as deep as the contrast has about the same standard deviation as the ground.
+const contrast_per_spread = 1.5
+
+pub fn sense(ground: Picture, place: Place) -> Report { summarize(touch(ground, place)) }
+
+// The pixels of every patch, one patch after another.
+fn touch(ground: Picture, place: Place) -> List<Color> {
+  claim result.size == touched_count
+  claim every index in 0..touched_count { result[index] == touched_color(ground, place, index) }
+
+  List.filled_by(touched_count, index => touched_color(ground, place, index))
+}
+
+fn touched_color(ground: Picture, place: Place, index: Int) -> Color {
+  (x, y) = touched_pixel(place, index)
+  ground.at(x, y)
+}
+
+fn touched_pixel(place: Place, index: Int) -> (Int, Int) {
+  require 0 <= index < touched_count
+
+  claim 0 <= result.0 < width and 0 <= result.1 < height
+  claim not may_hide(place, result.0, result.1)
+
+  sensor = Sensor.all[index / patch_size]
+  (column, row) = (index % patch_side, index / patch_side % patch_side)
+  (place.x + sensor.x + column - patch_side / 2, place.y + sensor.y + row - patch_side / 2)
+}
+
+fn summarize(touched: [Color]) -> Report {
+  var tints = List<Tint>(), weave = Weave {}, spread = 0.0
+  share = 1.0 / F64(Sensor.all.size)
+  for patch in touched.chunks(patch_size) {
+    surveyed = survey_patch(patch)
+    tints.push(surveyed.mean().tint())
+    weave += surveyed.weave() * share
+    spread += surveyed.spread().green * share
+  }
+
+  grain = (weave.wavelength(spread) - finest_grain) / (coarsest_grain - finest_grain)
+  Report {
+    tints,
+    contrast: min(spread * contrast_per_spread, 1.0),
+    grain: grain.clamp(0.0, 1.0),
+    slant: weave.slant(),
+    streaks: weave.alignment(),
+  }
+}
+
+fn survey_patch(patch: [Color]) -> Survey {
+  var surveyed = Survey()
+  for row in 1..patch_side - 1 {
+    for column in 1..patch_side - 1 { surveyed.add(patch, patch_side, row * patch_side + column) }
+  }
+
+  surveyed
+}
+
+pub spec fn differ_only_beneath(a: Picture, b: Picture, place: Place) -> Bool {
+  every i in 0..width * height {
+    may_hide(place, i % width, i / width) or a.pixels[i] == b.pixels[i]
+  }
+}
+
+proof fn hidden_pixel_is_not_touched(a: Picture, b: Picture, place: Place, index: Int) {
+  require differ_only_beneath(a, b, place) and 0 <= index < touched_count
+
+  claim touched_color(a, place, index) == touched_color(b, place, index)
+
+  (x, y) = touched_pixel(place, index)
+  prove (y * width + x) % width == x and (y * width + x) / width == y
+}
+
+pub proof fn hidden_ground_is_not_sensed(a: Picture, b: Picture, place: Place) {
+  require differ_only_beneath(a, b, place)
+
+  claim if sense(a, place) returns first {
+    if sense(b, place) returns second { identical(first, second) }
+  }
+
+  prove every index in 0..touched_count {
+    touched_color(a, place, index) == touched_color(b, place, index)
+  } by {
+    hidden_pixel_is_not_touched(a, b, place, index)
+  }
+
+  prove touch(a, place) == touch(b, place)
+}
