@@ -1,0 +1,50 @@
+fn at(signal: [F64], x: Int, y: Int) -> F64 { signal[(y + reach) * side + x + reach] }
+
+// What a block gives for inputs that are the same all over.
+fn evenly(kind: BlockKind, a: F64, b: F64 = 0.0, c: F64 = 0.0) -> Signal {
+  apply(kind, even_signal(a), even_signal(b), even_signal(c))
+}
+
+expect evenly(:invert, 0.25) == even_signal(0.75)
+expect evenly(:mix, 0.5, b: 1.0, c: 0.25) == even_signal(0.625)
+expect evenly(:overlay, 0.5, b: 1.0, c: 0.25) == even_signal(0.625)
+expect evenly(:overlay, 0.5, b: 0.0, c: 0.5) == even_signal(0.25)
+expect evenly(:overlay, 0.9, b: 1.0, c: 1.0) == even_signal(1.0)
+expect evenly(:threshold, 0.45, b: 0.4) == even_signal(1.0)
+expect evenly(:threshold, 0.35, b: 0.4) == even_signal(0.0)
+
+test "a blur turns a step into a slope, and a radius of 0 leaves it alone" {
+  step = signal_by((_, x, _) => if x < 0.0 { 0.0 } else { 1.0 })
+  expect apply(:blur, step, even_signal(0.0), []) == step
+
+  // A fifth of the knob is a radius of 1, and two passes weigh the cells 1, 2, 3, 2, 1.
+  blurred = apply(:blur, step, even_signal(0.2), [])
+  ninths = [-3, -2, -1, 0, 1, 2].map(x => (at(blurred, x, 0) * 9.0).round_to(6))
+  expect ninths == [0.0, 1.0, 3.0, 6.0, 8.0, 9.0]
+}
+
+// How many times the signal crosses a half, along the middle row and down the middle column.
+fn crossings(signal: [F64]) -> (Int, Int) {
+  steps = List.filled_by(side - 1, i => i - reach)
+  (
+    steps.count(x => (at(signal, x, 0) < 0.5) != (at(signal, x + 1, 0) < 0.5)),
+    steps.count(y => (at(signal, 0, y) < 0.5) != (at(signal, 0, y + 1) < 0.5)),
+  )
+}
+
+test "stripes 20 pixels apart stand upright at no slant, and lie level at a half" {
+  upright = crossings(evenly(:stripes, 0.5, b: 0.0))
+  level = crossings(evenly(:stripes, 0.5, b: 0.5))
+  expect 11 <= upright.0 <= 13 and upright.1 <= 3
+  expect 11 <= level.1 <= 13 and level.0 <= 3
+}
+
+test "a pattern averages about a half, so that an overlay keeps its base's shade" {
+  pattern = evenly(each(BlockKind.stripes, BlockKind.spots, BlockKind.mottle), each(0.1, 0.4))
+  expect (math.sum(pattern) / F64(cell_count) - 0.5).abs() < 0.06
+}
+
+test "a larger size makes fewer marks" {
+  kind = each(BlockKind.spots, BlockKind.mottle)
+  expect crossings(evenly(kind, 0.05)).0 > 2 * crossings(evenly(kind, 0.8)).0
+}
