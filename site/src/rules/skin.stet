@@ -1,0 +1,94 @@
+// Runs a design. It's given the sensors' report, and never the ground.
+import ./body { Place, cell_count }
+import ./design { Design, pigment_id }
+import ./filters { Signal, even_signal, signal_by }
+import ./nodes { Pigment, Sense }
+import ./picture { Picture }
+import ./sensors { Report, Sensor, differ_only_beneath }
+import ./tint { Tint }
+import ./wiring { NodeId, Socket, node_count }
+
+// The signal at each node, by its id. It's empty where there's no block.
+pub type Skin { pub readonly signals: List<Signal> }
+
+// The skin that an octopus shows at a place. Other modules have no other way to make one.
+pub fn Skin.new(design: Design, ground: Picture, place: Place) -> Skin {
+  respond(design, sensors.sense(ground, place))
+}
+
+pub proof fn hidden_ground_never_shows(design: Design, a: Picture, b: Picture, place: Place) {
+  require differ_only_beneath(a, b, place)
+
+  claim if Skin(design, a, place) returns first {
+    if Skin(design, b, place) returns second { identical(first, second) }
+  }
+
+  sensors.hidden_ground_is_not_sensed(a, b, place)
+}
+
+fn respond(design: Design, report: Report) -> Skin {
+  var skin = Skin { signals: List.filled(node_count, List<F64>()) }
+  for id in design.wiring.order { skin.signals[id] = skin.output(design, report, id) }
+  skin
+}
+
+fn Skin.output(self, design: Design, report: Report, id: NodeId) -> Signal {
+  node = design.node(id) else return []
+  match node {
+    :sense(sense) => reading(report, sense)
+    :pigment(_) => @input(design, Socket { node: id, input: 0 })
+    :block(kind) => filters.apply(
+      kind,
+      @input(design, Socket { node: id, input: 0 }),
+      @input(design, Socket { node: id, input: 1 }),
+      @input(design, Socket { node: id, input: 2 }),
+    )
+  }
+}
+
+fn Skin.input(self, design: Design, socket: Socket) -> Signal {
+  if design.source(socket) is some(source) { return @signals[source] }
+  if design.input(socket) is none { return [] }
+  even_signal(F64(design.knob(socket)) / 100.0)
+}
+
+fn reading(report: Report, sense: Sense) -> Signal {
+  match sense {
+    :yellowness => by_nearest_sensor(report.tints.map(tint => tint.yellow))
+    :redness => by_nearest_sensor(report.tints.map(tint => tint.red))
+    :darkness => by_nearest_sensor(report.tints.map(tint => tint.brown))
+    :contrast => even_signal(report.contrast)
+    :grain => even_signal(report.grain)
+    :slant => even_signal(report.slant)
+    :streaks => even_signal(report.streaks)
+  }
+}
+
+// Each sensor serves the wedge of skin that points at it.
+fn by_nearest_sensor(levels: [F64]) -> Signal {
+  signal_by((_, x, y) => levels[Int(sensor_for(x, y))])
+}
+
+fn sensor_for(x: F64, y: F64) -> Sensor {
+  if y.abs() * 2.0 < x.abs() {
+    return if x < 0.0 { :left } else { :right }
+  }
+
+  if y < 0.0 {
+    return if x < 0.0 { :upper_left } else { :upper_right }
+  }
+
+  if x < 0.0 { :lower_left } else { :lower_right }
+}
+
+fn Skin.layer(self, pigment: Pigment) -> [F64] { @signals[pigment_id(pigment)] }
+
+// The three layers at each cell.
+pub fn Skin.tints(self) -> List<Tint> {
+  (yellow, red, brown) = (@layer(:yellow), @layer(:red), @layer(:brown))
+  List.filled_by(cell_count, cell => Tint {
+    yellow: yellow[cell],
+    red: red[cell],
+    brown: brown[cell],
+  })
+}

@@ -1,0 +1,43 @@
+import ./design { Position, pigment_socket, sense_id }
+import ./figure
+import ./grounds { flat, middle, waves }
+
+const corner = Position { x: 0, y: 0 }
+
+test "a pigment follows its knob until it's wired, and again once it's unplugged" {
+  ground = flat(Tint { yellow: 0.6, red: 0.2 })
+  var design = Design()
+  design.set_knob(pigment_socket(:red), 90)
+  expect Skin(design, ground, middle).tints()[0] == Tint { red: 0.9 }
+  design.connect(sense_id(:yellowness), pigment_socket(:red))
+  expect Skin(design, ground, middle).tints()[0].red.round_to(2) == 0.6
+  design.disconnect(pigment_socket(:red))
+  expect Skin(design, ground, middle).tints()[0] == Tint { red: 0.9 }
+}
+
+test "a block can feed one that was added before it" {
+  var design = Design()
+  mix = design.add(:mix, corner) else panic("the board has room")
+  invert = design.add(:invert, corner) else panic("the board has room")
+  design.connect(mix, pigment_socket(:brown))
+  design.connect(invert, Socket { node: mix, input: 1 })
+  design.connect(sense_id(:darkness), Socket { node: invert, input: 0 })
+
+  // Half way from 0 to 1 - 0.2.
+  expect Skin(design, flat(Tint { brown: 0.2 }), middle).tints()[0].brown.round_to(2) == 0.4
+}
+
+test "each sensor serves the skin on its own side" (sensor: Sensor) {
+  expect sensor_for(F64(sensor.x) / 2.0, F64(sensor.y) / 2.0) == sensor
+}
+
+test "paint beneath the octopus changes no signal, but one pixel of it in a patch does" {
+  ground = waves(12.0, 40.0)
+  beneath =
+    Picture((x, y) => if figure.may_hide(middle, x, y) { 0xff00ff } else { ground.at(x, y) })
+  expect Skin(Design(), beneath, middle) == Skin(Design(), ground, middle)
+
+  var beside = copy ground
+  beside.set(middle.x + 75, middle.y, 0xff00ff)
+  expect Skin(Design(), beside, middle) != Skin(Design(), ground, middle)
+}
