@@ -8,13 +8,19 @@ pub const reach = 60
 pub const side = 2 * reach
 pub const cell_count = side * side
 
-// Where the middle of the octopus is on the seabed. It keeps far enough in for its sensors to fit.
-pub type PlaceX = Int where 96 <= it <= 672
-pub type PlaceY = Int where 80 <= it <= 176
+// The octopus's middle keeps this far inside the picture, so that its sensors fit.
+pub const left = 96
+pub const right = 672
+pub const top = 80
+pub const bottom = 176
+
+// Where the middle of the octopus is on the seabed.
 pub data Place { x: PlaceX, y: PlaceY }
+pub type PlaceX = Int where left <= it <= right
+pub type PlaceY = Int where top <= it <= bottom
 
 pub fn Place.nearest(x: F64, y: F64) -> Place {
-  Place { x: x.round().to_int_clamped(96, 672), y: y.round().to_int_clamped(80, 176) }
+  Place { x: x.round().to_int_clamped(left, right), y: y.round().to_int_clamped(top, bottom) }
 }
 
 // `lift` goes from 0, lying flat and still, to 1, up and crawling. `stride` is in radians.

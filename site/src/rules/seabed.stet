@@ -9,20 +9,22 @@ import ./tint { Tint }
 pub const stretch_count = 4
 pub const stretch_width = width / stretch_count
 
+pub fn middle_of(stretch: Int) -> Int { stretch * stretch_width + stretch_width / 2 }
+
 pub table Habitat | title: Str {
   sand            | "Sand flats"
-  shadows         | "Kelp shadows"
+  dunes           | "Dunes"
   ripples         | "Ripples"
   pebbles         | "Pebbles"
   crust           | "Red crust"
   reef            | "The reef"
 }
 
-type Terrain = sand | shadows | ripples | pebbles | crust
+type Terrain = sand | dunes | ripples | pebbles | crust
 
 table terrains(habitat: Habitat) -> [Terrain; stretch_count] {
   :sand    => [:sand; stretch_count]
-  :shadows => [:shadows; stretch_count]
+  :dunes   => [:dunes; stretch_count]
   :ripples => [:ripples; stretch_count]
   :pebbles => [:pebbles; stretch_count]
   :crust   => [:crust; stretch_count]
@@ -31,17 +33,17 @@ table terrains(habitat: Habitat) -> [Terrain; stretch_count] {
 
 // The least and the most of each pigment in a stretch's ground color.
 table palette(terrain: Terrain) -> (Tint, Tint) {
-  :sand    => (mixed(0.12, 0.0, 0.03), mixed(0.55, 0.24, 0.3))
-  :shadows => (mixed(0.25, 0.0, 0.3), mixed(0.55, 0.08, 0.38))
-  :ripples => (mixed(0.12, 0.0, 0.17), mixed(0.5, 0.18, 0.36))
-  :pebbles => (mixed(0.04, 0.0, 0.12), mixed(0.4, 0.2, 0.36))
-  :crust   => (mixed(0.04, 0.02, 0.14), mixed(0.36, 0.08, 0.42))
+  :sand    => (mixed(0.06, 0.0, 0.02), mixed(0.42, 0.14, 0.3))
+  :dunes   => (mixed(0.1, 0.0, 0.28), mixed(0.34, 0.06, 0.32))
+  :ripples => (mixed(0.06, 0.0, 0.15), mixed(0.4, 0.1, 0.32))
+  :pebbles => (mixed(0.0, 0.0, 0.08), mixed(0.3, 0.12, 0.32))
+  :crust   => (mixed(0.0, 0.02, 0.1), mixed(0.26, 0.06, 0.36))
 }
 
 fn mixed(yellow: F64, red: F64, brown: F64) -> Tint { Tint { yellow, red, brown } }
 
 // `size` is how many pixels the markings take to repeat, and `slant` is in radians.
-data Stretch { terrain: Terrain, tint: Tint, size: F64, slant: F64 }
+data Stretch { terrain: Terrain, middle: F64, tint: Tint, size: F64, slant: F64 }
 data Plan { stretches: List<Stretch>, noise: Noise }
 
 pub fn generate(habitat: Habitat, seed: Int) -> Picture {
@@ -64,7 +66,13 @@ fn plan_stretches(habitat: Habitat, edit rng: Rng) -> List<Stretch> {
       blend(least.red, most.red, reds[i]),
       blend(least.brown, most.brown, browns[i]),
     )
-    Stretch { terrain: kinds[i], tint, size: blend(9.0, 19.0, sizes[i]), slant: pi * slants[i] }
+    Stretch {
+      terrain: kinds[i],
+      middle: F64(middle_of(i)),
+      tint,
+      size: blend(9.0, 19.0, sizes[i]),
+      slant: pi * slants[i],
+    }
   })
 }
 
@@ -78,7 +86,7 @@ fn spread_out(edit rng: Rng) -> List<F64> {
 // The two stretches that a point lies between, and how far it is from the first's middle to the
 // second's. The borders wander.
 fn Plan.locate(self, x: F64, y: F64) -> (Int, Int, F64) {
-  wander = 36.0 * (@noise.at(x / 90.0, y / 45.0) - 0.5)
+  wander = 30.0 * (@noise.at(x / 90.0, y / 45.0) - 0.5)
   along = (x + wander) / F64(stretch_width) - 0.5
   left = along.floor().to_int_clamped(0, stretch_count - 2)
   (left, left + 1, along - F64(left))
@@ -99,23 +107,25 @@ fn Plan.ground_at(self, x: F64, y: F64) -> Tint {
 }
 
 fn Plan.ground_color(self, left: Int, right: Int, share: F64) -> Tint {
-  drift = ease((share - 0.5) * 2.0 + 0.5)
+  drift = ease((share - 0.5) * 2.6 + 0.5)
   @stretches[left].tint * (1.0 - drift) + @stretches[right].tint * drift
 }
 
 fn Plan.markings(self, stretch: Stretch, x: F64, y: F64) -> Tint {
   match stretch.terrain {
     :sand => Tint { brown: 0.05 * (@noise.clouds(x / 26.0, y / 18.0) - 0.5) }
-    :shadows => @shadow_at(x, y)
+    :dunes => @dune_at(stretch, x, y)
     :ripples => @ripple_at(stretch, x, y)
     :pebbles => Tint { brown: 0.3 }
     :crust => @crust_at(stretch, x, y)
   }
 }
 
-fn Plan.shadow_at(self, x: F64, y: F64) -> Tint {
-  sway = 150.0 * @noise.at(x / 170.0 + 7.0, y / 170.0)
-  mixed(0.04, -0.01, 0.24) * (tau * (0.8 * x + 0.5 * y + sway) / 330.0).sin()
+// One face of a dune, which turns steadily from the light.
+fn Plan.dune_at(self, stretch: Stretch, x: F64, y: F64) -> Tint {
+  downhill = (x - stretch.middle) * (2.0 * stretch.slant).cos()
+    + (y - F64(height / 2)) * (2.0 * stretch.slant).sin()
+  Tint { brown: 0.0029 * downhill + 0.04 * (@noise.clouds(x / 26.0, y / 18.0) - 0.5) }
 }
 
 fn Plan.ripple_at(self, stretch: Stretch, x: F64, y: F64) -> Tint {
