@@ -1,0 +1,91 @@
+// One crossing of a seabed. The octopus stops in each stretch and lies flat while the shark passes.
+import random
+import ./body { Place, Pose }
+import ./design { Design }
+import ./figure
+import ./picture { Picture }
+import ./seabed { stretch_count }
+import ./shark { Verdict }
+import ./skin { Skin }
+
+// The picture of an octopus on the ground, which is all that the player or the shark gets to see.
+pub fn scene_of(ground: Picture, skin: Skin, place: Place, pose: Pose) -> Picture {
+  var scene = copy ground
+  figure.draw(edit scene, skin.tints(), place, pose)
+  scene
+}
+
+// `place` is where the octopus really lay, which the shark was never told.
+pub data Pass { place: Place, verdict: Verdict }
+
+// The shark has found the octopus if it looks within this many pixels of its middle.
+const near_miss = 40
+
+pub fn Pass.is_found(self) -> Bool {
+  (dx, dy) = (@verdict.place.x - @place.x, @verdict.place.y - @place.y)
+  dx * dx + dy * dy <= near_miss * near_miss
+}
+
+pub fn Pass.is_spotted(self) -> Bool { @is_found() and @verdict.is_strike() }
+
+// What the shark thinks of some rock isn't held against the octopus.
+pub fn Pass.suspicion(self) -> Size {
+  if @is_found() { @verdict.strongest.strength } else { 0 }
+}
+
+pub type Dive { pub readonly passes: List<Pass> }
+  claim 1 <= @passes.size <= stretch_count
+  // A dive ends as soon as the octopus is spotted, and otherwise goes the whole way.
+  claim every earlier in 0..@passes.size - 1 { not @passes[earlier].is_spotted() }
+  claim @passes.size == stretch_count or @passes[@passes.size - 1].is_spotted()
+
+pub fn Dive.new(design: Design, ground: Picture, seed: Int) -> Dive {
+  var passes = List<Pass>()
+  for stretch in 0..stretch_count {
+    pass = shark_pass(design, ground, resting_place(seed, stretch))
+    passes.push(pass)
+    if pass.is_spotted() { break }
+  }
+
+  Dive { passes }
+}
+
+fn shark_pass(design: Design, ground: Picture, place: Place) -> Pass {
+  scene = scene_of(ground, Skin(design, ground, place), place, body.at_rest)
+  Pass { place, verdict: shark.look(scene) }
+}
+
+// This is always one of the places that the shark tries, so the octopus can't hide between them.
+pub fn resting_place(seed: Int, stretch: Int) -> Place {
+  var rng = random.stream(seed, stretch)
+  Place { x: seabed.middle_of(stretch), y: 104 + shark.search_step * rng.below(7) }
+}
+
+pub type Stars = Int where 0 <= it <= 3
+
+pub table stars_for(suspicion: Size) -> Stars {
+  0..=59  => 3
+  60..=79 => 2
+  80..=99 => 1
+  else    => 0
+}
+
+// The index of the pass at which the shark was most suspicious.
+pub fn Dive.closest_call(self) -> Size {
+  claim result < @passes.size
+  claim every pass in @passes { pass.suspicion() <= @passes[result].suspicion() }
+
+  var closest: Size = 0
+  for index, pass in @passes {
+    if pass.suspicion() > @passes[closest].suspicion() { closest = index }
+  }
+
+  closest
+}
+
+pub fn Dive.stars(self) -> Stars {
+  // An octopus that gets across always earns a star, and one that's spotted never does.
+  claim (result == 0) == any pass in @passes { pass.is_spotted() }
+
+  stars_for(@passes[@closest_call()].suspicion())
+}
