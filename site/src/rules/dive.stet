@@ -18,8 +18,9 @@ pub fn scene_of(ground: Picture, skin: Skin, place: Place, pose: Pose) -> Pictur
 // `place` is where the octopus really lay, which the shark was never told.
 pub data Pass { place: Place, verdict: Verdict }
 
-// The shark has found the octopus if it looks within this many pixels of its middle.
-const near_miss = 40
+// The shark has found the octopus if it looks within this many pixels of its middle. Any further
+// off, and its clues would be about the ground.
+const near_miss = 12
 
 pub fn Pass.is_found(self) -> Bool {
   (dx, dy) = (@verdict.place.x - @place.x, @verdict.place.y - @place.y)

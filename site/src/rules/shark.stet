@@ -1,5 +1,5 @@
 // The shark. All that it's given is a picture, so it has to find the octopus for itself.
-import ./body { Place }
+import ./body { Part, Place }
 import ./clues { Clue, Finding, Steps, findings }
 import ./picture { Picture }
 import ./silhouette
@@ -42,9 +42,11 @@ pub fn Verdict.is_strike(self) -> Bool {
   @strongest.strength >= striking_strength
 }
 
-pub fn Verdict.strength_of(self, clue: Clue) -> Size {
-  @evidence.filter(finding => finding.sign.clue == clue).map(finding => finding.strength).max()
-    else 0
+pub fn Verdict.strength_of(self, clue: Clue) -> Size { strength_in(@evidence, clue) }
+
+fn strength_in(evidence: [Finding], clue: Clue) -> Size {
+  strengths = evidence.filter(it => it.sign.clue == clue).map(it => it.strength)
+  strengths.max() else 0
 }
 
 // A glance at every place picks out those with something of an octopus's outline. The shark then
@@ -52,7 +54,7 @@ pub fn Verdict.strength_of(self, clue: Clue) -> Size {
 fn likeliest_place(scene: Picture) -> Place {
   glances = all_places().map(place => (place, likeness(scene, place)))
   shortlist = glances.sorted_by(((_, fit)) => -fit)[..shortlist_size]
-  best = shortlist.max_by(((place, fit)) => fit * F64(oddness(findings(scene, place))))
+  best = shortlist.max_by(((place, fit)) => fit + oddness(findings(scene, place)))
   (best else panic("the shortlist isn't empty")).0
 }
 
@@ -65,7 +67,16 @@ fn all_places() -> List<Place> {
   places
 }
 
-fn oddness(evidence: [Finding]) -> Int { evidence.sum(finding => finding.strength) }
+// From 0 to 1, how odd the texture is on the part where it's least odd. A border between two kinds
+// of ground is odd too, but seldom all over.
+fn oddness(evidence: [Finding]) -> F64 {
+  var least = striking_strength
+  for part in Part.all {
+    least = min(least, strength_in(evidence.filter(finding => finding.part == part), :texture))
+  }
+
+  F64(least) / F64(striking_strength)
+}
 
 // A rock's rim may follow one part of the silhouette, so the part that fits worst counts the most.
 fn likeness(scene: Picture, place: Place) -> F64 {

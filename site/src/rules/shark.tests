@@ -1,4 +1,3 @@
-import ./body { Part }
 import ./clues { Sign }
 import ./figure
 import ./grounds { flat, middle, waves }
