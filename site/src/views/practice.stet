@@ -1,0 +1,23 @@
+// The panel beside the seabed while the player is trying things out.
+import icons { Icon }
+import ../rules/lessons
+import ../state/sea
+import ./meters { Meters }
+
+pub view PracticePanel() {
+  <p class="advice">{lessons.advice(sea.habitat)}</p>
+  <h2 class="eyebrow">"If the shark looked here"</h2>
+  <Meters verdict={sea.forecast}/>
+  <p class="finding">
+    if sea.forecast.is_strike() {
+      <strong class="alarm">"It would strike. "</strong>
+      {sea.forecast.strongest.sentence()}
+    } else {
+      <strong class="calm">"It would swim on. "</strong>
+      "No clue reaches 100%."
+    }
+  </p>
+  <div class="actions">
+    <button on.click={sea.change_ground()}><Icon name={icons.shuffle}/>"New ground"</button>
+  </div>
+}

@@ -1,0 +1,30 @@
+.stage { position: relative; align-self: start; }
+
+canvas { display: block; width: 100%; height: auto; border-radius: 12px; cursor: crosshair; }
+
+/* The water darkens toward the edges of the view. */
+.stage::after {
+  content: "";
+  position: absolute;
+  inset: 0 0 auto;
+  aspect-ratio: 3;
+  border-radius: 12px;
+  box-shadow: inset 0 0 2.6vw 2px rgb(3 58 72 / 0.8);
+  pointer-events: none;
+}
+
+.caption {
+  position: absolute;
+  z-index: 1;
+  inset: auto 8px 8px auto;
+  margin: 0;
+  padding: 2px 10px;
+  border-radius: 1rem;
+  background: rgb(4 24 31 / 0.75);
+  font-size: 12px;
+  pointer-events: none;
+}
+
+@media (max-width: 700px) {
+  .caption { position: static; background: none; color: var(--muted-foreground); }
+}
