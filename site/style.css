@@ -10,6 +10,7 @@
   --alarm: #ff8f80;
   --calm: #6fe3b4;
   --gold: #ffd166;
+  --muted-foreground: light-dark(#44616a, #9dbcc4);
   --font-size: 14px;
 }
 
@@ -28,6 +29,9 @@ main {
   padding: 4px 16px 8px;
   background: none;
 }
+
+button:not(.primary, .ghost, .plain, [role="tab"]) { border-color: var(--line); background: var(--raised); }
+button:not(.primary, .ghost, .plain, [role="tab"]):enabled:hover { background: var(--line); }
 
 .top { display: flex; flex-wrap: wrap; gap: 0 20px; align-items: center; }
 .top h1 { margin: 0 auto 0 0; font: 400 23px/40px Georgia, "Liberation Serif", serif; letter-spacing: 0; }

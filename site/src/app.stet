@@ -1,9 +1,12 @@
 // A game in which the player wires an octopus's skin to hide it from a shark.
 import widgets/tabs
+import widgets/tooltips
 import ./rules/seabed { Habitat }
 import ./state/sea
+import ./views/board { Board }
 import ./views/practice { PracticePanel }
 import ./views/stage { Stage }
+import ./views/toolbar { Toolbar }
 
 view Page() {
   <main class="dark">
@@ -23,5 +26,8 @@ view Page() {
       <Stage/>
       <aside class="panel"><PracticePanel/></aside>
     </tabs.Panel>
+    <Toolbar/>
+    <Board/>
+    <tooltips.Tooltips/>
   </main>
 }

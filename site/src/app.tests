@@ -1,12 +1,87 @@
-import test_tabs { css, open_tab, wait }
+import test_tabs { css, role, wait }
+import ./player { block_names, inputs_of, is_about, open_game, seabed_color }
 
 with test_tabs
 
+const bare_skin = (238, 245, 238)
+const full_red = (203, 55, 65)
+
 test "each habitat has its own advice and its own ground" {
-  tab = open_tab("/")
+  set_time_limit(120s)
+  tab = open_game()
   expect tab.has_text(css(".advice"), "The sand changes color")
-  sand = tab.color_at("The seabed", 700.0, 150.0)
+  sand = seabed_color(tab, 670, 128)
   tab.click("Red crust")
   expect tab.has_text(css(".advice"), "These blotches are red")
-  expect sand.a == 255 and tab.color_at("The seabed", 700.0, 150.0) != sand
+  expect seabed_color(tab, 670, 128) != sand
+  tab.click("Sand flats")
+  expect seabed_color(tab, 670, 128) == sand
+  tab.click("New ground")
+  expect seabed_color(tab, 670, 128) != sand
+}
+
+test "a knob colors its pigment's preview and the octopus" {
+  set_time_limit(120s)
+  tab = open_game()
+  tab.click("Clear")
+  expect is_about(seabed_color(tab, 288, 94), bare_skin)
+  tab.type("Red Amount", "100")
+  expect inputs_of(tab, "Red") == ["Amount 100"]
+  expect is_about(seabed_color(tab, 288, 94), full_red)
+  preview = tab.color_at(role(:img, "Signal of Red"), 30.0, 30.0)
+  expect (preview.r, preview.g, preview.b) == full_red
+}
+
+test "the octopus goes where it's sent, by the pointer or the keys" {
+  set_time_limit(120s)
+  tab = open_game()
+  tab.click("Clear")
+  tab.click("The seabed")
+  wait(2s)
+  expect is_about(seabed_color(tab, 384, 94), bare_skin)
+  expect not is_about(seabed_color(tab, 288, 94), bare_skin)
+  for _ in 0..3 { tab.press_in("The seabed", "right") }
+  wait(2s)
+  expect is_about(seabed_color(tab, 432, 94), bare_skin)
+}
+
+test "blocks are added and removed, and each step can be undone and redone" {
+  set_time_limit(120s)
+  tab = open_game()
+  expect tab.is_disabled("Undo") and tab.is_disabled("Redo")
+  tab.click("Add Blur")
+  tab.click("Add Blur")
+  tab.click("Remove Stripes")
+  expect block_names(tab) == ["Blur", "Blur 2"] and inputs_of(tab, "Brown") == ["Amount 0"]
+  tab.click("Undo")
+  expect inputs_of(tab, "Brown") == ["Amount Stripes"]
+  tab.click("Undo")
+  expect block_names(tab) == ["Stripes", "Blur"]
+  tab.click("Redo")
+  expect block_names(tab) == ["Stripes", "Blur", "Blur 2"]
+}
+
+test "one drag of a knob is one step to undo" {
+  set_time_limit(120s)
+  tab = open_game()
+  tab.point_at("Red Amount", 40.0, 6.0)
+  tab.pointer_down()
+  for x in [50.0, 70.0, 120.0] { tab.point_at("Red Amount", x, 6.0) }
+  tab.pointer_up()
+  tab.press_in("Red Amount", "left")
+  expect inputs_of(tab, "Red") == ["Amount 99"]
+  tab.click("Undo")
+  expect inputs_of(tab, "Red") == ["Amount 100"]
+  tab.click("Undo")
+  expect tab.value("Red Amount") == "45" and tab.is_disabled("Undo")
+}
+
+test "Show me fills the board for the reef, and Undo brings back the player's own wiring" {
+  set_time_limit(120s)
+  tab = open_game()
+  tab.click("The reef")
+  tab.click("Show me")
+  expect block_names(tab).size == 12 and tab.is_disabled("Add Blur")
+  tab.click("Undo")
+  expect block_names(tab) == ["Stripes"] and tab.is_enabled("Add Blur")
 }

@@ -9,7 +9,9 @@ pub const most_blocks = node_count - first_block
 
 // A block's top left corner on the board, in pixels.
 pub data Position { x: u16, y: u16 }
-pub data Block { kind: BlockKind, position: Position }
+
+// `number` tells blocks of one kind apart, and doesn't change as others come and go.
+pub data Block { kind: BlockKind, number: Int, position: Position }
 
 pub type Refusal = would_loop | missing_end
 
@@ -40,11 +42,10 @@ pub fn Design.input(self, socket: Socket) -> Input? {
   (try @node(socket.node)).inputs().get(socket.input)
 }
 
-// A node's name. Blocks of one kind are told apart by a number, from the second on.
 pub fn Design.title(self, id: NodeId) -> Text {
   node = @node(id) else return ""
-  earlier = @blocks.count((other, block) => other < id and Node.block(block.kind) == node)
-  if earlier == 0 { node.title() } else { "{node.title()} {earlier + 1}" }
+  number = @blocks.get(id)?.number else 1
+  if number == 1 { node.title() } else { "{node.title()} {number}" }
 }
 
 pub fn Design.source(self, socket: Socket) -> NodeId? { @wiring.wires.get(socket) }
@@ -63,11 +64,17 @@ pub fn Design.is_full(self) -> Bool { @blocks.size >= most_blocks }
 pub fn Design.add(edit self, kind: BlockKind, position: Position) -> NodeId? {
   for id in first_block..node_count {
     if @blocks.has(id) { continue }
-    @blocks[id] = Block { kind, position }
+    @blocks[id] = Block { kind, number: @unused_number(kind), position }
     return id
   }
 
   none
+}
+
+fn Design.unused_number(self, kind: BlockKind) -> Int {
+  var number = 1
+  while @blocks.any((_, block) => block.kind == kind and block.number == number) { number += 1 }
+  number
 }
 
 pub fn Design.move(edit self, id: NodeId, position: Position) {

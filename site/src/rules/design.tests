@@ -46,4 +46,6 @@ test "the board holds twelve blocks, each with a name of its own" {
   for _ in 0..12 { _ = added(edit design, :blur) }
   expect design.is_full() and design.add(:blur, corner) is none
   expect [10, 11, 21].map(id => design.title(id)) == ["Blur", "Blur 2", "Blur 12"]
+  design.remove(10)
+  expect design.title(11) == "Blur 2"
 }

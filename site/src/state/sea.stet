@@ -16,9 +16,12 @@ var crawler = Crawler(Place { x: 96, y: 150 }, Place { x: 288, y: 128 })
 
 live ground = seabed.generate(@habitat, @seed)
 pub live place = @crawler.place()
-live pose = @crawler.pose
+pub live pose = @crawler.pose
 pub live skin = Skin(workshop.design, @ground, @place)
 pub live scene = scene_of(@ground, @skin, @place, @pose)
+
+// All that the skin is made from. It's far cheaper to watch for changes than the skin itself.
+pub live skin_sources = (workshop.design, @habitat, @seed, @place)
 
 // What the shark would say if the octopus lay flat here, and the shark looked right at it.
 pub live forecast = shark.inspect(scene_of(@ground, @skin, @place, body.at_rest), @place)
@@ -30,7 +33,9 @@ pub fn change_ground() { @seed += 1 + Random.below(1_000_000) }
 
 pub fn send_to(x: F64, y: F64) { @crawler.goal = Place.nearest(x, y) }
 
-pub fn nudge(dx: Int, dy: Int) { send_to(F64(@crawler.goal.x + dx), F64(@crawler.goal.y + dy)) }
+pub fn nudge(dx: Int, dy: Int) {
+  send_to(F64(@crawler.goal.x + dx), F64(@crawler.goal.y + dy))
+}
 
 task keep_crawling {
   run while not @crawler.is_still()

@@ -8,7 +8,7 @@ const key_step = 16
 
 pub view Stage() {
   task repaint {
-    restart on sea.scene
+    restart on sea.skin_sources, sea.pose
 
     await next_draw()
     canvas = document.element("canvas#seabed")
@@ -29,7 +29,9 @@ pub view Stage() {
       on.keydown.up.prevent={sea.nudge(0, -key_step)}
       on.keydown.down.prevent={sea.nudge(0, key_step)}
     ></canvas>
-    <p class="caption">"Practice ground. Click to send the octopus. It senses only the six squares."</p>
+    <p class="caption">
+      "Practice ground. Click to send the octopus. It senses only the six squares."
+    </p>
   </div>
 }
 

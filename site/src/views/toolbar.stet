@@ -1,0 +1,50 @@
+// The buttons above the board.
+import icons { Icon }
+import ../rules/design { Design, most_blocks }
+import ../rules/lessons
+import ../rules/nodes { BlockKind }
+import ../state/sea
+import ../state/workshop
+
+pub view Toolbar() {
+  is_full = workshop.design.is_full()
+
+  <div class="tools">
+    <h2 class="eyebrow">
+      if is_full { "Full at {most_blocks} blocks" } else { "Add a block" }
+    </h2>
+    for kind in BlockKind.all {
+      <button
+        class="small"
+        aria-label="Add {kind.title}"
+        data-tip={kind.about}
+        disabled={is_full}
+        on.click={workshop.add_block(kind)}
+      >
+        {kind.title}
+      </button>
+    }
+    <div class="tools rest">
+      <button class="small ghost" disabled={not workshop.can_undo} on.click={workshop.step_back()}>
+        <Icon name={icons.undo_2}/>"Undo"
+      </button>
+      <button
+        class="small ghost"
+        disabled={not workshop.can_redo}
+        on.click={workshop.step_forward()}
+      >
+        <Icon name={icons.redo_2}/>"Redo"
+      </button>
+      <button class="small ghost" on.click={workshop.adopt(Design())}>
+        <Icon name={icons.eraser}/>"Clear"
+      </button>
+      <button
+        class="small ghost"
+        data-tip="Replaces your wiring with one that suits this habitat. Undo brings yours back."
+        on.click={workshop.adopt(lessons.worked_example(sea.habitat))}
+      >
+        <Icon name={icons.lightbulb}/>"Show me"
+      </button>
+    </div>
+  </div>
+}
