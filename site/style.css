@@ -50,6 +50,8 @@ button:not(.primary, .ghost, .plain, [role="tab"]):enabled:hover { background: v
 .actions { display: flex; gap: 8px; margin-top: auto; }
 .actions > button { flex: auto; }
 
+.toasts { --toasts-inset: auto auto 1rem 1rem; }
+
 @media (max-width: 1000px) {
   .sea { grid-template-columns: minmax(0, 1fr); }
 }

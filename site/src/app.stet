@@ -1,7 +1,9 @@
 // A game in which the player wires an octopus's skin to hide it from a shark.
 import widgets/tabs
+import widgets/toasts
 import widgets/tooltips
 import ./rules/seabed { Habitat }
+import ./state/keys
 import ./state/sea
 import ./views/board { Board }
 import ./views/practice { PracticePanel }
@@ -9,7 +11,7 @@ import ./views/stage { Stage }
 import ./views/toolbar { Toolbar }
 
 view Page() {
-  <main class="dark">
+  <main class="dark" on.keydown={keys.press(event)}>
     <header class="top">
       <h1>"Wiring an " <em>"Octopus"</em> " Skin"</h1>
       <tabs.Tabs
@@ -28,6 +30,7 @@ view Page() {
     </tabs.Panel>
     <Toolbar/>
     <Board/>
+    <toasts.ToastList/>
     <tooltips.Tooltips/>
   </main>
 }

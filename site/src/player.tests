@@ -10,6 +10,8 @@ pub fn open_game() -> BrowserTab {
   tab
 }
 
+pub fn lay_wire(tab: BrowserTab, from: Str, to: Str) { tab.drag("From {from}", "To {to}") }
+
 // Each input of a node as it reads on the board, such as "Radius 50" or "In Darkness".
 pub fn inputs_of(tab: BrowserTab, node: Str) -> List<Text> {
   tab.texts(css(".node[aria-label='{node}'] .socket"))

@@ -1,7 +1,7 @@
 // Where things are on the wiring board, in pixels. The views size their elements from these.
 import ./design { Design, Position }
 import ./nodes { Node }
-import ./wiring { NodeId, Socket }
+import ./wiring { NodeId, Socket, node_count }
 
 pub const board_width = 1232
 pub const board_height = 396
@@ -38,12 +38,12 @@ fn height_of(node: Node) -> Int {
   header_height + input_height * max(node.inputs().size, 2) + 6
 }
 
-pub fn output_spot(design: Design, id: NodeId) -> Spot? {
+fn output_spot(design: Design, id: NodeId) -> Spot? {
   area = try area_of(design, id)
   Spot { x: area.x + area.width, y: area.y + area.height / 2 }
 }
 
-pub fn socket_spot(design: Design, socket: Socket) -> Spot? {
+fn socket_spot(design: Design, socket: Socket) -> Spot? {
   area = try area_of(design, socket.node)
   Spot { x: area.x, y: area.y + header_height + input_height * socket.input + input_height / 2 }
 }
@@ -65,4 +65,56 @@ pub fn free_slot(design: Design) -> Position {
 
 fn overlap(a: Position, b: Position) -> Int {
   max(block_width - (Int(a.x) - b.x).abs(), 0) * max(tallest_block - (Int(a.y) - b.y).abs(), 0)
+}
+
+// A wire that's let go within this many pixels of a plug jumps to it.
+const snap_distance = 26
+
+fn Spot.is_near(self, other: Spot) -> Bool {
+  @square_distance(other) <= snap_distance * snap_distance
+}
+
+fn Spot.square_distance(self, other: Spot) -> Int { (@x - other.x).pow(2) + (@y - other.y).pow(2) }
+fn Area.has(self, spot: Spot) -> Bool { @x <= spot.x < @x + @width and @y <= spot.y < @y + @height }
+
+// Either end of a wire.
+pub type Plug = output(NodeId) | input(Socket)
+
+pub fn plugs_of(design: Design, id: NodeId) -> List<Plug> {
+  node = design.node(id) else return []
+  var plugs = List.filled_by(node.inputs().size, input => Plug.input(Socket { node: id, input }))
+  if node.has_output() { plugs.push(:output(id)) }
+  plugs
+}
+
+pub fn spot_of(design: Design, plug: Plug) -> Spot? {
+  match plug {
+    :output(id) => output_spot(design, id)
+    :input(socket) => socket_spot(design, socket)
+  }
+}
+
+// The wire that would join two plugs, if one is an output and the other an input.
+pub fn wire_between(a: Plug, b: Plug) -> (NodeId, Socket)? {
+  match (a, b) {
+    (:output(from), :input(to)) | (:input(to), :output(from)) => (from, to)
+    else => none
+  }
+}
+
+// The plug that a wire from `anchor` would go into if it were let go here. Anywhere on a node will
+// do for its nearest plug.
+pub fn landing(design: Design, anchor: Plug, at: Spot) -> Plug? {
+  var candidates = List<(Plug, Int)>()
+  for id in 0..node_count {
+    area = area_of(design, id) else continue
+    for plug in plugs_of(design, id) {
+      spot = spot_of(design, plug) else continue
+      if wire_between(anchor, plug) is not none and (area.has(at) or spot.is_near(at)) {
+        candidates.push((plug, spot.square_distance(at)))
+      }
+    }
+  }
+
+  (try candidates.min_by(((_, distance)) => distance)).0
 }

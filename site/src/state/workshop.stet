@@ -1,6 +1,7 @@
 // The design that the player is working on. Every change to it goes through `adopt`.
 import extra/undo
-import ../rules/design { Design }
+import widgets/toasts
+import ../rules/design { Design, Refusal }
 import ../rules/layout
 import ../rules/lessons
 import ../rules/nodes { BlockKind, Percent }
@@ -33,6 +34,30 @@ pub fn add_block(kind: BlockKind) {
 }
 
 pub fn remove_block(id: NodeId) { change(it => it.remove(id)) }
+
+pub fn disconnect(socket: Socket) { change(it => it.disconnect(socket)) }
+
+// A wire that was being moved stays in its old socket if the new one is refused.
+pub fn connect(from: NodeId, to: Socket, moved_from: Socket? = none) {
+  if moved_from == to { return }
+  var next = copy @design
+  if moved_from is some(socket) { next.disconnect(socket) }
+  if next.source(to) != from {
+    next.connect(from, to) catch refusal {
+      return toasts.show(explain(refusal, to), kind: :warning)
+    }
+  }
+
+  adopt(next)
+}
+
+fn explain(refusal: Refusal, to: Socket) -> Text {
+  match refusal {
+    :would_loop =>
+      "That wire would make {@design.title(to.node)} feed itself, so nothing was changed."
+    :missing_end => "A wire has to go from an output to an input."
+  }
+}
 
 pub fn turn_knob(socket: Socket, setting: Percent) {
   change(it => it.set_knob(socket, setting), turned: socket)

@@ -8,4 +8,6 @@
 }
 
 svg { position: absolute; max-width: none; pointer-events: none; }
+.loose { z-index: 2; stroke-dasharray: 1 7; }
+.how { position: absolute; inset: auto 0 8px; max-width: none; margin: 0; color: var(--muted-foreground); font-size: 13px; text-align: center; pointer-events: none; }
 .cable { fill: none; stroke-width: 3; stroke-linecap: round; opacity: 0.85; }

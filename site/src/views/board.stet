@@ -3,7 +3,7 @@ import ../rules/design { Design }
 import ../rules/layout { Spot, board_height, board_width }
 import ../rules/nodes { Node }
 import ../rules/wiring { NodeId, Socket, node_count }
-import ../state/workshop
+import ../state/hand
 import ./node { NodeCard }
 
 pub view Board() {
@@ -15,22 +15,43 @@ pub view Board() {
       tabindex="-1"
       style.width="{board_width}px"
       style.height="{board_height}px"
+      on.pointermove={hand.move_pointer(event)}
+      on.pointerup={
+        hand.release_pointer(event)
+        if event.target_is_self { hand.let_go() }
+      }
+      on.pointercancel={hand.let_go()}
     >
       <svg width={board_width} height={board_height}>
-        for to, from in workshop.design.wiring.wires key to {
-          <Wire design={workshop.design} from={from} to={to}/>
+        for to, from in hand.shown.wiring.wires key to {
+          <Wire design={hand.shown} from={from} to={to}/>
         }
       </svg>
-      for id in 0..node_count { <NodeCard design={workshop.design} id={id}/> }
+      if hand.shown.blocks.size < 2 {
+        <p class="how">
+          "Drag from one dot to another to lay a wire. Click a wire's right end to unplug it."
+        </p>
+      }
+      for id in 0..node_count { <NodeCard design={hand.shown} id={id}/> }
+      <svg class="loose" width={board_width} height={board_height}><HeldWire/></svg>
     </div>
   </div>
 }
 
 view Wire(design: Design, from: NodeId, to: Socket) {
-  start = layout.output_spot(design, from) else return
-  end = layout.socket_spot(design, to) else return
+  start = layout.spot_of(design, :output(from)) else return
+  end = layout.spot_of(design, :input(to)) else return
 
   <Cable start={start} end={end} color={color_of(design.node(from))}/>
+}
+
+view HeldWire() {
+  wire = hand.loose_wire else return
+  fixed = layout.spot_of(hand.shown, wire.anchor) else return
+  free = wire.end else return
+  (start, end) = if wire.anchor is :output(_) { (fixed, free) } else { (free, fixed) }
+
+  <Cable start={start} end={end} color="#ffffff"/>
 }
 
 view Cable(start: Spot, end: Spot, color: Literal) {

@@ -19,6 +19,7 @@ canvas { position: absolute; top: 27px; right: 12px; width: 54px; height: 54px; 
 
 .heading { display: flex; }
 .heading > b { flex: 1; padding: 7px 0 0 14px; }
+.handle { cursor: grab; touch-action: none; }
 .remove { display: grid; place-items: center; width: 28px; min-height: 0; color: var(--muted-foreground); }
 .remove:hover { color: var(--alarm); }
 

@@ -7,8 +7,10 @@ import ../rules/design { Design }
 import ../rules/layout { header_height, input_height }
 import ../rules/nodes { Node, Percent }
 import ../rules/wiring { NodeId, Socket }
+import ../state/hand
 import ../state/sea
 import ../state/workshop
+import ./plug { PlugButton }
 
 pub view NodeCard(design: Design, id: NodeId) {
   node = design.node(id) else return
@@ -31,7 +33,13 @@ pub view NodeCard(design: Design, id: NodeId) {
       <div class="name" data-tip={sense.about}><b>"{title} "</b><Reading id={id}/></div>
     } else {
       <div class="heading" style.height="{header_height}px">
-        <b>{title}</b>
+        <b
+          class.handle={node is :block(_)}
+          on.pointerdown={hand.press_block(id, event)}
+          on.pointermove={}
+        >
+          {title}
+        </b>
         if node is :block(_) {
           <button
             class="plain remove"
@@ -45,6 +53,9 @@ pub view NodeCard(design: Design, id: NodeId) {
       for input in 0..node.inputs().size {
         <InputRow design={design} socket={Socket { node: id, input }}/>
       }
+    }
+    for plug in layout.plugs_of(design, id) key plug {
+      <PlugButton design={design} plug={plug} area={area}/>
     }
   </div>
 }

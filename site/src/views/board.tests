@@ -1,0 +1,123 @@
+import test_tabs { BrowserTab, css }
+import ../player { inputs_of, lay_wire, open_game }
+
+with test_tabs
+
+fn hold_wire(tab: BrowserTab, plug: Str, x: F64, y: F64) {
+  tab.hover(plug)
+  tab.pointer_down()
+  tab.point_at(css(".board"), x, y)
+}
+
+test "following the first advice hides the octopus, whichever way the wires are dragged" {
+  set_time_limit(120s)
+  tab = open_game()
+  expect tab.has_text(css(".finding"), "It would strike.")
+  lay_wire(tab, "Darkness", "Brown Amount")
+  tab.drag("To Red Amount", "From Redness")
+  expect inputs_of(tab, "Red") == ["Amount Redness"]
+  expect inputs_of(tab, "Brown") == ["Amount Darkness"]
+  expect tab.has_text(css(".finding"), "It would swim on.")
+  expect tab.count(css(".cable")) == 3 and tab.count(css(".plug[aria-pressed=true]")) == 0
+}
+
+test "a wire is drawn from the middle of one plug to the middle of the other" {
+  set_time_limit(120s)
+  tab = open_game()
+  tab.click("Clear")
+  lay_wire(tab, "Streaks", "Red Amount")
+  board = tab.bounding_box(css(".board"))
+  ends = ["From Streaks", "To Red Amount"].map(plug => {
+    box = tab.bounding_box(plug)
+    "{(box.x + 13.0 - board.x).to_fixed(0)} {(box.y + 13.0 - board.y).to_fixed(0)}"
+  })
+
+  path = tab.attribute(css(".cable"), "d") else ""
+  expect path.starts_with("M {ends[0]} ") and path.ends_with(" {ends[1]}")
+}
+
+test "wires are laid and unplugged by clicks, or by the keyboard" {
+  set_time_limit(120s)
+  tab = open_game()
+  lay_wire(tab, "Slant", "Stripes Slant")
+  tab.press_in("From Grain", "enter")
+  tab.press_in("To Stripes Size", "enter")
+  expect inputs_of(tab, "Stripes") == ["Size Grain", "Slant Slant"]
+  tab.click("From Streaks")
+  tab.click("To Stripes Slant")
+  tab.click("To Stripes Size")
+  expect inputs_of(tab, "Stripes") == ["Size 24", "Slant Streaks"]
+}
+
+test "a wire that would close a loop is refused, and leaves nothing to undo" {
+  set_time_limit(120s)
+  tab = open_game()
+  tab.click("Add Blur")
+  lay_wire(tab, "Grain", "Stripes Size")
+  lay_wire(tab, "Stripes", "Blur In")
+  lay_wire(tab, "Blur", "Red Amount")
+  before = tab.texts(css(".socket"))
+  lay_wire(tab, "Blur", "Stripes Size")
+  expect tab.is_visible("That wire would make Stripes feed itself, so nothing was changed.")
+  expect tab.texts(css(".socket")) == before
+
+  // A wire that's moved into a loop goes back to where it was.
+  tab.drag("To Red Amount", "To Blur Radius")
+  expect tab.is_visible("That wire would make Blur feed itself, so nothing was changed.")
+  expect tab.texts(css(".socket")) == before
+  tab.press("ctrl+z")
+  expect inputs_of(tab, "Red") == ["Amount 45"]
+}
+
+test "a wire's end can be moved to another input, or pulled out" {
+  set_time_limit(120s)
+  tab = open_game()
+  tab.drag("To Brown Amount", "To Red Amount")
+  expect inputs_of(tab, "Red") == ["Amount Stripes"] and inputs_of(tab, "Brown") == ["Amount 0"]
+  hold_wire(tab, "To Red Amount", 500.0, 150.0)
+  tab.pointer_up()
+  expect inputs_of(tab, "Red") == ["Amount 45"]
+}
+
+test "a gesture that's abandoned changes nothing" {
+  set_time_limit(120s)
+  tab = open_game()
+  hold_wire(tab, "From Grain", 500.0, 150.0)
+  expect tab.count(css(".loose .cable")) == 1
+  tab.pointer_up()
+
+  hold_wire(tab, "To Brown Amount", 500.0, 150.0)
+  tab.press("escape")
+  tab.pointer_up()
+
+  tab.finger_down("To Brown Amount", 13.0, 13.0)
+  tab.finger_move(css(".board"), 500.0, 150.0)
+  tab.cancel_touch()
+  expect inputs_of(tab, "Brown") == ["Amount Stripes"]
+  expect tab.is_disabled("Undo") and tab.count(css(".loose .cable")) == 0
+}
+
+test "a wire is dropped when its block is removed" {
+  set_time_limit(120s)
+  tab = open_game()
+  tab.click("From Stripes")
+  tab.click("Remove Stripes")
+  tab.click("Add Blur")
+  tab.click("To Red Amount")
+  expect inputs_of(tab, "Red") == ["Amount 45"]
+}
+
+test "a block follows the pointer, and its move is one step to undo" {
+  set_time_limit(120s)
+  tab = open_game()
+  card = css(".node[aria-label=Stripes]")
+  start = tab.bounding_box(card)
+  tab.point_at(css(".board"), 680.0, 280.0)
+  tab.pointer_down()
+  tab.point_at(css(".board"), 600.0, 200.0)
+  tab.point_at(css(".board"), 380.0, 180.0)
+  tab.pointer_up()
+  expect (tab.bounding_box(card).x, tab.bounding_box(card).y) == (start.x - 300.0, start.y - 100.0)
+  tab.click("Undo")
+  expect tab.bounding_box(card) == start and tab.is_disabled("Undo")
+}
