@@ -40,13 +40,15 @@ button:not(.primary, .ghost, .plain, [role="tab"]):enabled:hover { background: v
 
 .sea { display: grid; grid-template-columns: minmax(0, 1fr) 336px; gap: 10px; margin: 0; padding: 0; }
 
-.panel { display: flex; flex-direction: column; gap: 7px; padding: 12px 14px; border-radius: 12px; background: var(--water); }
+.panel { display: flex; flex-direction: column; gap: 6px; padding: 10px 14px; border-radius: 12px; background: var(--water); }
 .panel p, .panel h2 { margin: 0; }
 .panel .advice { padding-bottom: 9px; border-bottom: 1px solid var(--line); line-height: 1.4; }
 .eyebrow { color: var(--muted-foreground); font-size: 11px; letter-spacing: 0.08em; text-transform: uppercase; }
 .finding { font-size: 13px; line-height: 1.35; }
 .alarm { color: var(--alarm); }
 .calm { color: var(--calm); }
+.stars { color: #6b8f99; white-space: nowrap; }
+.stars .won { color: var(--gold); }
 .actions { display: flex; gap: 8px; margin-top: auto; }
 .actions > button { flex: auto; }
 

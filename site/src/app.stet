@@ -7,6 +7,7 @@ import ./state/keys
 import ./state/sea
 import ./views/board { Board }
 import ./views/practice { PracticePanel }
+import ./views/report { DivePanel, ReplayPanel }
 import ./views/stage { Stage }
 import ./views/toolbar { Toolbar }
 
@@ -26,11 +27,23 @@ view Page() {
     </header>
     <tabs.Panel id="habitats" class="sea">
       <Stage/>
-      <aside class="panel"><PracticePanel/></aside>
+      <aside class="panel" tabindex="-1"><SidePanel/></aside>
     </tabs.Panel>
     <Toolbar/>
     <Board/>
     <toasts.ToastList/>
     <tooltips.Tooltips/>
   </main>
+}
+
+view SidePanel() {
+  if sea.current_dive is some(shown) and sea.frame is some(frame) {
+    if sea.phase == :diving {
+      <DivePanel shown={shown}/>
+    } else {
+      <ReplayPanel shown={shown} leg={frame.leg}/>
+    }
+  } else {
+    <PracticePanel/>
+  }
 }

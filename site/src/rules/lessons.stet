@@ -43,13 +43,13 @@ fn wire_for_dunes(edit design: Design) {
 
 fn wire_for_ripples(edit design: Design) {
   stripes = add(edit design, :stripes, 1, 2, [:sense(:grain), :sense(:slant)])
-  brown = add(edit design, :overlay, 2, 1, [:sense(:darkness), stripes, :sense(:contrast)])
+  brown = add(edit design, :overlay, 3, 2, [:sense(:darkness), stripes, :sense(:contrast)])
   paint(edit design, :sense(:yellowness), :sense(:redness), brown)
 }
 
 fn wire_for_pebbles(edit design: Design) {
   spots = add(edit design, :spots, 1, 2, [:sense(:grain)])
-  brown = add(edit design, :overlay, 2, 1, [:sense(:darkness), spots, :sense(:contrast)])
+  brown = add(edit design, :overlay, 3, 2, [:sense(:darkness), spots, :sense(:contrast)])
   paint(edit design, :sense(:yellowness), :sense(:redness), brown)
 }
 

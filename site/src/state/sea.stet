@@ -1,7 +1,9 @@
-// The seabed that's on show, and the octopus on it.
-import ../rules/body { Place, Pose }
+// The seabed that's on show, and the octopus on it, whether that's practicing or diving.
+import widgets/toasts
+import ../rules/body { Place }
 import ../rules/crawl { Crawler }
-import ../rules/dive { scene_of }
+import ../rules/dive { Dive, scene_of }
+import ../rules/playback { Frame, frame_at, length_of, look_time }
 import ../rules/seabed { Habitat }
 import ../rules/shark
 import ../rules/skin { Skin }
@@ -10,42 +12,119 @@ import ./workshop
 // Everyone's first practice ground is the same.
 const first_seed = 3
 
+// A dive is worked out in full when it starts. It's then played once, and can be replayed.
+pub type Phase = diving | replay_paused | replay_playing
+
 pub var habitat = Habitat.sand
 var seed = first_seed
 var crawler = Crawler(Place { x: 96, y: 150 }, Place { x: 288, y: 128 })
 
+// This is none while the player practices.
+pub var current_dive: Dive? = none
+pub var phase = Phase.diving
+pub var time = 0
+
+pub live frame: Frame? = if @current_dive is some(it) { frame_at(it, @time) } else { none }
+pub live place = @frame?.place else @crawler.place()
+pub live pose = @frame?.pose else @crawler.pose
+
 live ground = seabed.generate(@habitat, @seed)
-pub live place = @crawler.place()
-pub live pose = @crawler.pose
 pub live skin = Skin(workshop.design, @ground, @place)
 pub live scene = scene_of(@ground, @skin, @place, @pose)
 
 // All that the skin is made from. It's far cheaper to watch for changes than the skin itself.
 pub live skin_sources = (workshop.design, @habitat, @seed, @place)
 
-// What the shark would say if the octopus lay flat here, and the shark looked right at it.
-pub live forecast = shark.inspect(scene_of(@ground, @skin, @place, body.at_rest), @place)
+// What the shark would say if it looked right at the octopus, once that has arrived and lain flat.
+pub live forecast = if @is_settled {
+  shark.inspect(@scene, @goal)
+} else {
+  shark.inspect(
+    scene_of(@ground, Skin(workshop.design, @ground, @goal), @goal, body.at_rest),
+    @goal,
+  )
+}
 
-pub fn visit(chosen: Habitat) { @habitat = chosen }
+live goal = @crawler.goal
+live is_settled = @crawler.is_still()
+
+pub fn visit(chosen: Habitat) {
+  if chosen == @habitat { return }
+  practice_here()
+  @habitat = chosen
+}
 
 // Seeds only go up, so a seabed never comes round again.
 pub fn change_ground() { @seed += 1 + Random.below(1_000_000) }
 
-pub fn send_to(x: F64, y: F64) { @crawler.goal = Place.nearest(x, y) }
-
-pub fn nudge(dx: Int, dy: Int) {
-  send_to(F64(@crawler.goal.x + dx), F64(@crawler.goal.y + dy))
+pub fn send_to(x: F64, y: F64) {
+  if @current_dive is none { @crawler.goal = Place.nearest(x, y) }
 }
 
-task keep_crawling {
-  run while not @crawler.is_still()
+pub fn nudge(dx: Int, dy: Int) { send_to(F64(@goal.x + dx), F64(@goal.y + dy)) }
+
+pub fn start_dive() {
+  change_ground()
+  @time = 0
+  @phase = :diving
+  @current_dive = Dive(workshop.design, @ground, @seed)
+}
+
+// Goes on to the replay, at the moment that mattered most.
+pub fn finish_dive() {
+  finished = @current_dive else return
+  show_pass(finished.closest_call())
+}
+
+pub fn show_pass(leg: Int) { seek(look_time(leg)) }
+
+pub fn seek(moment: Int) {
+  @time = moment.clamp(0, length_of(@current_dive else return))
+  @phase = :replay_paused
+}
+
+pub fn play_or_pause() {
+  if @phase == :replay_playing { return seek(@time) }
+  if @time == length_of(@current_dive else return) { @time = 0 }
+  @phase = :replay_playing
+}
+
+// The dive's seabed becomes the practice ground, so that a failure can be mended where it happened.
+pub fn practice_here() {
+  if @current_dive is none { return }
+  @crawler = Crawler(@place, @place)
+  @current_dive = none
+}
+
+// A dive's verdicts are only true of the design that it began with.
+task leave_dive_on_rewiring {
+  restart on workshop.design
+
+  if @current_dive is not none and @phase == :diving {
+    toasts.show("The dive was called off, since the design changed.")
+  }
+
+  practice_here()
+}
+
+live is_moving = if @current_dive is none { not @is_settled } else { @phase != :replay_paused }
+
+task animate {
+  run while @is_moving
 
   var last_frame = await Window.next_frame()
   loop {
     now = await Window.next_frame()
 
     // A hidden tab gets no frames, so a long gap counts as a short one.
-    @crawler.advance(min(now - last_frame, 250.0) / 1000.0)
+    advance((now.round() - last_frame.round()).to_int_clamped(0, 250))
     last_frame = now
   }
+}
+
+fn advance(milliseconds: Int) {
+  playing = @current_dive else return @crawler.advance(F64(milliseconds) / 1000.0)
+  @time = min(@time + milliseconds, length_of(playing))
+  if @time < length_of(playing) { return }
+  if @phase == :diving { finish_dive() } else { @phase = :replay_paused }
 }

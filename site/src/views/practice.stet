@@ -19,5 +19,8 @@ pub view PracticePanel() {
   </p>
   <div class="actions">
     <button on.click={sea.change_ground()}><Icon name={icons.shuffle}/>"New ground"</button>
+    <button class="primary" on.click={sea.start_dive()}>
+      <Icon name={icons.fish}/>"Face the shark"
+    </button>
   </div>
 }

@@ -1,5 +1,6 @@
 // The canvas that shows the seabed.
 import browser
+import ../drawing/hunter
 import ../drawing/scene { paint_picture, paint_sensors, sharpness }
 import ../rules/picture { height, width }
 import ../state/sea
@@ -8,7 +9,7 @@ const key_step = 16
 
 pub view Stage() {
   task repaint {
-    restart on sea.skin_sources, sea.pose
+    restart on sea.skin_sources, sea.pose, sea.frame, sea.phase
 
     await next_draw()
     canvas = document.element("canvas#seabed")
@@ -29,9 +30,11 @@ pub view Stage() {
       on.keydown.up.prevent={sea.nudge(0, -key_step)}
       on.keydown.down.prevent={sea.nudge(0, key_step)}
     ></canvas>
-    <p class="caption">
-      "Practice ground. Click to send the octopus. It senses only the six squares."
-    </p>
+    if sea.current_dive is none {
+      <p class="caption">
+        "Practice ground. Click to send the octopus. It senses only the six squares."
+      </p>
+    }
   </div>
 }
 
@@ -43,4 +46,9 @@ fn send_to_pointer(event: PointerEvent) {
 fn paint(pen: CanvasRenderingContext2D) {
   paint_picture(pen, sea.scene)
   paint_sensors(pen, sea.place)
+  frame = sea.frame else return
+  progress = frame.shark else return
+  pass = (sea.current_dive else return).passes[frame.leg]
+  hunter.paint_gaze(pen, pass.verdict.place, progress)
+  hunter.paint_pass(pen, pass, progress)
 }

@@ -1,0 +1,53 @@
+// Where everyone is at each moment of a dive. Times are in milliseconds from its start.
+import ./body { Place, Pose }
+import ./crawl { stride_a_second }
+import ./dive { Dive }
+import ./noise { blend, ease }
+
+// Each leg is a crawl to the next resting place, and then a pass of the shark.
+const crawl_time = 1600
+const pass_time = 2400
+const leg_time = crawl_time + pass_time
+
+const entrance = Place { x: body.left, y: body.bottom }
+
+// `shark` goes from -1 as it comes into view, through 0 as it looks, to 1 as it leaves.
+pub data Frame { leg: Int, place: Place, pose: Pose, shark: F64? }
+
+pub fn length_of(dive: Dive) -> Int { dive.passes.size * leg_time }
+
+// When the shark looks, on this leg.
+pub fn look_time(leg: Int) -> Int { leg * leg_time + crawl_time + pass_time / 2 }
+
+pub fn frame_at(dive: Dive, time: Int) -> Frame {
+  require 0 <= time <= length_of(dive)
+
+  leg = min(time / leg_time, dive.passes.size - 1)
+  to = dive.passes[leg].place
+  crawled = F64(time - leg * leg_time) / F64(crawl_time)
+  if crawled >= 1.0 {
+    shark = F64(time - look_time(leg)) / F64(pass_time / 2)
+    return Frame { leg, place: to, pose: body.at_rest, shark }
+  }
+
+  from = if leg == 0 { entrance } else { dive.passes[leg - 1].place }
+  share = ease(crawled)
+  place = Place.nearest(blend(F64(from.x), F64(to.x), share), blend(F64(from.y), F64(to.y), share))
+  lift = ease(6.0 * min(crawled, 1.0 - crawled))
+  Frame {
+    leg,
+    place,
+    pose: Pose { lift, stride: stride_a_second * F64(time) / 1000.0 },
+    shark: none,
+  }
+}
+
+// When the replay shows the shark looking, the octopus is where it was judged, in the same pose.
+pub proof fn replay_shows_what_was_judged(dive: Dive, leg: Int) {
+  require 0 <= leg < dive.passes.size
+
+  claim look_time(leg) <= length_of(dive)
+  claim if frame_at(dive, look_time(leg)) returns frame {
+    frame.leg == leg and frame.place == dive.passes[leg].place and frame.pose == body.at_rest
+  }
+}

@@ -1,0 +1,119 @@
+// The panel beside the seabed during a dive, and in its replay.
+import icons { Icon }
+import ../rules/dive { Dive, Pass }
+import ../rules/playback { length_of, look_time }
+import ../rules/seabed { Habitat, stretch_count }
+import ../state/sea
+import ./meters { Meters }
+import ./stars { StarRow }
+
+pub view DivePanel(shown: Dive) {
+  // A verdict isn't given away before the shark has looked.
+  live looks = List.filled_by(shown.passes.size, leg => look_time(leg)).count(at => at <= sea.time)
+
+  // Skip is kept away from the other panels' buttons, so that a double click can't press two.
+  <div class="heading">
+    <h2 class="outcome">"On unseen ground…"</h2>
+    <button class="small ghost skip" autofocus on.click={sea.finish_dive()}>
+      <Icon name={icons.skip_forward}/>"Skip"
+    </button>
+  </div>
+  <Passes passes={shown.passes[..@looks]} selected={none}/>
+  if @looks > 0 {
+    <PassReport pass={shown.passes[@looks - 1]}/>
+  } else {
+    <p class="finding">
+      "The shark will pass four times. Each time, the octopus lies flat and trusts your wiring."
+    </p>
+  }
+}
+
+pub view ReplayPanel(shown: Dive, leg: Int) {
+  stars = shown.stars()
+
+  <h2 class="outcome">
+    if stars == 0 {
+      <span class="alarm">"Spotted on pass {shown.passes.size}"</span>
+    } else {
+      <span class="calm">"Safely across "</span>
+      <StarRow stars={stars}/>
+    }
+  </h2>
+  <Passes passes={shown.passes} selected={leg}/>
+  <Scrubber shown={shown}/>
+  <PassReport pass={shown.passes[leg]}/>
+  <div class="actions">
+    <button autofocus on.click={sea.practice_here()}>"Practice here"</button>
+    if stars > 0 and Habitat.all.get(Int(sea.habitat) + 1) is some(next) {
+      <button class="primary" on.click={sea.visit(next)}>"Next: {next.title}"</button>
+    } else {
+      <button class="primary" on.click={sea.start_dive()}>"Dive again"</button>
+    }
+  </div>
+}
+
+// The passes can only be picked in a replay, which is when one is `selected`.
+view Passes(passes: [Pass], selected: Int?) {
+  <div class="passes">
+    for leg in 0..stretch_count {
+      pass = passes.get(leg)
+      <button
+        class="plain pass"
+        class.spotted={pass?.is_spotted() else false}
+        disabled={pass is none or selected is none}
+        aria-pressed={selected == leg}
+        on.click={sea.show_pass(leg)}
+      >
+        <small>"Pass {leg + 1} "</small>
+        <b>
+          if pass is some(known) { {summary(known)} } else { "–" }
+        </b>
+      </button>
+    }
+  </div>
+}
+
+fn summary(pass: Pass) -> Text {
+  if pass.is_found() { "{pass.suspicion()}%" } else { "Unseen" }
+}
+
+view PassReport(pass: Pass) {
+  finding = pass.verdict.strongest
+
+  if pass.is_found() { <Meters verdict={pass.verdict}/> }
+  <p class="finding" role="status">
+    if pass.is_found() {
+      <strong class="named clue-{finding.sign.clue.name}">
+        "Strongest clue: {finding.sign.clue.name}. "
+      </strong>
+      {finding.sentence()}
+      if not pass.is_spotted() { " It wasn't enough, and the shark swam on." }
+    } else {
+      <strong class="calm">"The shark never found the octopus. "</strong>
+      "It {if pass.verdict.is_strike() { "bit" } else { "eyed" }} the wrong spot, where its strongest clue was {finding.sign.clue.name}, at {finding.strength}%."
+    }
+  </p>
+}
+
+view Scrubber(shown: Dive) {
+  is_playing = sea.phase == :replay_playing
+
+  <div class="scrubber">
+    <button
+      class="plain"
+      aria-label={if is_playing { "Pause" } else { "Play" }}
+      on.click={sea.play_or_pause()}
+    >
+      if is_playing { <Icon name={icons.pause}/> } else { <Icon name={icons.play}/> }
+    </button>
+    <input
+      type="range"
+      aria-label="Replay"
+      min="0"
+      max={length_of(shown)}
+      step="50"
+      value={sea.time}
+      on.input={sea.seek(value)}
+    />
+  </div>
+}

@@ -1,0 +1,91 @@
+import test_tabs { BrowserTab, css, wait }
+import ../player { lay_wire, open_game, seabed_color }
+
+with test_tabs
+
+fn dive_to_the_end(tab: BrowserTab) {
+  tab.click("Face the shark")
+  tab.click("Skip")
+}
+
+fn percents(tab: BrowserTab, selector: Str) -> List<Int> {
+  tab.texts(css(selector)).filter_map(text => (try text.strip_suffix("%")).to_int())
+}
+
+test "a gaudy octopus is spotted on new ground, and no sooner than the shark looks" {
+  set_time_limit(120s)
+  tab = open_game()
+  practice_ground = seabed_color(tab, 670, 128)
+  tab.click("Face the shark")
+  expect seabed_color(tab, 670, 128) != practice_ground
+  wait(2s)
+  expect tab.texts(css(".pass b")) == ["–", "–", "–", "–"]
+  wait(1500ms)
+  expect percents(tab, ".pass b").size == 1 and tab.is_visible("Skip")
+  wait(2s)
+  expect tab.texts(css(".outcome")) == ["Spotted on pass 1"] and tab.value("Replay") == "2800"
+}
+
+test "the clue that's named is the one with the highest meter" {
+  set_time_limit(120s)
+  tab = open_game()
+  tab.click("Show me")
+  tab.click("Ripples")
+  dive_to_the_end(tab)
+  strengths = percents(tab, ".strength")
+  expect strengths[2] >= 100 and strengths[2] > max(strengths[0], strengths[1])
+  expect percents(tab, ".pass b") == [strengths[2]]
+  expect tab.has_text(css(".finding"), "Strongest clue: texture. The ground is more boldly marked")
+
+  // Practice takes up at the same spot, so its meters agree with the shark.
+  tab.click("Practice here")
+  expect tab.is_visible("Face the shark") and percents(tab, ".strength") == strengths
+}
+
+test "a good skin survives four passes, earns its stars, and is offered the next habitat" {
+  set_time_limit(120s)
+  tab = open_game()
+  tab.click("Dunes")
+  tab.click("Show me")
+  dive_to_the_end(tab)
+  worst = percents(tab, ".pass b").max() else 0
+  stars = if worst < 60 { "★★★" } else if worst < 80 { "★★☆" } else { "★☆☆" }
+  expect percents(tab, ".pass b").size == 4 and worst < 100
+  expect tab.texts(css(".outcome")) == ["Safely across {stars}"]
+  expect percents(tab, ".pass[aria-pressed=true] b") == [worst]
+  tab.click(css(".pass", showing: "Pass 3"))
+  expect tab.value("Replay") == "10800"
+  expect percents(tab, ".strength").max() == percents(tab, ".pass b")[2]
+  tab.click("Next: Ripples")
+  expect tab.has_text(css(".advice"), "Make Stripes")
+}
+
+test "the replay plays to its end, stops, and starts over" {
+  set_time_limit(120s)
+  tab = open_game()
+  dive_to_the_end(tab)
+  tab.click("Play")
+  wait(3s)
+  expect tab.value("Replay") == "4000"
+  tab.click("Play")
+  expect tab.value("Replay") == "0" and tab.is_visible("Pause")
+  tab.type("Replay", "1000")
+  wait(1s)
+  expect tab.value("Replay") == "1000"
+  tab.click("Dive again")
+  expect tab.texts(css(".pass b")) == ["–", "–", "–", "–"]
+}
+
+test "rewiring in the middle of a dive calls it off, and so does leaving the habitat" {
+  set_time_limit(120s)
+  tab = open_game()
+  tab.click("Face the shark")
+  wait(1s)
+  lay_wire(tab, "Darkness", "Brown Amount")
+  expect tab.is_visible("The dive was called off, since the design changed.")
+  tab.click("Face the shark")
+  expect tab.count(css(".outcome")) == 1
+  tab.click("Pebbles")
+  wait(5s)
+  expect tab.count(css(".outcome")) == 0
+}
