@@ -19,8 +19,8 @@ pub fn attention(progress: F64) -> F64 { ease(3.0 - 5.0 * progress.abs()) }
 
 pub fn paint_pass(pen: CanvasRenderingContext2D, pass: Pass, progress: F64) {
   target = pass.verdict.place
-  if pass.verdict.is_strike() and progress > 0.3 {
-    paint_cloud(pen, target, ease((progress - 0.3) / 0.6), is_ink: pass.is_found())
+  if pass.verdict.is_strike() and progress > 0.15 {
+    paint_cloud(pen, target, ease((progress - 0.15) / 0.45), is_ink: pass.is_found())
   }
 
   // It slows as it looks, and swerves out of its lane only to strike.

@@ -56,7 +56,7 @@ fn findings_on(scene: Picture, place: Place, part: Part) -> List<Finding> {
 // Each comparison gives a ratio, in which 1 is just enough for the shark to strike.
 fn strength_of(ratio: F64) -> Size { (100.0 * ratio).round().to_int_clamped(0, 99_999) }
 
-fn survey_of(scene: Picture, place: Place, points: [Point]) -> Survey {
+pub fn survey_of(scene: Picture, place: Place, points: [Point]) -> Survey {
   var surveyed = Survey()
   for point in points {
     surveyed.add(
@@ -71,7 +71,7 @@ fn survey_of(scene: Picture, place: Place, points: [Point]) -> Survey {
 
 // Busy ground forgives more, since its own shade varies from one spot to the next.
 fn compare_shade(skin: Survey, ground: Survey) -> (Sign, F64) {
-  tolerance = 0.085 + 0.7 * ground.spread().green
+  tolerance = 0.085 + 0.85 * max(ground.spread().green - 0.035, 0.0)
   (shade_sign(skin.mean() - ground.mean()), skin.mean().distance_to(ground.mean()) / tolerance)
 }
 
@@ -122,7 +122,10 @@ fn compare_boldness(skin: Survey, ground: Survey) -> (Sign, F64) {
   (ours, theirs) = (skin.spread().distance_to(Density {}), ground.spread().distance_to(Density {}))
   (gap, size_gap) = (skin.spread().distance_to(ground.spread()), (ours - theirs).abs())
   color_gap = 1.7 * max(gap * gap - size_gap * size_gap, 0.0).sqrt()
-  tolerance = 0.058 + 0.16 * (ours + theirs)
+
+  // On smooth ground a single seam widens the spread, and that's better named as an edge.
+  smoothness = 1.0 - ease(ground.weave().roughness() / 0.06)
+  tolerance = 0.058 + 0.16 * (ours + theirs) + 0.05 * smoothness
   if color_gap > size_gap { return (:wrong_color, color_gap / tolerance) }
   (if ours < theirs { :plainer } else { :bolder }, size_gap / tolerance)
 }

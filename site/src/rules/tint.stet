@@ -27,10 +27,14 @@ pub fn Tint.color(self) -> Color {
   density = yellow_layer * @yellow.clamp(0.0, 1.0)
     + red_layer * @red.clamp(0.0, 1.0)
     + brown_layer * @brown.clamp(0.0, 1.0)
+  density.color()
+}
+
+pub fn Density.color(self) -> Color {
   picture.rgb(
-    dimmed(picture.red(bare_skin), density.red),
-    dimmed(picture.green(bare_skin), density.green),
-    dimmed(picture.blue(bare_skin), density.blue),
+    dimmed(picture.red(bare_skin), @red),
+    dimmed(picture.green(bare_skin), @green),
+    dimmed(picture.blue(bare_skin), @blue),
   )
 }
 

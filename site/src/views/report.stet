@@ -56,7 +56,7 @@ pub view ReplayPanel(shown: Dive, leg: Int) {
 view Passes(passes: [Pass], selected: Int?) {
   <div class="passes">
     for leg in 0..stretch_count {
-      pass = passes.get(leg)
+      pass: read Pass? = passes.get(leg)
       <button
         class="plain pass"
         class.spotted={pass?.is_spotted() else false}

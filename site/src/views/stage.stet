@@ -1,7 +1,9 @@
 // The canvas that shows the seabed.
 import browser
+import ../drawing/highlight
 import ../drawing/hunter
 import ../drawing/scene { paint_picture, paint_sensors, sharpness }
+import ../rules/dive { Pass }
 import ../rules/picture { height, width }
 import ../state/sea
 
@@ -45,10 +47,24 @@ fn send_to_pointer(event: PointerEvent) {
 
 fn paint(pen: CanvasRenderingContext2D) {
   paint_picture(pen, sea.scene)
-  paint_sensors(pen, sea.place)
-  frame = sea.frame else return
-  progress = frame.shark else return
-  pass = (sea.current_dive else return).passes[frame.leg]
+  if sea.current_dive is some(shown)
+      and sea.frame is some(frame)
+      and frame.shark is some(progress) {
+    paint_pass(pen, shown.passes[frame.leg], progress)
+  } else {
+    paint_sensors(pen, sea.place)
+  }
+}
+
+fn paint_pass(pen: CanvasRenderingContext2D, pass: Pass, progress: F64) {
+  emphasis = if sea.phase == :diving { 0.0 } else { hunter.attention(progress) }
+  if emphasis > 0.0 { highlight.paint_spotlight(pen, pass.verdict.place, emphasis) }
+  if emphasis > 0.0 and pass.is_found() {
+    highlight.paint_clue(pen, sea.scene, pass.verdict, emphasis)
+  }
+
+  // Where the shark has missed the octopus, the player may have too.
+  if not pass.is_found() { paint_sensors(pen, pass.place) }
   hunter.paint_gaze(pen, pass.verdict.place, progress)
   hunter.paint_pass(pen, pass, progress)
 }

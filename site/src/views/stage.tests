@@ -1,0 +1,62 @@
+import test_tabs { BrowserTab, css }
+import ../player { is_about, open_game, seabed_color }
+import ../rules/body { Part }
+import ../rules/silhouette
+
+with test_tabs
+
+// The first resting place is at x = 96, and the lens is to its right.
+fn lens_rim(tab: BrowserTab) -> (Int, Int, Int) { seabed_color(tab, 299, 168) }
+
+// Finds how far down the octopus lies by looking for its left pupil.
+fn resting_y(tab: BrowserTab) -> Int {
+  rows = List.filled_by(7, i => 104 + 8 * i)
+  rows.min_by(y => seabed_color(tab, 85, y - 5).1) else panic("there are rows")
+}
+
+// The parts on whose outlines this color is drawn.
+fn marked_parts(tab: BrowserTab, color: (Int, Int, Int)) -> List<Part> {
+  y = resting_y(tab)
+  Part.all.filter(part => {
+    outline = silhouette.regions[Int(part)].outline
+    point = outline[outline.size / 2].outside
+    is_about(seabed_color(tab, 96 + point.x, y + point.y), color)
+  })
+}
+
+test "the replay marks the clue that the shark named, on the part that it named" {
+  set_time_limit(120s)
+  (button, habitat, clue, color) = each(
+    ("Show me", "Dunes", "edge", (0x5e, 0xe6, 0xff)),
+    ("Clear", "Sand flats", "shade", (0xff, 0xd1, 0x66)),
+    ("Show me", "Ripples", "texture", (0xf9, 0x9b, 0xff)),
+  )
+
+  tab = open_game()
+  tab.click(button)
+  tab.click(habitat)
+  tab.click("Face the shark")
+  tab.click("Skip")
+  tab.click(css(".pass", showing: "Pass 1"))
+  expect tab.has_text(css(".finding"), "Strongest clue: {clue}.") and lens_rim(tab) == color
+  named = Part.all.filter(part => tab.has_text(css(".finding"), part.title))
+  expect named.size == 1 and marked_parts(tab, color) == named
+
+  // Before the shark arrives, there's nothing to show.
+  tab.type("Replay", "1650")
+  expect lens_rim(tab) != color and marked_parts(tab, color).is_empty()
+}
+
+test "for a wrong shade, the lens sets the skin's color beside the ground's" {
+  set_time_limit(120s)
+  tab = open_game()
+  tab.click("Clear")
+  tab.type("Red Amount", "100")
+  tab.click("Face the shark")
+  tab.click("Skip")
+  (skin, ground) = (seabed_color(tab, 225, 190), seabed_color(tab, 263, 190))
+  expect is_about(skin, (203, 55, 65))
+
+  // One pixel of sand differs from the mean by its grit.
+  expect (ground.1 - seabed_color(tab, 96, resting_y(tab) + 64).1).abs() < 12
+}
