@@ -38,6 +38,9 @@ button:not(.primary, .ghost, .plain, [role="tab"]):enabled:hover { background: v
 .top em { color: #ffa86b; }
 .top [role="tablist"] { max-width: 100%; margin: 0; border: 0; box-shadow: none; }
 
+.habitat { display: grid; justify-items: center; line-height: 15px; }
+.habitat .stars { font-size: 11px; line-height: 12px; }
+
 .sea { display: grid; grid-template-columns: minmax(0, 1fr) 336px; gap: 10px; margin: 0; padding: 0; }
 
 .panel { display: flex; flex-direction: column; gap: 6px; padding: 10px 14px; border-radius: 12px; background: var(--water); }

@@ -4,11 +4,13 @@ import widgets/toasts
 import widgets/tooltips
 import ./rules/seabed { Habitat }
 import ./state/keys
+import ./state/record
 import ./state/sea
 import ./views/board { Board }
 import ./views/practice { PracticePanel }
 import ./views/report { DivePanel, ReplayPanel }
 import ./views/stage { Stage }
+import ./views/stars { StarRow }
 import ./views/toolbar { Toolbar }
 
 view Page() {
@@ -22,7 +24,11 @@ view Page() {
         selected={sea.habitat}
         on.select={sea.visit(value)}
       >
-        view label(habitat) { {habitat.title} }
+        view label(habitat) {
+          <span class="habitat">
+            <span>{habitat.title}</span> <StarRow stars={record.stars_in(habitat)}/>
+          </span>
+        }
       </tabs.Tabs>
     </header>
     <tabs.Panel id="habitats" class="sea">

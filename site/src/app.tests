@@ -1,5 +1,5 @@
 import test_tabs { css, role, wait }
-import ./player { block_names, inputs_of, is_about, open_game, seabed_color }
+import ./player { go_to, block_names, inputs_of, is_about, open_game, seabed_color }
 
 with test_tabs
 
@@ -11,10 +11,10 @@ test "each habitat has its own advice and its own ground" {
   tab = open_game()
   expect tab.has_text(css(".advice"), "The sand changes color")
   sand = seabed_color(tab, 670, 128)
-  tab.click("Red crust")
+  go_to(tab, "Red crust")
   expect tab.has_text(css(".advice"), "These blotches are red")
   expect seabed_color(tab, 670, 128) != sand
-  tab.click("Sand flats")
+  go_to(tab, "Sand flats")
   expect seabed_color(tab, 670, 128) == sand
   tab.click("New ground")
   expect seabed_color(tab, 670, 128) != sand
@@ -79,7 +79,7 @@ test "one drag of a knob is one step to undo" {
 test "Show me fills the board for the reef, and Undo brings back the player's own wiring" {
   set_time_limit(120s)
   tab = open_game()
-  tab.click("The reef")
+  go_to(tab, "The reef")
   tab.click("Show me")
   expect block_names(tab).size == 12 and tab.is_disabled("Add Blur")
   tab.click("Undo")

@@ -10,6 +10,13 @@ pub fn open_game() -> BrowserTab {
   tab
 }
 
+pub fn go_to(tab: BrowserTab, habitat: Str) { tab.click(css("[role=tab]", showing: habitat)) }
+
+pub fn dive_to_the_end(tab: BrowserTab) {
+  tab.click("Face the shark")
+  tab.click("Skip")
+}
+
 pub fn lay_wire(tab: BrowserTab, from: Str, to: Str) { tab.drag("From {from}", "To {to}") }
 
 // Each input of a node as it reads on the board, such as "Radius 50" or "In Darkness".

@@ -1,4 +1,5 @@
 // What the player builds: blocks on a board, the knobs' settings, and the wires.
+import json { Json }
 import ./nodes { BlockKind, Input, Node, Percent, Pigment, Sense }
 import ./wiring { NodeId, Socket, Wiring, leads_to, node_count }
 
@@ -23,6 +24,8 @@ pub type Design {
   claim every id, _ in @blocks { id >= first_block }
   // No wire hangs from a block that has gone.
   claim every to, from in @wiring.wires { exists(@blocks, from) and exists(@blocks, to.node) }
+
+pub Design is Json
 
 fn exists(blocks: Map<NodeId, Block>, id: NodeId) -> Bool { id < first_block or blocks.has(id) }
 

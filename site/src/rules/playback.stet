@@ -24,13 +24,14 @@ pub fn frame_at(dive: Dive, time: Int) -> Frame {
 
   leg = min(time / leg_time, dive.passes.size - 1)
   to = dive.passes[leg].place
-  crawled = F64(time - leg * leg_time) / F64(crawl_time)
-  if crawled >= 1.0 {
+  elapsed = time - leg * leg_time
+  if elapsed >= crawl_time {
     shark = F64(time - look_time(leg)) / F64(pass_time / 2)
     return Frame { leg, place: to, pose: body.at_rest, shark }
   }
 
   from = if leg == 0 { entrance } else { dive.passes[leg - 1].place }
+  crawled = F64(elapsed) / F64(crawl_time)
   share = ease(crawled)
   place = Place.nearest(blend(F64(from.x), F64(to.x), share), blend(F64(from.y), F64(to.y), share))
   lift = ease(6.0 * min(crawled, 1.0 - crawled))

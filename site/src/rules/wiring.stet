@@ -1,5 +1,7 @@
 // The wires between the nodes of a design. It knows nothing of what the nodes do, and its one job
 // is to keep the wires free of loops.
+import json { Json }
+
 part wiring_lemmas
 
 pub const node_count = 22
@@ -20,10 +22,14 @@ pub type Wires = Map<Socket, NodeId>
 // are ready by the time that it's reached.
 pub type Wiring { pub readonly wires: Wires, pub readonly order: List<NodeId> }
   claim every node in 0..node_count { @order.has(node) }
+  // allow(slow-guard): There are 22 nodes, so a repeat turns up by the 23rd item.
   claim every later in 0..@order.size {
     every earlier in 0..later { @order[earlier] != @order[later] }
   }
   claim runs_forward(@wires, @order)
+
+// A saved wiring is tested against those claims as it's read, so a loop can't come in that way.
+pub Wiring is Json
 
 pub fn Wiring.new() -> Wiring {
   claim result.wires.size == 0

@@ -7,6 +7,7 @@ import ../rules/playback { Frame, frame_at, length_of, look_time }
 import ../rules/seabed { Habitat }
 import ../rules/shark
 import ../rules/skin { Skin }
+import ./record
 import ./workshop
 
 // Everyone's first practice ground is the same.
@@ -73,6 +74,7 @@ pub fn start_dive() {
 // Goes on to the replay, at the moment that mattered most.
 pub fn finish_dive() {
   finished = @current_dive else return
+  record.award(@habitat, finished.stars())
   show_pass(finished.closest_call())
 }
 

@@ -1,4 +1,5 @@
-// The design that the player is working on. Every change to it goes through `adopt`.
+// The design that the player is working on, which the browser keeps between visits.
+import storage
 import extra/undo
 import widgets/toasts
 import ../rules/design { Design, Refusal }
@@ -7,7 +8,8 @@ import ../rules/lessons
 import ../rules/nodes { BlockKind, Percent }
 import ../rules/wiring { NodeId, Socket }
 
-pub var design = lessons.first_design()
+live saved = storage.slot("design", lessons.first_design(), on.outside_change: forget_history())
+pub live design = @saved.value
 var history = undo.History<Design>.new()
 
 // The knob that's being turned. However far it goes, that's one step to undo.
@@ -19,7 +21,7 @@ pub live can_redo = @history.can_redo()
 pub fn adopt(next: Design, turned: Socket? = none) {
   if next == @design { return }
   if turned is none or turned != @turning { @history.record(@design) }
-  @design = next
+  @saved.set(next)
   @turning = turned
 }
 
@@ -66,11 +68,19 @@ pub fn turn_knob(socket: Socket, setting: Percent) {
 pub fn release_knob() { @turning = none }
 
 pub fn step_back() {
+  var earlier = copy @design
+  if @history.undo(edit earlier) { @saved.set(earlier) }
   @turning = none
-  @history.undo(edit @design)
 }
 
 pub fn step_forward() {
+  var later = copy @design
+  if @history.redo(edit later) { @saved.set(later) }
   @turning = none
-  @history.redo(edit @design)
+}
+
+// Otherwise Undo would erase what another tab has just done.
+fn forget_history() {
+  @history.clear()
+  @turning = none
 }

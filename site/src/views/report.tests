@@ -1,12 +1,7 @@
 import test_tabs { BrowserTab, css, wait }
-import ../player { lay_wire, open_game, seabed_color }
+import ../player { dive_to_the_end, go_to, lay_wire, open_game, seabed_color }
 
 with test_tabs
-
-fn dive_to_the_end(tab: BrowserTab) {
-  tab.click("Face the shark")
-  tab.click("Skip")
-}
 
 fn percents(tab: BrowserTab, selector: Str) -> List<Int> {
   tab.texts(css(selector)).filter_map(text => (try text.strip_suffix("%")).to_int())
@@ -30,7 +25,7 @@ test "the clue that's named is the one with the highest meter" {
   set_time_limit(120s)
   tab = open_game()
   tab.click("Show me")
-  tab.click("Ripples")
+  go_to(tab, "Ripples")
   dive_to_the_end(tab)
   strengths = percents(tab, ".strength")
   expect strengths[2] >= 100 and strengths[2] > max(strengths[0], strengths[1])
@@ -45,7 +40,7 @@ test "the clue that's named is the one with the highest meter" {
 test "a good skin survives four passes, earns its stars, and is offered the next habitat" {
   set_time_limit(120s)
   tab = open_game()
-  tab.click("Dunes")
+  go_to(tab, "Dunes")
   tab.click("Show me")
   dive_to_the_end(tab)
   worst = percents(tab, ".pass b").max() else 0
@@ -85,7 +80,7 @@ test "rewiring in the middle of a dive calls it off, and so does leaving the hab
   expect tab.is_visible("The dive was called off, since the design changed.")
   tab.click("Face the shark")
   expect tab.count(css(".outcome")) == 1
-  tab.click("Pebbles")
+  go_to(tab, "Pebbles")
   wait(5s)
   expect tab.count(css(".outcome")) == 0
 }

@@ -1,5 +1,5 @@
 import test_tabs { BrowserTab, css }
-import ../player { is_about, open_game, seabed_color }
+import ../player { dive_to_the_end, go_to, is_about, open_game, seabed_color }
 import ../rules/body { Part }
 import ../rules/silhouette
 
@@ -34,9 +34,8 @@ test "the replay marks the clue that the shark named, on the part that it named"
 
   tab = open_game()
   tab.click(button)
-  tab.click(habitat)
-  tab.click("Face the shark")
-  tab.click("Skip")
+  go_to(tab, habitat)
+  dive_to_the_end(tab)
   tab.click(css(".pass", showing: "Pass 1"))
   expect tab.has_text(css(".finding"), "Strongest clue: {clue}.") and lens_rim(tab) == color
   named = Part.all.filter(part => tab.has_text(css(".finding"), part.title))
@@ -52,8 +51,7 @@ test "for a wrong shade, the lens sets the skin's color beside the ground's" {
   tab = open_game()
   tab.click("Clear")
   tab.type("Red Amount", "100")
-  tab.click("Face the shark")
-  tab.click("Skip")
+  dive_to_the_end(tab)
   (skin, ground) = (seabed_color(tab, 225, 190), seabed_color(tab, 263, 190))
   expect is_about(skin, (203, 55, 65))
 
