@@ -1,7 +1,7 @@
 // Draws the octopus into a picture of the seabed.
 import ./body { Disc, Place, Pose, cell_count, reach, side }
 import ./noise { blend }
-import ./picture { Color, Picture, height, width }
+import ./picture { Color, Picture, height, mix, width }
 import ./tint { Tint }
 
 // Whether a pixel is near enough for the octopus to cover it, in any pose.
@@ -69,17 +69,4 @@ fn with_eyes(color: Color, cell: Int) -> Color {
   if depth <= 0.0 { return color }
   if depth > 1.0 and 0.0 <= y - eye.y <= 1.0 { return 0x1c1410 }
   mix(color, 0xfff0c0, 0.6 * min(depth, 1.0))
-}
-
-fn mix(under: Color, over: Color, share: F64) -> Color {
-  if share == 0.0 { return under }
-  picture.rgb(
-    mix_level(picture.red(under), picture.red(over), share),
-    mix_level(picture.green(under), picture.green(over), share),
-    mix_level(picture.blue(under), picture.blue(over), share),
-  )
-}
-
-fn mix_level(under: u8, over: u8, share: F64) -> u8 {
-  u8((blend(F64(under), F64(over), share) + 0.5).to_int_clamped(0, 255))
 }

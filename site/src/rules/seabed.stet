@@ -4,6 +4,7 @@ import math { pi, tau }
 import random { Rng }
 import ./noise { Noise, blend, ease }
 import ./picture { Picture, height, width }
+import ./scenery
 import ./tint { Tint }
 
 pub const stretch_count = 4
@@ -51,7 +52,9 @@ pub fn generate(habitat: Habitat, seed: Int) -> Picture {
   plan = Plan { stretches: plan_stretches(habitat, edit rng), noise: Noise(seed + 1) }
   var tints = List.filled_by(width * height, i => plan.ground_at(F64(i % width), F64(i / width)))
   scatter_pebbles(plan, edit tints, edit rng)
-  Picture((x, y) => (tints[y * width + x] + plan.grit_at(F64(x), F64(y))).color())
+  var ground = Picture((x, y) => (tints[y * width + x] + plan.grit_at(F64(x), F64(y))).color())
+  scenery.add_clumps(edit ground, stretch_width, plan.noise, edit rng)
+  ground
 }
 
 fn plan_stretches(habitat: Habitat, edit rng: Rng) -> List<Stretch> {
