@@ -38,11 +38,16 @@ fn Relief.new(pose: Pose) -> Relief {
 fn Relief.raise(edit self, disc: Disc) {
   for row in cell_at(disc.y - disc.radius - 1.0)..cell_at(disc.y + disc.radius + 2.0) {
     for column in cell_at(disc.x - disc.radius - 1.0)..cell_at(disc.x + disc.radius + 2.0) {
+      (dx, dy) = (F64(column - reach) - disc.x, F64(row - reach) - disc.y)
+      square_height = disc.radius * disc.radius - dx * dx - dy * dy
+
+      // Most cells are inside a higher disc already, and need no square root.
       cell = row * side + column
-      depth = disc.depth_at(F64(column - reach), F64(row - reach))
-      @cover[cell] = max(@cover[cell], min(depth + 0.5, 1.0))
-      if depth <= 0.0 { continue }
-      @heights[cell] = max(@heights[cell], (depth * (2.0 * disc.radius - depth)).sqrt())
+      if @cover[cell] < 1.0 {
+        @cover[cell] = max(@cover[cell], min(square_height / (2.0 * disc.radius) + 0.5, 1.0))
+      }
+
+      if square_height > @heights[cell] * @heights[cell] { @heights[cell] = square_height.sqrt() }
     }
   }
 }

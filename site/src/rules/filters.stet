@@ -13,10 +13,15 @@ pub type Signal = List<F64>
 const birthmarks = Noise(-8)
 
 pub fn signal_by(level_at: fn(Int, F64, F64) -> F64) -> Signal {
-  List.filled_by(
-    cell_count,
-    cell => level_at(cell, F64(cell % side - reach), F64(cell / side - reach)).clamp(0.0, 1.0),
-  )
+  var signal = even_signal(0.0)
+  for row in 0..side {
+    for column in 0..side {
+      cell = row * side + column
+      signal[cell] = level_at(cell, F64(column - reach), F64(row - reach)).clamp(0.0, 1.0)
+    }
+  }
+
+  signal
 }
 
 pub fn even_signal(level: F64) -> Signal { List.filled(cell_count, level) }

@@ -6,7 +6,7 @@ import ./nodes { Pigment, Sense }
 import ./picture { Picture }
 import ./sensors { Report, Sensor, differ_only_beneath }
 import ./tint { Tint }
-import ./wiring { NodeId, Socket, node_count }
+import ./wiring { NodeId, Socket, most_inputs, node_count }
 
 // The signal at each node, by its id. It's empty where there's no block.
 pub type Skin { pub readonly signals: List<Signal> }
@@ -34,21 +34,25 @@ fn respond(design: Design, report: Report) -> Skin {
 
 fn Skin.output(self, design: Design, report: Report, id: NodeId) -> Signal {
   node = design.node(id) else return []
+  sockets = List.filled_by(most_inputs, input => Socket { node: id, input })
+  knobs = sockets.map(socket => knob_signal(design, socket))
+  a = @input(design.source(sockets[0]), knobs[0])
+  b = @input(design.source(sockets[1]), knobs[1])
+  c = @input(design.source(sockets[2]), knobs[2])
   match node {
     :sense(sense) => reading(report, sense)
-    :pigment(_) => @input(design, Socket { node: id, input: 0 })
-    :block(kind) => filters.apply(
-      kind,
-      @input(design, Socket { node: id, input: 0 }),
-      @input(design, Socket { node: id, input: 1 }),
-      @input(design, Socket { node: id, input: 2 }),
-    )
+    :pigment(_) => copy a
+    :block(kind) => filters.apply(kind, a, b, c)
   }
 }
 
-fn Skin.input(self, design: Design, socket: Socket) -> Signal {
-  if design.source(socket) is some(source) { return @signals[source] }
-  if design.input(socket) is none { return [] }
+fn Skin.input(self, source: NodeId?, knob: [F64]) -> [F64] {
+  if source is some(id) { @signals[id] } else { knob }
+}
+
+// This is empty if the knob isn't in use.
+fn knob_signal(design: Design, socket: Socket) -> Signal {
+  if design.input(socket) is none or design.source(socket) is not none { return [] }
   even_signal(F64(design.knob(socket)) / 100.0)
 }
 
