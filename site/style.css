@@ -34,7 +34,7 @@ button:not(.primary, .ghost, .plain, [role="tab"]) { border-color: var(--line); 
 button:not(.primary, .ghost, .plain, [role="tab"]):enabled:hover { background: var(--line); }
 
 .top { display: flex; flex-wrap: wrap; gap: 0 20px; align-items: center; }
-.top h1 { margin: 0 auto 0 0; font: 400 23px/40px Georgia, "Liberation Serif", serif; letter-spacing: 0; }
+.top h1 { margin: 0; font: 400 23px/40px Georgia, "Liberation Serif", serif; letter-spacing: 0; }
 .top em { color: #ffa86b; }
 .top [role="tablist"] { max-width: 100%; margin: 0; border: 0; box-shadow: none; }
 

@@ -7,6 +7,7 @@ import ./state/keys
 import ./state/record
 import ./state/sea
 import ./views/board { Board }
+import ./views/help { Help }
 import ./views/practice { PracticePanel }
 import ./views/report { DivePanel, ReplayPanel }
 import ./views/stage { Stage }
@@ -17,6 +18,7 @@ view Page() {
   <main class="dark" on.keydown={keys.press(event)}>
     <header class="top">
       <h1>"Wiring an " <em>"Octopus"</em> " Skin"</h1>
+      <Help/>
       <tabs.Tabs
         id="habitats"
         aria-label="Habitats"

@@ -6,7 +6,7 @@ import ./seabed { Habitat }
 import ./wiring { NodeId, Socket }
 
 pub table advice(habitat: Habitat) -> Str {
-  :sand    => "The sand changes color as you go. Wire Redness to Red, and Darkness to Brown."
+  :sand    => "Hide the octopus before the shark comes. The sand changes color as it goes, so wire Redness to Red, and Darkness to Brown."
   :dunes   => "Each sensor colors one wedge of skin, and on a slope the seams show. Blur them away."
   :ripples => "Make Stripes that follow the ground's Slant, and Overlay them on its Darkness."
   :pebbles => "Pebbles run no way in particular. Try Spots, sized by Grain and as deep as Contrast."

@@ -12,10 +12,10 @@ pub table Sense | title: Str   | about: Str {
   streaks       | "Streaks"    | "High if the markings line up, and low if they don't."
 }
 
-pub table Pigment | title: Str | about: Str {
-  yellow          | "Yellow"   | "The top layer of pigment."
-  red             | "Red"      | "The middle layer of pigment."
-  brown           | "Brown"    | "The deepest layer of pigment, and the darkest."
+pub table Pigment | title: Str {
+  yellow          | "Yellow"
+  red             | "Red"
+  brown           | "Brown"
 }
 
 pub table BlockKind | title: Str  | about: Str {

@@ -1,0 +1,66 @@
+// The button and the dialog that explain the game.
+import icons { Icon }
+import widgets/dialog
+import widgets/shortcuts
+import ../rules/nodes { BlockKind, Sense }
+import ../state/keys
+
+pub view Help() {
+  var is_open = false
+
+  <button class="small ghost opener" on.click={@is_open = true}>
+    <Icon name={icons.book_open}/>"How to play"
+  </button>
+  if @is_open {
+    <dialog.Dialog class="help" aria-label="How to play" on.close={@is_open = false}>
+      <div class="heading">
+        <h2>"Hide an octopus by wiring its skin"</h2>
+        <button class="primary" on.click={@is_open = false}>"Close"</button>
+      </div>
+      <div class="guide">
+        <Story/>
+        <Glossary/>
+      </div>
+    </dialog.Dialog>
+  }
+}
+
+view Story() {
+  <div>
+    <h3>"Wire it"</h3>
+    <p>
+      "The octopus senses six patches of ground round it, and nothing of the ground beneath it. "
+      "Run its senses through blocks to its three pigments. Drag between two dots, or click one "
+      "and then the other. An input with no wire has a knob. A wire that would close a loop is refused."
+    </p>
+    <h3>"Face the shark"</h3>
+    <p>
+      "Every dive crosses a new seabed, and the shark passes four times. It gets only the picture. "
+      "It picks the spot that looks most like an octopus, and compares edge, shade and texture "
+      "with the ground around. A clue of 100% makes it strike."
+    </p>
+    <p>"Get across for one star. Keep its suspicion under 80% for two, and under 60% for three."</p>
+    <h3>"Keys"</h3>
+    <shortcuts.Sheet commands={keys.commands}/>
+  </div>
+}
+
+view Glossary() {
+  <div>
+    <h3>"Senses"</h3>
+    <dl class="terms">
+      for sense in Sense.all {
+        <dt>{sense.title}</dt>
+        <dd>{sense.about}</dd>
+      }
+    </dl>
+    <h3>"Blocks"</h3>
+    <p>"A preview is dark where its signal is full, and pale where it's empty."</p>
+    <dl class="terms">
+      for kind in BlockKind.all {
+        <dt>{kind.title}</dt>
+        <dd>{kind.about}</dd>
+      }
+    </dl>
+  </div>
+}
