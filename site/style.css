@@ -55,8 +55,18 @@ button:not(.primary, .ghost, .plain, [role="tab"]):enabled:hover { background: v
 .actions { display: flex; gap: 8px; margin-top: auto; }
 .actions > button { flex: auto; }
 
-.toasts { --toasts-inset: auto auto 1rem 1rem; }
+/* At the bottom, a toast would cover the plugs. */
+.toasts { --toasts-inset: 0.5rem auto auto 1rem; }
 
 @media (max-width: 1000px) {
-  .sea { grid-template-columns: minmax(0, 1fr); }
+  /* This lets the seabed stay in view while the board below it is being wired. */
+  .sea { display: contents; }
+}
+
+@media (max-width: 700px) {
+  main { padding-inline: 8px; }
+  .top { column-gap: 8px; }
+  .top h1 { font-size: 21px; }
+  .top [role="tablist"] { flex: 1 0 100%; gap: 0; justify-content: space-between; }
+  .habitat { font-size: 12px; }
 }

@@ -114,6 +114,12 @@ pub fn release_pointer(event: PointerEvent) {
   let_go()
 }
 
+// A finger that scrolls the board is canceled too, and a wire that was picked up has to outlast
+// that.
+pub fn cancel_pointer(event: PointerEvent) {
+  if @press?.pointer == event.id { let_go() }
+}
+
 fn plug_in(wire: LooseWire, plug: Plug) {
   (from, to) = layout.wire_between(wire.anchor, plug) else return
   workshop.connect(from, to, moved_from: wire.pulled_from)

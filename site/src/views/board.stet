@@ -7,6 +7,9 @@ import ../state/hand
 import ./node { NodeCard }
 
 pub view Board() {
+  <p class="sideways">
+    "The board scrolls sideways. Tap one dot, and then the other, to lay a wire."
+  </p>
   <div class="scroller">
     <div
       class="board"
@@ -20,7 +23,7 @@ pub view Board() {
         hand.release_pointer(event)
         if event.target_is_self { hand.let_go() }
       }
-      on.pointercancel={hand.let_go()}
+      on.pointercancel={hand.cancel_pointer(event)}
     >
       <svg width={board_width} height={board_height}>
         for to, from in hand.shown.wiring.wires key to {

@@ -121,3 +121,16 @@ test "a block follows the pointer, and its move is one step to undo" {
   tab.click("Undo")
   expect tab.bounding_box(card) == start and tab.is_disabled("Undo")
 }
+
+test "on a phone, a wire is picked up, carried across the scrolling board, and put down" {
+  set_time_limit(120s)
+  tab = open_game()
+  tab.resize(390, 1200)
+  expect not tab.overflows_horizontally(css("html"))
+  tab.tap("From Redness")
+  tab.finger_down(css(".board"), 340.0, 200.0)
+  tab.finger_move(css(".board"), 200.0, 200.0)
+  tab.finger_up()
+  tab.tap("To Red Amount")
+  expect inputs_of(tab, "Red") == ["Amount Redness"]
+}

@@ -25,6 +25,10 @@ canvas { display: block; width: 100%; height: auto; border-radius: 12px; cursor:
   pointer-events: none;
 }
 
+@media (max-width: 1000px) and (min-height: 600px) {
+  .stage { position: sticky; z-index: 3; top: 0; background: var(--deep); border-radius: 12px 12px 0 0; }
+}
+
 @media (max-width: 700px) {
   .caption { position: static; background: none; color: var(--muted-foreground); }
 }

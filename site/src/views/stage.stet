@@ -33,9 +33,7 @@ pub view Stage() {
       on.keydown.down.prevent={sea.nudge(0, key_step)}
     ></canvas>
     if sea.current_dive is none {
-      <p class="caption">
-        "Practice ground. Click to send the octopus. It senses only the six squares."
-      </p>
+      <p class="caption">"Click to move the octopus. It senses only the six squares."</p>
     }
   </div>
 }
