@@ -22,7 +22,9 @@ var press: Press? = none
 var ignores_click = false
 
 pub live loose_wire: LooseWire? = if @held is some(:wire(wire)) { wire } else { none }
-pub live landing = landing_of(@loose_wire)
+
+// Only a dragged wire jumps to a plug. One that was picked up by a click needs a click on the plug.
+pub live landing: Plug? = if @press is none { none } else { landing_of(@loose_wire) }
 
 // The design as it looks with what's being held.
 pub live shown = with_held(workshop.design, @held)
@@ -103,8 +105,12 @@ fn pixels(length: F64) -> Int { length.round().to_int_clamped(-10_000, 10_000) }
 pub fn release_pointer(event: PointerEvent) {
   pressed = @press else return
   if pressed.pointer != event.id { return }
-  @press = none
-  if not pressed.is_drag { return }
+  if not pressed.is_drag {
+    // It's a click, which may yet put down a wire that's being held.
+    @press = none
+    return
+  }
+
   if @loose_wire is some(wire) and @landing is some(plug) {
     plug_in(wire, plug)
   } else {

@@ -7,6 +7,9 @@ import ../state/hand
 import ./node { NodeCard }
 
 pub view Board() {
+  // The node under the pointer. Its wires stand out from the rest.
+  var traced: NodeId? = none
+
   <p class="sideways">
     "The board scrolls sideways. Tap one dot, and then the other, to lay a wire."
   </p>
@@ -27,7 +30,9 @@ pub view Board() {
     >
       <svg width={board_width} height={board_height}>
         for to, from in hand.shown.wiring.wires key to {
-          <Wire design={hand.shown} from={from} to={to}/>
+          <g class.traced={@traced == from or @traced == to.node}>
+            <Wire design={hand.shown} from={from} to={to}/>
+          </g>
         }
       </svg>
       if hand.shown.blocks.size < 2 {
@@ -35,7 +40,14 @@ pub view Board() {
           "Drag from one dot to another to lay a wire. Click a wire's right end to unplug it."
         </p>
       }
-      for id in 0..node_count { <NodeCard design={hand.shown} id={id}/> }
+      for id in 0..node_count {
+        <NodeCard
+          design={hand.shown}
+          id={id}
+          on.pointerenter={@traced = id}
+          on.pointerleave={@traced = none}
+        />
+      }
       <svg class="loose" width={board_width} height={board_height}><HeldWire/></svg>
     </div>
   </div>

@@ -134,3 +134,13 @@ test "on a phone, a wire is picked up, carried across the scrolling board, and p
   tab.tap("To Red Amount")
   expect inputs_of(tab, "Red") == ["Amount Redness"]
 }
+
+test "pointing at a node picks out its wires" {
+  set_time_limit(120s)
+  tab = open_game()
+  lay_wire(tab, "Grain", "Stripes Size")
+  tab.hover(css(".node[aria-label=Stripes]"))
+  expect tab.count(css(".traced .cable")) == 2 and tab.count(css(".cable")) == 3
+  tab.hover("Undo")
+  expect tab.count(css(".traced .cable")) == 0
+}

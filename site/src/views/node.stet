@@ -12,7 +12,7 @@ import ../state/sea
 import ../state/workshop
 import ./plug { PlugButton }
 
-pub view NodeCard(design: Design, id: NodeId) {
+pub view NodeCard(design: Design, id: NodeId, ...div) {
   node = design.node(id) else return
   area = layout.area_of(design, id) else return
   title = design.title(id)
@@ -27,6 +27,7 @@ pub view NodeCard(design: Design, id: NodeId) {
     style.top="{area.y}px"
     style.width="{area.width}px"
     style.height="{area.height}px"
+    ...
   >
     <Preview node={node} id={id} label="Signal of {title}"/>
     if node is :sense(sense) {
