@@ -94,3 +94,8 @@ test "the help explains every sense and block, and Escape closes it" {
   tab.press("escape")
   expect tab.count(role(:dialog)) == 0
 }
+
+test "random clicks, keys and reloads don't break the page" {
+  set_time_limit(240s)
+  open_game().run_random_steps(80)
+}

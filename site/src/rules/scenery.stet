@@ -16,7 +16,7 @@ pub fn add_clumps(edit ground: Picture, spacing: Int, noise: Noise, edit rng: Rn
   for x in 0..=width by spacing {
     for (edge, inward) in [(0.0, 1.0), (F64(height), -1.0)] {
       // The further out of the picture a clump is, the more room it has to stray sideways.
-      retreat = between(edit rng, 0.0, 30.0)
+      retreat = between(edit rng, 0.0, 20.0)
       stray = 0.35 * between(edit rng, -retreat, retreat)
       Clump { x: F64(x) + stray, y: edge - inward * retreat, inward, noise }.draw(
         edit ground,

@@ -11,7 +11,7 @@ import ./record
 import ./workshop
 
 // Everyone's first practice ground is the same.
-const first_seed = 3
+const first_seed = 8
 
 // A dive is worked out in full when it starts. It's then played once, and can be replayed.
 pub type Phase = diving | replay_paused | replay_playing

@@ -32,6 +32,12 @@ test "the clue that's named is the one with the highest meter" {
   expect percents(tab, ".pass b") == [strengths[2]]
   expect tab.has_text(css(".finding"), "Strongest clue: texture. The ground is more boldly marked")
 
+  // The mark at 100% is two thirds of the way along a bar.
+  for i, clue in ["edge", "shade", "texture"] {
+    bar = tab.attribute(css(".clue-{clue} .track > div"), "style")
+    expect bar == "width: {min(strengths[i] * 2 / 3, 100)}%;"
+  }
+
   // Practice takes up at the same spot, so its meters agree with the shark.
   tab.click("Practice here")
   expect tab.is_visible("Face the shark") and percents(tab, ".strength") == strengths
@@ -83,4 +89,17 @@ test "rewiring in the middle of a dive calls it off, and so does leaving the hab
   go_to(tab, "Pebbles")
   wait(5s)
   expect tab.count(css(".outcome")) == 0
+}
+
+test "a pass at which the shark looked elsewhere says so, and still names its clue" {
+  set_time_limit(120s)
+  tab = open_game()
+  go_to(tab, "The reef")
+  tab.click("Show me")
+  dive_to_the_end(tab)
+  expect tab.has_text(css(".outcome"), "Safely across") and tab.is_visible("Dive again")
+  missed = tab.texts(css(".pass b")).find("Unseen") else panic("the shark found it every time")
+  tab.click(css(".pass", showing: "Pass {missed + 1}"))
+  expect tab.has_text(css(".finding"), "the wrong spot, where its strongest clue was")
+  expect tab.count(css(".meter")) == 0
 }

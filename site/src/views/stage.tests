@@ -1,6 +1,7 @@
 import test_tabs { BrowserTab, css }
 import ../player { dive_to_the_end, go_to, is_about, open_game, seabed_color }
 import ../rules/body { Part }
+import ../rules/clues { Clue }
 import ../rules/silhouette
 
 with test_tabs
@@ -24,20 +25,37 @@ fn marked_parts(tab: BrowserTab, color: (Int, Int, Int)) -> List<Part> {
   })
 }
 
+fn wire_with_fault(tab: BrowserTab, fault: Clue) {
+  match fault {
+    :edge => {
+      // Deep stripes of the right shade, which stop short against smooth ground.
+      go_to(tab, "Ripples")
+      tab.click("Show me")
+      tab.click("To Overlay Depth")
+      tab.click("To Stripes Size")
+      go_to(tab, "Dunes")
+    }
+    :shade => tab.click("Clear")
+    :texture => {
+      tab.click("Show me")
+      go_to(tab, "Ripples")
+    }
+  }
+}
+
 test "the replay marks the clue that the shark named, on the part that it named" {
   set_time_limit(120s)
-  (button, habitat, clue, color) = each(
-    ("Show me", "Dunes", "edge", (0x5e, 0xe6, 0xff)),
-    ("Clear", "Sand flats", "shade", (0xff, 0xd1, 0x66)),
-    ("Show me", "Ripples", "texture", (0xf9, 0x9b, 0xff)),
+  (clue, color) = each(
+    (Clue.edge, (0x5e, 0xe6, 0xff)),
+    (Clue.shade, (0xff, 0xd1, 0x66)),
+    (Clue.texture, (0xf9, 0x9b, 0xff)),
   )
 
   tab = open_game()
-  tab.click(button)
-  go_to(tab, habitat)
+  wire_with_fault(tab, clue)
   dive_to_the_end(tab)
   tab.click(css(".pass", showing: "Pass 1"))
-  expect tab.has_text(css(".finding"), "Strongest clue: {clue}.") and lens_rim(tab) == color
+  expect tab.has_text(css(".finding"), "Strongest clue: {clue.name}.") and lens_rim(tab) == color
   named = Part.all.filter(part => tab.has_text(css(".finding"), part.title))
   expect named.size == 1 and marked_parts(tab, color) == named
 
