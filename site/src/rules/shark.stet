@@ -42,7 +42,13 @@ pub fn Verdict.is_strike(self) -> Bool {
   @strongest.strength >= striking_strength
 }
 
-pub fn Verdict.strength_of(self, clue: Clue) -> Size { strength_in(@evidence, clue) }
+pub fn Verdict.strength_of(self, clue: Clue) -> Size {
+  // No meter stands higher than that of the clue that's named.
+  claim result <= @strongest.strength
+  claim if clue == @strongest.sign.clue { result == @strongest.strength }
+
+  strength_in(@evidence, clue)
+}
 
 fn strength_in(evidence: [Finding], clue: Clue) -> Size {
   strengths = evidence.filter(it => it.sign.clue == clue).map(it => it.strength)

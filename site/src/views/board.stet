@@ -44,8 +44,8 @@ pub view Board() {
         <NodeCard
           design={hand.shown}
           id={id}
-          on.pointerenter={@traced = id}
-          on.pointerleave={@traced = none}
+          on.pointerover={@traced = id}
+          on.pointerout={@traced = none}
         />
       }
       <svg class="loose" width={board_width} height={board_height}><HeldWire/></svg>
