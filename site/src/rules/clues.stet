@@ -53,7 +53,8 @@ fn findings_on(scene: Picture, place: Place, part: Part) -> List<Finding> {
   measures.map(((sign, ratio)) => Finding { sign, part, strength: strength_of(ratio) })
 }
 
-// Each comparison gives a ratio, in which 1 is just enough for the shark to strike.
+// Each comparison gives a ratio, in which 1 is just enough for the shark to strike. The tolerances
+// were found by trial, so that each habitat needs its lesson. lessons.tests holds them to that.
 fn strength_of(ratio: F64) -> Size { (100.0 * ratio).round().to_int_clamped(0, 99_999) }
 
 pub fn survey_of(scene: Picture, place: Place, points: [Point]) -> Survey {

@@ -18,27 +18,21 @@ pub fn add_clumps(edit ground: Picture, spacing: Int, noise: Noise, edit rng: Rn
       // The further out of the picture a clump is, the more room it has to stray sideways.
       retreat = between(edit rng, 0.0, 20.0)
       stray = 0.35 * between(edit rng, -retreat, retreat)
-      Clump { x: F64(x) + stray, y: edge - inward * retreat, inward, noise }.draw(
-        edit ground,
-        edit rng,
-      )
+      clump = Clump { x: F64(x) + stray, y: edge - inward * retreat, inward, noise }
+      clump.draw(edit ground, edit rng)
     }
   }
 }
 
+// For each small rock: how far it may stray sideways, how far in it lies, and its largest radius.
+const small_rocks = [(4.0, 68.0, 7.0), (12.0, 42.0, 13.0), (70.0, 0.0, 15.0), (50.0, 2.0, 13.0)]
+
 fn Clump.draw(self, edit ground: Picture, edit rng: Rng) {
-  for (spread, depth, radius) in [
-    (4.0, 68.0, 7.0), (12.0, 42.0, 13.0), (70.0, 0.0, 15.0), (50.0, 2.0, 13.0),
-  ] {
+  for (spread, depth, largest) in small_rocks {
     if rng.chance(0.3) { continue }
     x = @x + between(edit rng, -spread, spread)
-    @draw_rock(
-      edit ground,
-      x,
-      depth,
-      radius * between(edit rng, 0.7, 1.0),
-      pick(edit rng, rock_colors),
-    )
+    radius = largest * between(edit rng, 0.7, 1.0)
+    @draw_rock(edit ground, x, depth, radius, pick(edit rng, rock_colors))
   }
 
   for _ in 0..3 * rng.below(4) { @draw_weed(edit ground, edit rng) }
