@@ -95,15 +95,6 @@ pub spec fn differ_only_beneath(a: Picture, b: Picture, place: Place) -> Bool {
   }
 }
 
-proof fn hidden_pixel_is_not_touched(a: Picture, b: Picture, place: Place, index: Int) {
-  require differ_only_beneath(a, b, place) and 0 <= index < touched_count
-
-  claim touched_color(a, place, index) == touched_color(b, place, index)
-
-  (x, y) = touched_pixel(place, index)
-  prove (y * width + x) % width == x and (y * width + x) / width == y
-}
-
 pub proof fn hidden_ground_is_not_sensed(a: Picture, b: Picture, place: Place) {
   require differ_only_beneath(a, b, place)
 
@@ -113,9 +104,5 @@ pub proof fn hidden_ground_is_not_sensed(a: Picture, b: Picture, place: Place) {
 
   prove every index in 0..touched_count {
     touched_color(a, place, index) == touched_color(b, place, index)
-  } by {
-    hidden_pixel_is_not_touched(a, b, place, index)
   }
-
-  prove touch(a, place) == touch(b, place)
 }

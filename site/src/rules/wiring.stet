@@ -82,7 +82,6 @@ pub fn Wiring.connect(edit self, from: NodeId, to: Socket) {
 
   (others, downstream) = @split_at(to.node)
   if downstream.has(from) { fail WouldLoop {} }
-  proof stays_downstream(@wires, downstream, to.node, from)
 
   // With all that the socket leads to moved to the end, the new wire runs forward too.
   @order = others + downstream

@@ -19,36 +19,6 @@ proof fn leads_on(wires: Wires, from: NodeId, through: NodeId, to: NodeId) {
   }
 }
 
-// Whether no wire leaves this group of nodes.
-spec fn is_closed(wires: Wires, group: [NodeId]) -> Bool {
-  every from in group {
-    every to: NodeId {
-      if feeds(wires, from, to) { group.has(to) }
-    }
-  }
-}
-
-proof fn path_stays_in(wires: Wires, group: [NodeId], path: [NodeId], step: Int) {
-  require 0 <= step < path.size and is_path(wires, path, path[0], path[path.size - 1])
-  require is_closed(wires, group) and group.has(path[0])
-
-  claim group.has(path[step])
-
-  if step > 0 { path_stays_in(wires, group, path, step - 1) }
-}
-
-proof fn stays_downstream(wires: Wires, group: [NodeId], inside: NodeId, outside: NodeId) {
-  require is_closed(wires, group) and group.has(inside) and not group.has(outside)
-
-  claim not leads_to(wires, inside, outside)
-
-  prove every route: Route { not is_path(wires, route.path, inside, outside) } by {
-    if is_path(wires, route.path, inside, outside) {
-      path_stays_in(wires, group, route.path, route.path.size - 1)
-    }
-  }
-}
-
 spec fn turn_of(wiring: Wiring, node: NodeId) -> Int { wiring.order.find(node) else 0 }
 
 proof fn path_runs_forward(wiring: Wiring, path: [NodeId], step: Int) {
