@@ -76,3 +76,28 @@ test "for a wrong shade, the lens sets the skin's color beside the ground's" {
   // One pixel of sand differs from the mean by its grit.
   expect (ground.1 - seabed_color(tab, 96, resting_y(tab) + 64).1).abs() < 12
 }
+
+test "the replay's spotlight moves to the pass that's picked" {
+  set_time_limit(120s)
+  tab = open_game()
+  go_to(tab, "Dunes")
+  tab.click("Show me")
+  dive_to_the_end(tab)
+  tab.type("Replay", "9650")
+  (first, third) = (seabed_color(tab, 96, 128), seabed_color(tab, 480, 128))
+  tab.click(css(".pass", showing: "Pass 3"))
+  expect seabed_color(tab, 96, 128).0 < first.0 / 2
+  expect seabed_color(tab, 480, 128).0 > third.0 / 2
+}
+
+test "the six squares are drawn round the patches that are sensed" {
+  set_time_limit(120s)
+  tab = open_game()
+  scale = tab.bounding_box("The seabed").width / 768.0
+
+  // The octopus is at (288, 128), and these are the patches' top left corners.
+  for (x, y) in [(349, 114), (322, 180), (226, 180), (199, 114), (226, 48), (322, 48)] {
+    mark = tab.color_at("The seabed", (F64(x) + 2.0) * scale, (F64(y) + 0.2) * scale)
+    expect (mark.r, mark.g, mark.b) == (0xe6, 0xff, 0xfb)
+  }
+}
