@@ -1,5 +1,8 @@
+import ./clues { Clue }
 import ./design { pigment_socket, sense_id }
 import ./grounds { flat, middle }
+import ./lessons { worked_example }
+import ./seabed { Habitat }
 import ./tint { Tint }
 
 expect [0, 59, 60, 79, 80, 99, 100].map(n => stars_for(n)) == [3, 3, 2, 2, 1, 1, 0]
@@ -38,4 +41,48 @@ test "the octopus only rests where the shark looks" (seed: u32) {
   place = resting_place(seed, each(0..stretch_count))
   expect (place.x - body.left) % shark.search_step == 0
   expect (place.y - body.top) % shark.search_step == 0
+}
+
+// A worked example's dive, and what practice finds at each of its four resting places.
+fn try_example(example: Habitat, habitat: Habitat, seed: Int) -> (Dive, List<Verdict>) {
+  (design, ground) = (worked_example(example), seabed.generate(habitat, seed))
+  practice = List.filled_by(stretch_count, stretch => {
+    place = resting_place(seed, stretch)
+    shark.inspect(scene_of(ground, Skin(design, ground, place), place, body.at_rest), place)
+  })
+
+  (Dive(design, ground, seed), practice)
+}
+
+test "a look just beside a well hidden octopus costs it nothing" {
+  set_time_limit(120s)
+
+  // At the pass whose index is `missed`, the shark finds a clue of strength `stray` one step away.
+  (habitat, seed, practiced, missed, stray, stars) = each(
+    (Habitat.sand, 4, [19, 29, 46, 20], 1, 162, 3),
+    (Habitat.sand, 124, [30, 34, 24, 16], 3, 162, 3),
+    (Habitat.ripples, 127, [61, 45, 48, 31], 1, 134, 2),
+    (Habitat.ripples, 4, [51, 32, 49, 54], 2, 92, 3),
+    (Habitat.reef, 164, [38, 26, 57, 54], 1, 77, 3),
+  )
+
+  (dive, practice) = try_example(habitat, habitat, seed)
+  expect practice.map(verdict => verdict.strongest.strength) == practiced
+  expect dive.stars() == stars
+  expect not dive.passes[missed].is_found()
+  expect dive.passes[missed].verdict.strongest.strength == stray
+}
+
+test "a poor skin is spotted for just what practice shows" {
+  set_time_limit(120s)
+  (habitat, seed, last, meters, sentence) = each(
+    (Habitat.sand, 1, 1, [104, 114, 38], "The ground is paler than the right arms."),
+    (Habitat.ripples, 4, 0, [20, 21, 187], "The ground is more boldly marked than the front arms."),
+  )
+
+  (dive, practice) = try_example(:sand, habitat, seed)
+  expect dive.stars() == 0 and dive.passes.size == last + 1
+  verdict = dive.passes[last].verdict
+  expect Clue.all.map(clue => verdict.strength_of(clue)) == meters
+  expect verdict.strongest.sentence() == sentence and verdict == practice[last]
 }

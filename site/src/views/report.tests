@@ -103,3 +103,20 @@ test "a pass at which the shark looked elsewhere says so, and still names its cl
   expect tab.has_text(css(".finding"), "the wrong spot, where its strongest clue was")
   expect tab.count(css(".meter")) == 0
 }
+
+test "a look just beside the octopus reads Unseen, and costs no star" {
+  set_time_limit(120s)
+  tab = open_game()
+  tab.click("Show me")
+
+  // On the fourteenth seabed, the shark's last look is one step off.
+  for _ in 0..13 { tab.click("New ground") }
+  dive_to_the_end(tab)
+  expect tab.texts(css(".pass b")) == ["52%", "26%", "72%", "Unseen"]
+  expect tab.texts(css(".outcome")) == ["Safely across ★★☆"]
+  tab.click(css(".pass", showing: "Pass 4"))
+  expect tab.has_text(css(".finding"), "wrong spot, where its strongest clue was texture, at 161%.")
+  expect tab.count(css(".meter")) == 0
+  tab.click("Practice here")
+  expect percents(tab, ".strength") == [21, 24, 13]
+}
