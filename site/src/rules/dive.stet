@@ -15,6 +15,15 @@ pub fn scene_of(ground: Picture, skin: Skin, place: Place, pose: Pose) -> Pictur
   scene
 }
 
+fn resting_scene(design: Design, ground: Picture, place: Place) -> Picture {
+  scene_of(ground, Skin(design, ground, place), place, body.at_rest)
+}
+
+// What practice shows, which is what the shark would say if it looked right at the octopus.
+pub fn practice_at(design: Design, ground: Picture, place: Place) -> Verdict {
+  shark.inspect(resting_scene(design, ground, place), place)
+}
+
 // `place` is where the octopus really lay, which the shark was never told.
 pub data Pass { place: Place, verdict: Verdict }
 
@@ -31,6 +40,10 @@ pub fn Pass.is_spotted(self) -> Bool { @is_found() and @verdict.is_strike() }
 
 // What the shark thinks of some rock isn't held against the octopus.
 pub fn Pass.suspicion(self) -> Size {
+  // A look right at the octopus counts in full, and a pass that reads "Unseen" costs nothing.
+  claim if @verdict.place == @place { result == @verdict.strongest.strength }
+  claim @is_found() or (result == 0 and not @is_spotted())
+
   if @is_found() { @verdict.strongest.strength } else { 0 }
 }
 
@@ -41,6 +54,27 @@ pub type Dive { pub readonly passes: List<Pass> }
   claim @passes.size == stretch_count or @passes[@passes.size - 1].is_spotted()
 
 pub fn Dive.new(design: Design, ground: Picture, seed: Int) -> Dive {
+  // A dive never holds more against the octopus than practice shows at the same place.
+  claim every pass in result.passes {
+    if practice_at(design, ground, pass.place) returns practice {
+      pass.suspicion() <= practice.strongest.strength
+    }
+  }
+
+  // A pass that counts has just the meters, clue, part and place that practice shows.
+  claim every pass in result.passes {
+    if practice_at(design, ground, pass.place) returns practice {
+      if pass.is_found() { pass.verdict == practice }
+    }
+  }
+
+  // Whether or not a pass counts, its verdict is what the shark made of the picture alone.
+  claim every pass in result.passes {
+    if resting_scene(design, ground, pass.place) returns scene {
+      if shark.look(scene) returns verdict { pass.verdict == verdict }
+    }
+  }
+
   var passes = List<Pass>()
   for stretch in 0..stretch_count {
     pass = shark_pass(design, ground, resting_place(seed, stretch))
@@ -52,8 +86,7 @@ pub fn Dive.new(design: Design, ground: Picture, seed: Int) -> Dive {
 }
 
 fn shark_pass(design: Design, ground: Picture, place: Place) -> Pass {
-  scene = scene_of(ground, Skin(design, ground, place), place, body.at_rest)
-  Pass { place, verdict: shark.look(scene) }
+  Pass { place, verdict: shark.look(resting_scene(design, ground, place)) }
 }
 
 // This is always one of the places that the shark tries, so the octopus can't hide between them.

@@ -46,12 +46,8 @@ test "the octopus only rests where the shark looks" (seed: u32) {
 // A worked example's dive, and what practice finds at each of its four resting places.
 fn try_example(example: Habitat, habitat: Habitat, seed: Int) -> (Dive, List<Verdict>) {
   (design, ground) = (worked_example(example), seabed.generate(habitat, seed))
-  practice = List.filled_by(stretch_count, stretch => {
-    place = resting_place(seed, stretch)
-    shark.inspect(scene_of(ground, Skin(design, ground, place), place, body.at_rest), place)
-  })
-
-  (Dive(design, ground, seed), practice)
+  places = List.filled_by(stretch_count, stretch => resting_place(seed, stretch))
+  (Dive(design, ground, seed), places.map(place => practice_at(design, ground, place)))
 }
 
 test "a look just beside a well hidden octopus costs it nothing" {

@@ -2,7 +2,7 @@
 import widgets/toasts
 import ../rules/body { Place }
 import ../rules/crawl { Crawler }
-import ../rules/dive { Dive, scene_of }
+import ../rules/dive { Dive, practice_at, scene_of }
 import ../rules/playback { Frame, frame_at, length_of, look_time }
 import ../rules/seabed { Habitat }
 import ../rules/shark
@@ -40,10 +40,7 @@ pub live skin_sources = (workshop.design, @habitat, @seed, @place)
 pub live forecast = if @is_settled {
   shark.inspect(@scene, @goal)
 } else {
-  shark.inspect(
-    scene_of(@ground, Skin(workshop.design, @ground, @goal), @goal, body.at_rest),
-    @goal,
-  )
+  practice_at(workshop.design, @ground, @goal)
 }
 
 live goal = @crawler.goal
