@@ -16,10 +16,15 @@ It's written in Stet, whose pages are experimental. It has only been tried in Ch
 - **Practice.** Click the seabed, or use the arrow keys, to move the octopus. The meters say what
   the shark would think if it looked right at the place where the octopus comes to rest.
 - **Face the shark.** It passes four times, and strikes at a clue of 100%. Getting across earns one
-  star, staying under 80% two, and under 60% three. A pass at which the shark looks at the wrong
-  spot isn't held against you.
-- **Replay.** The replay marks the edge, shade or texture that the shark named. **Practice here**
-  keeps that seabed. Any change to the design closes the replay, or calls off a dive.
+  star, staying under 80% two, and under 60% three.
+- **When a pass counts.** A pass counts exactly when the spot that the shark chose is the very place
+  where the octopus lies. Its three meters, its clue and its part are then those that practice finds
+  there. Any other pass reads "Unseen", costs no star, and gives the shark's strongest clue at the
+  spot it chose. The shark tries spots 8 pixels apart, and in a dive the octopus always rests on one.
+  The next spot along is a miss, even though it overlaps the octopus and the shark may bite there.
+- **Replay.** On a pass that counts, the replay marks the edge, shade or texture that the shark
+  named. **Practice here** keeps that seabed. Any change to the design closes the replay, or calls
+  off a dive.
 
 Each of the six habitats needs one more idea than the last, and all are open from the start. One
 design serves them all. The browser keeps it, and your best stars.
@@ -36,8 +41,17 @@ design serves them all. The browser keeps it, and your best stars.
 - `shark.look` is a pure function whose only argument is a grid of colors. It knows the shape of a
   resting octopus, but isn't told where one is, so it can be fooled by a rock or a decoy.
 - Proved: the clue that it names is one that it found at the spot it chose, and it found none
-  stronger there. It strikes exactly when one of those clues reaches 100%.
+  stronger there. It strikes exactly when one of those clues reaches 100%. Every pass of a dive
+  keeps the verdict that the shark gave from the picture, whether or not it counts.
 - Only tested: how it chooses the spot, and how it measures edge, shade and texture.
+
+**A dive never holds more against the octopus than practice shows at the same place.**
+- Proved, for every design and seabed: no pass is scored higher than practice's strongest clue at
+  that resting place. A pass that counts has exactly practice's verdict, with its clues, its part and
+  its place. A look right at the octopus counts in full, and a pass that doesn't count scores zero
+  and never ends the dive early.
+- Only tested: that the two panels show those verdicts, that the replay's marks lie on the named
+  part, and that the shark finds a poor skin. It can overlook one on a pass.
 
 **A wire that would close a loop is refused, leaving the design unchanged.**
 - Proved: no design has a loop. A wire from an output to an input is refused exactly when it would

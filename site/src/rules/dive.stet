@@ -27,14 +27,9 @@ pub fn practice_at(design: Design, ground: Picture, place: Place) -> Verdict {
 // `place` is where the octopus really lay, which the shark was never told.
 pub data Pass { place: Place, verdict: Verdict }
 
-// The shark has found the octopus if it looks within this many pixels of its middle. Any further
-// off, and its clues would be about the ground.
-const near_miss = 12
-
-pub fn Pass.is_found(self) -> Bool {
-  (dx, dy) = (@verdict.place.x - @place.x, @verdict.place.y - @place.y)
-  dx * dx + dy * dy <= near_miss * near_miss
-}
+// The shark has found the octopus only if it chose the very place. Even one step off, it takes
+// ground for skin and the real outline for markings, so its clues aren't about the skin.
+pub fn Pass.is_found(self) -> Bool { @verdict.place == @place }
 
 pub fn Pass.is_spotted(self) -> Bool { @is_found() and @verdict.is_strike() }
 
