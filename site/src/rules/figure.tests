@@ -23,3 +23,22 @@ test "a resting octopus has one shape, whatever its last stride was" {
   expect red_octopus(Pose { stride: 2.0 }) == red_octopus(body.at_rest)
   expect red_octopus(Pose { lift: 1.0 }) != red_octopus(body.at_rest)
 }
+
+test "no ground shows through the body, except on its soft rim" {
+  pose = each(body.at_rest, Pose { lift: 0.5, stride: 1.0 }, Pose { lift: 1.0, stride: 4.0 })
+  skin = List.filled(cell_count, Tint { yellow: 0.3, brown: each(0.0, 0.5, 1.0) })
+  var on_black = Picture((_, _) => 0x000000), on_white = Picture((_, _) => 0xffffff)
+  draw(edit on_black, skin, place, pose)
+  draw(edit on_white, skin, place, pose)
+  discs = body.discs(pose)
+  var covered = 0
+  for y in -reach..reach {
+    for x in -reach..reach {
+      if not discs.any(disc => disc.depth_at(F64(x), F64(y)) >= 1.0) { continue }
+      expect on_black.at(place.x + x, place.y + y) == on_white.at(place.x + x, place.y + y)
+      covered += 1
+    }
+  }
+
+  expect covered > 4000
+}

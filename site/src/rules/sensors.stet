@@ -89,6 +89,38 @@ fn survey_patch(patch: [Color]) -> Survey {
   surveyed
 }
 
+// Whether the six squares round one place in `a` look just like those round another in `b`. It says
+// nothing of the ground beneath, between or beyond them.
+pub spec fn patches_match(a: Picture, in_a: Place, b: Picture, in_b: Place) -> Bool {
+  every sensor: Sensor {
+    every y in sensor.y - 14..sensor.y + 14 {
+      every x in sensor.x - 14..sensor.x + 14 { pixels_match(a, in_a, b, in_b, x, y) }
+    }
+  }
+}
+
+spec fn pixels_match(a: Picture, in_a: Place, b: Picture, in_b: Place, x: Int, y: Int) -> Bool {
+  opaque
+
+  a.pixels.get((in_a.y + y) * width + in_a.x + x) == b.pixels.get((in_b.y + y) * width + in_b.x + x)
+}
+
+pub proof fn only_patches_are_sensed(a: Picture, in_a: Place, b: Picture, in_b: Place) {
+  require patches_match(a, in_a, b, in_b)
+
+  claim if sense(a, in_a) returns first {
+    if sense(b, in_b) returns second { identical(first, second) }
+  }
+
+  prove every index in 0..touched_count {
+    touched_color(a, in_a, index) == touched_color(b, in_b, index)
+  } by {
+    sensor = Sensor.all[index / patch_size]
+    (x, y) = (sensor.x + index % patch_side - 14, sensor.y + index / patch_side % patch_side - 14)
+    prove pixels_match(a, in_a, b, in_b, x, y)
+  }
+}
+
 pub spec fn differ_only_beneath(a: Picture, b: Picture, place: Place) -> Bool {
   every i in 0..width * height {
     may_hide(place, i % width, i / width) or a.pixels[i] == b.pixels[i]

@@ -4,7 +4,7 @@ import ./design { Design, pigment_id }
 import ./filters { Signal, even_signal, signal_by }
 import ./nodes { Pigment, Sense }
 import ./picture { Picture }
-import ./sensors { Report, Sensor, differ_only_beneath }
+import ./sensors { Report, Sensor, differ_only_beneath, patches_match }
 import ./tint { Tint }
 import ./wiring { NodeId, Socket, most_inputs, node_count }
 
@@ -14,6 +14,17 @@ pub type Skin { pub readonly signals: List<Signal> }
 // The skin that an octopus shows at a place. Other modules have no other way to make one.
 pub fn Skin.new(design: Design, ground: Picture, place: Place) -> Skin {
   respond(design, sensors.sense(ground, place))
+}
+
+// No other ground counts, and nor does where the octopus is.
+pub proof fn only_patches_show(design: Design, a: Picture, in_a: Place, b: Picture, in_b: Place) {
+  require patches_match(a, in_a, b, in_b)
+
+  claim if Skin(design, a, in_a) returns first {
+    if Skin(design, b, in_b) returns second { identical(first, second) }
+  }
+
+  sensors.only_patches_are_sensed(a, in_a, b, in_b)
 }
 
 pub proof fn hidden_ground_never_shows(design: Design, a: Picture, b: Picture, place: Place) {

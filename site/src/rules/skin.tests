@@ -41,3 +41,28 @@ test "paint beneath the octopus changes no signal, but one pixel of it in a patc
   beside.set(middle.x + 75, middle.y, 0xff00ff)
   expect Skin(Design(), beside, middle) != Skin(Design(), ground, middle)
 }
+
+// The top left corners of the 28 by 28 patches round `middle`.
+const patch_corners = [(445, 114), (418, 180), (322, 180), (295, 114), (322, 48), (418, 48)]
+
+test "paint on everything but the six patches changes no signal" {
+  ground = waves(12.0, 40.0)
+  painted = Picture((x, y) => {
+    is_sensed = patch_corners.any(((left, top)) => left <= x < left + 28 and top <= y < top + 28)
+    if is_sensed { ground.at(x, y) } else { 0xff00ff }
+  })
+
+  expect Skin(Design(), painted, middle) == Skin(Design(), ground, middle)
+}
+
+test "every patch is sensed right out to each of its sides" {
+  ground = waves(12.0, 40.0)
+  unpainted = Skin(Design(), ground, middle)
+  for (left, top) in patch_corners {
+    for (x, y) in [(0, 14), (27, 14), (14, 0), (14, 27)] {
+      var painted = copy ground
+      painted.set(left + x, top + y, 0xff00ff)
+      expect Skin(Design(), painted, middle) != unpainted
+    }
+  }
+}
