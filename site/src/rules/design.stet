@@ -107,4 +107,27 @@ pub fn Design.connect(edit self, from: NodeId, to: Socket) {
   @wiring.connect(from, to) catch _ { fail Refusal.would_loop }
 }
 
+// Puts down a wire that the player is holding. `moved_from` is the socket that it was pulled out
+// of, if it isn't new.
+pub fn Design.lay_wire(edit self, from: NodeId, to: Socket, moved_from: Socket?) {
+  spec is_there = (old self).source(to) == from
+  spec is_sound = old @has_ends(from, to) and not leads_to(old @wiring.wires, to.node, from)
+  claim succeeds == (is_there or is_sound)
+
+  // A wire that's refused stays in its old socket, and so does the one that it would have replaced.
+  claim if fails { identical(self, old self) } else { @source(to) == from }
+  claim identical(self, Design { ..old self, wiring: @wiring })
+  claim every other: Socket {
+    if succeeds and other != to {
+      @source(other) == if other == moved_from { none } else { (old self).source(other) }
+    }
+  }
+
+  // A wire that's put back where it was leaves nothing to undo.
+  claim if is_there and (moved_from else to) == to { identical(self, old self) }
+
+  if @source(to) != from { @connect(from, to) }
+  if moved_from is some(socket) and socket != to { @disconnect(socket) }
+}
+
 pub fn Design.disconnect(edit self, socket: Socket) { @wiring.disconnect(socket) }

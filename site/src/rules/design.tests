@@ -20,6 +20,28 @@ test "a refused wire doesn't knock out the one that it would have replaced" {
   expect design == before
 }
 
+test "a moved wire leaves its old socket only if the new one takes it" {
+  var design = Design()
+  blur = added(edit design, :blur)
+  invert = added(edit design, :invert)
+  (blur_in, red, brown) =
+    (Socket { node: blur, input: 0 }, pigment_socket(:red), pigment_socket(:brown))
+  design.connect(sense_id(:darkness), blur_in)
+  design.connect(blur, Socket { node: invert, input: 0 })
+  design.connect(invert, red)
+  before = copy design
+  expect design.lay_wire(invert, blur_in, red) fails Refusal.would_loop
+  expect design.lay_wire(
+    invert,
+    Socket { node: invert + 1, input: 0 },
+    red,
+  ) fails Refusal.missing_end
+  design.lay_wire(invert, red, red)
+  expect design == before
+  design.lay_wire(invert, brown, red)
+  expect design.source(brown) == invert and design.source(red) is none
+}
+
 test "a wire needs an output at one end and an input at the other" {
   var design = Design()
   invert = added(edit design, :invert)

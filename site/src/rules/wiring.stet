@@ -148,3 +148,36 @@ pub proof fn never_loops(wiring: Wiring, path: [NodeId], node: NodeId) {
     path_runs_forward(wiring, path, path.size - 1)
   }
 }
+
+// A wire that's being moved makes no difference to whether its new socket would close a loop. So it
+// can stay in its old one until the new one has been accepted.
+pub proof fn own_wire_closes_no_loop(
+  held: Wiring,
+  pulled: Wiring,
+  socket: Socket,
+  from: NodeId,
+  to: NodeId,
+) {
+  require held.wires.get(socket) == from and not pulled.wires.has(socket)
+  require every other: Socket {
+    other == socket or pulled.wires.get(other) == held.wires.get(other)
+  }
+
+  claim leads_to(held.wires, to, from) == leads_to(pulled.wires, to, from)
+
+  prove every route: Route {
+    if is_path(pulled.wires, route.path, to, from) { leads_to(held.wires, to, from) }
+  } by {
+    route_leads(held.wires, route, to, from)
+  }
+
+  prove every route: Route {
+    if is_path(held.wires, route.path, to, from) { leads_to(pulled.wires, to, from) }
+  } by {
+    prove every step in 0..route.path.size - 1 { route.path[step] != from } by {
+      never_loops(held, route.path[step..], from)
+    }
+
+    route_leads(pulled.wires, route, to, from)
+  }
+}

@@ -39,15 +39,13 @@ pub fn remove_block(id: NodeId) { change(it => it.remove(id)) }
 
 pub fn disconnect(socket: Socket) { change(it => it.disconnect(socket)) }
 
-// A wire that was being moved stays in its old socket if the new one is refused.
 pub fn connect(from: NodeId, to: Socket, moved_from: Socket? = none) {
-  if moved_from == to { return }
+  // If the wire is refused, nothing is saved and there's nothing to undo.
+  claim before adopt(_, _) { Design.lay_wire returned _ }
+
   var next = copy @design
-  if moved_from is some(socket) { next.disconnect(socket) }
-  if next.source(to) != from {
-    next.connect(from, to) catch refusal {
-      return toasts.show(explain(refusal, to), kind: :warning)
-    }
+  next.lay_wire(from, to, moved_from) catch refusal {
+    return toasts.show(explain(refusal, to), kind: :warning)
   }
 
   adopt(next)

@@ -69,6 +69,35 @@ test "a wire that would close a loop is refused, and leaves nothing to undo" {
   expect inputs_of(tab, "Red") == ["Amount 45"]
 }
 
+test "a wire that's moved into a long loop changes neither the saved design nor what Redo does" {
+  set_time_limit(120s)
+  tab = open_game()
+  tab.click("Add Blur")
+  lay_wire(tab, "Grain", "Stripes Size")
+  lay_wire(tab, "Stripes", "Blur In")
+  lay_wire(tab, "Blur", "Red Amount")
+  lay_wire(tab, "Darkness", "Brown Amount")
+  tab.click("Undo")
+  (sockets, saved) = (tab.texts(css(".socket")), tab.stored(:local, "design"))
+  tab.drag("To Red Amount", "To Stripes Size")
+  expect tab.is_visible("That wire would make Stripes feed itself, so nothing was changed.")
+  expect tab.texts(css(".socket")) == sockets and tab.count(css(".cable")) == 5
+  expect saved is not none and tab.stored(:local, "design") == saved
+  tab.click("Redo")
+  expect inputs_of(tab, "Brown") == ["Amount Darkness"]
+}
+
+test "a wire that's put back, or laid again, leaves nothing to undo" {
+  set_time_limit(120s)
+  tab = open_game()
+  hold_wire(tab, "To Yellow Amount", 500.0, 150.0)
+  expect inputs_of(tab, "Yellow") == ["Amount 0"]
+  tab.hover("To Yellow Amount")
+  tab.pointer_up()
+  lay_wire(tab, "Yellowness", "Yellow Amount")
+  expect inputs_of(tab, "Yellow") == ["Amount Yellowness"] and tab.is_disabled("Undo")
+}
+
 test "a wire's end can be moved to another input, or pulled out" {
   set_time_limit(120s)
   tab = open_game()
