@@ -8,11 +8,16 @@ import ./sensors { Report, Sensor, differ_only_beneath, patches_match }
 import ./tint { Tint }
 import ./wiring { NodeId, Socket, most_inputs, node_count }
 
+part skin_lemmas
+
 // The signal at each node, by its id. It's empty where there's no block.
 pub type Skin { pub readonly signals: List<Signal> }
+  claim @signals.size == node_count
 
 // The skin that an octopus shows at a place. Other modules have no other way to make one.
 pub fn Skin.new(design: Design, ground: Picture, place: Place) -> Skin {
+  claim if sensors.sense(ground, place) returns report { is_settled(result, design, report) }
+
   respond(design, sensors.sense(ground, place))
 }
 
@@ -37,13 +42,98 @@ pub proof fn hidden_ground_never_shows(design: Design, a: Picture, b: Picture, p
   sensors.hidden_ground_is_not_sensed(a, b, place)
 }
 
+// Every node's signal follows from the final signals at its inputs, so none was worked out too
+// soon.
+spec fn is_settled(skin: Skin, design: Design, report: Report) -> Bool {
+  every id in 0..node_count { follows(skin.signals[id], skin.signals, design, report, id) }
+}
+
+// Whether `signal` is what the node makes of the other nodes' `signals`.
+spec fn follows(
+  signal: [F64],
+  signals: [Signal],
+  design: Design,
+  report: Report,
+  id: NodeId,
+) -> Bool {
+  opaque
+
+  a = arriving(signals, design, Socket { node: id, input: 0 })
+  b = arriving(signals, design, Socket { node: id, input: 1 })
+  c = arriving(signals, design, Socket { node: id, input: 2 })
+  match design.node(id) {
+    none => signal.is_empty()
+    some(:sense(sense)) => identical(signal, reading(report, sense)[..])
+    some(:pigment(_)) => identical(signal, a)
+    some(:block(kind)) => identical(signal, filters.apply(kind, a, b, c)[..])
+  }
+}
+
+spec fn arriving(signals: [Signal], design: Design, socket: Socket) -> [F64] {
+  if design.source(socket) is some(from) { signals[from] } else { knob_signal(design, socket) }
+}
+
+// Whether each node of `a` has a twin in `b`, of the same kind and with the same knobs and wires.
+// Their ids may differ, since those depend on the order in which the blocks were added.
+pub spec fn is_same_circuit(a: Design, b: Design, twins: [NodeId]) -> Bool {
+  twins.size == node_count
+    and every id in 0..node_count { a.node(id) == b.node(twins[id]) }
+    and every socket: Socket { is_same_input(a, b, twins, socket) }
+}
+
+spec fn is_same_input(a: Design, b: Design, twins: [NodeId], socket: Socket) -> Bool {
+  opaque
+
+  twin = Socket { ..socket, node: twins[socket.node] }
+  match a.source(socket) {
+    some(from) => b.source(twin) == twins[from]
+    none => b.source(twin) is none and a.knob(socket) == b.knob(twin)
+  }
+}
+
+// It makes no difference in what order the blocks were added and wired, or where they were put.
+pub proof fn order_never_shows(
+  a: Design,
+  b: Design,
+  twins: [NodeId],
+  ground: Picture,
+  place: Place,
+) {
+  require is_same_circuit(a, b, twins)
+
+  claim if Skin(a, ground, place) returns first {
+    if Skin(b, ground, place) returns second {
+      every id in 0..node_count { identical(first.signals[id], second.signals[twins[id]]) }
+    }
+  }
+
+  if sensors.sense(ground, place) returns report {
+    if Skin(a, ground, place) returns first {
+      if Skin(b, ground, place) returns second {
+        twins_agree(a, b, twins, report, first, second, a.wiring.order.size)
+      }
+    }
+  }
+}
+
 fn respond(design: Design, report: Report) -> Skin {
+  claim is_settled(result, design, report)
+
   var skin = Skin { signals: List.filled(node_count, List<F64>()) }
-  for id in design.wiring.order { skin.signals[id] = skin.output(design, report, id) }
+  for at, id in design.wiring.order {
+    invariant every done in design.wiring.order[..at] {
+      follows(skin.signals[done], skin.signals, design, report, done)
+    }
+
+    skin.signals[id] = skin.output(design, report, id)
+  }
+
   skin
 }
 
 fn Skin.output(self, design: Design, report: Report, id: NodeId) -> Signal {
+  claim follows(result, @signals, design, report, id)
+
   node = design.node(id) else return []
   sockets = List.filled_by(most_inputs, input => Socket { node: id, input })
   knobs = sockets.map(socket => knob_signal(design, socket))

@@ -1,6 +1,8 @@
+import random
 import ./design { Position, pigment_socket, sense_id }
 import ./figure
 import ./grounds { flat, middle, waves }
+import ./nodes { BlockKind }
 
 const corner = Position { x: 0, y: 0 }
 
@@ -25,6 +27,47 @@ test "a block can feed one that was added before it" {
 
   // Half way from 0 to 1 - 0.2.
   expect Skin(design, flat(Tint { brown: 0.2 }), middle).tints()[0].brown.round_to(2) == 0.4
+}
+
+// Up to six blocks, after many edits in no order. Some of the wires are refused.
+fn tangled_design(seed: Int) -> Design {
+  var design = Design(), rng = random.new(seed)
+  for _ in 0..200 {
+    socket = Socket { node: 7 + rng.below(9), input: rng.below(3) }
+    match rng.below(20) {
+      0 => design.remove(socket.node)
+      1 => design.disconnect(socket)
+      2..=5 => design.set_knob(socket, rng.below(101))
+      6..=9 if design.blocks.size < 6 => { _ = design.add(BlockKind.all[rng.below(8)], corner) }
+      else => design.connect(rng.below(16), socket) catch _ {}
+    }
+  }
+
+  design
+}
+
+// Works out a signal by following the wires back to the senses, with no order to rely on.
+fn traced_back(design: Design, senses: [Signal], id: NodeId) -> Signal {
+  node = design.node(id) else return []
+  inputs = List.filled_by(3, input => {
+    socket = Socket { node: id, input }
+    from = design.source(socket) else return even_signal(F64(design.knob(socket)) / 100.0)
+    traced_back(design, senses, from)
+  })
+
+  match node {
+    :sense(_) => senses[id]
+    :pigment(_) => inputs[0]
+    :block(kind) => filters.apply(kind, inputs[0], inputs[1], inputs[2])
+  }
+}
+
+test "in a tangled design, each signal is what tracing its wires back gives" (seed: u32) {
+  set_time_limit(120s)
+  (design, ground) = (tangled_design(seed), waves(12.0, 40.0))
+  senses = Skin(Design(), ground, middle).signals
+  skin = Skin(design, ground, middle)
+  for id in 0..node_count { expect skin.signals[id] == traced_back(design, senses, id) }
 }
 
 test "each sensor serves the skin on its own side" (sensor: Sensor) {

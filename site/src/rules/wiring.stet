@@ -140,6 +140,19 @@ pub fn Wiring.isolate(edit self, node: NodeId) {
   @wires.retain((to, from) => to.node != node and from != node)
 }
 
+// Whatever feeds a node has its turn before that node does.
+pub proof fn source_comes_first(wiring: Wiring, turn: Int, socket: Socket) {
+  require 0 <= turn < wiring.order.size and socket.node == wiring.order[turn]
+
+  claim if wiring.wires.get(socket) is some(from) { wiring.order[..turn].has(from) }
+
+  if wiring.wires.get(socket) is some(from) {
+    prove feeds(wiring.wires, from, socket.node)
+    prove wiring.order.has(from)
+    prove turn_of(wiring, from) < turn
+  }
+}
+
 // However the wires are followed, they never come back to where they began.
 pub proof fn never_loops(wiring: Wiring, path: [NodeId], node: NodeId) {
   claim not (path.size > 1 and is_path(wiring.wires, path, node, node))
