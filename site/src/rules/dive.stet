@@ -44,6 +44,8 @@ pub fn Pass.suspicion(self) -> Size {
 
 pub type Dive { pub readonly passes: List<Pass> }
   claim 1 <= @passes.size <= stretch_count
+  // The octopus only rests at places that the shark tries. Anywhere else, any skin would be safe.
+  claim every pass in @passes { shark.is_searched(pass.place) }
   // A dive ends as soon as the octopus is spotted, and otherwise goes the whole way.
   claim every earlier in 0..@passes.size - 1 { not @passes[earlier].is_spotted() }
   claim @passes.size == stretch_count or @passes[@passes.size - 1].is_spotted()
@@ -84,8 +86,9 @@ fn shark_pass(design: Design, ground: Picture, place: Place) -> Pass {
   Pass { place, verdict: shark.look(resting_scene(design, ground, place)) }
 }
 
-// This is always one of the places that the shark tries, so the octopus can't hide between them.
 pub fn resting_place(seed: Int, stretch: Int) -> Place {
+  claim shark.is_searched(result)
+
   var rng = random.stream(seed, stretch)
   Place { x: seabed.middle_of(stretch), y: 104 + shark.search_step * rng.below(7) }
 }

@@ -43,6 +43,17 @@ test "the octopus only rests where the shark looks" (seed: u32) {
   expect (place.y - body.top) % shark.search_step == 0
 }
 
+test "a gaudy skin is spotted at every place where the octopus can rest" {
+  set_time_limit(120s)
+  habitat = Habitat.all[each(0..Habitat.all.size)]
+  ground = seabed.generate(habitat, 1)
+  var gaudy = Design()
+  gaudy.set_knob(pigment_socket(:yellow), 100)
+  places = Set.of(List.filled_by(400, i => resting_place(i / stretch_count, i % stretch_count)))
+  expect places.size == 28
+  for place in places { expect shark_pass(gaudy, ground, place).is_spotted() }
+}
+
 // A worked example's dive, and what practice finds at each of its four resting places.
 fn try_example(example: Habitat, habitat: Habitat, seed: Int) -> (Dive, List<Verdict>) {
   (design, ground) = (worked_example(example), seabed.generate(habitat, seed))

@@ -21,10 +21,19 @@ pub type Verdict {
   claim @evidence.has(@strongest)
   claim every finding in @evidence { finding.strength <= @strongest.strength }
 
+// A glance at every place picks out those with something of an octopus's outline. The shark then
+// looks closely at each of those, and settles on the one that stands out the most.
 pub fn look(scene: Picture) -> Verdict {
   claim result.evidence == findings(scene, result.place)
 
-  inspect(scene, likeliest_place(scene))
+  // It chooses from the whole of its shortlist, and nothing there stands out more.
+  claim if shortlist(scene) returns glances {
+    any chosen in glances {
+      chosen.place == result.place and stands_out_most(scene, chosen, glances)
+    }
+  }
+
+  inspect(scene, likeliest(scene, shortlist(scene)).place)
 }
 
 // What the shark would say if it looked here.
@@ -55,19 +64,96 @@ fn strength_in(evidence: [Finding], clue: Clue) -> Size {
   strengths.max() else 0
 }
 
-// A glance at every place picks out those with something of an octopus's outline. The shark then
-// looks closely at each of those, and settles on the one that stands out the most.
-fn likeliest_place(scene: Picture) -> Place {
-  glances = all_places().map(place => (place, likeness(scene, place)))
-  shortlist = glances.sorted_by(((_, fit)) => -fit)[..shortlist_size]
-  best = shortlist.max_by(((place, fit)) => fit + oddness(findings(scene, place)))
-  (best else panic("the shortlist isn't empty")).0
+// The places that the shark has to try.
+pub spec fn is_searched(place: Place) -> Bool { place.x % 8 == 0 and place.y % 8 == 0 }
+
+// `fit` is how much of an octopus's outline shows at the place.
+data Glance { place: Place, fit: F64 }
+
+fn shortlist(scene: Picture) -> List<Glance> {
+  claim result.size == 40 and are_apart(result)
+  claim every kept in result { identical(kept.fit, likeness(scene, kept.place)) }
+
+  // No place is skipped. One is only left out if its outline is no better than any of those forty.
+  claim every place: Place {
+    if likeness(scene, place) returns fit {
+      if is_searched(place) and not includes(result, place) {
+        every kept in result { not (fit > kept.fit) }
+      }
+    }
+  }
+
+  best_fits(glance_everywhere(scene))
 }
 
+spec fn includes(glances: [Glance], place: Place) -> Bool {
+  any glance in glances { glance.place == place }
+}
+
+spec fn are_apart(glances: [Glance]) -> Bool {
+  every later in 0..glances.size {
+    every earlier in 0..later { glances[earlier].place != glances[later].place }
+  }
+}
+
+fn glance_everywhere(scene: Picture) -> List<Glance> {
+  claim are_apart(result)
+  claim every glance in result { identical(glance.fit, likeness(scene, glance.place)) }
+  claim every place: Place {
+    if is_searched(place) { includes(result, place) }
+  }
+
+  all_places().map(place => Glance { place, fit: likeness(scene, place) })
+}
+
+fn best_fits(glances: [Glance]) -> List<Glance> {
+  claim result.size == shortlist_size
+  claim if are_apart(glances) { are_apart(result) }
+  claim every kept in result {
+    any glance in glances { identical(kept, glance) }
+  }
+
+  claim every glance in glances {
+    includes(result, glance.place) or every kept in result { not (glance.fit > kept.fit) }
+  }
+
+  glances.sorted_by(glance => -glance.fit)[..shortlist_size]
+}
+
+fn likeliest(scene: Picture, glances: [Glance]) -> Glance {
+  claim any glance in glances { identical(glance, result) }
+  claim stands_out_most(scene, result, glances)
+
+  glances.max_by(glance => prominence(scene, glance)) else panic("the shortlist isn't empty")
+}
+
+spec fn stands_out_most(scene: Picture, chosen: Glance, glances: [Glance]) -> Bool {
+  every other in glances { not (prominence(scene, other) > prominence(scene, chosen)) }
+}
+
+fn prominence(scene: Picture, glance: Glance) -> F64 {
+  glance.fit + oddness(findings(scene, glance.place))
+}
+
+const columns = (body.right - body.left) / search_step + 1
+const rows = (body.bottom - body.top) / search_step + 1
+
 fn all_places() -> List<Place> {
-  var places = List<Place>()
-  for y in body.top..=body.bottom by search_step {
-    for x in body.left..=body.right by search_step { places.push(Place { x, y }) }
+  claim every place: Place { result.has(place) == is_searched(place) }
+  claim every later in 0..result.size {
+    every earlier in 0..later { result[earlier] != result[later] }
+  }
+
+  places = List.filled_by(columns * rows, i => Place {
+    x: body.left + i % columns * search_step,
+    y: body.top + i / columns * search_step,
+  })
+
+  prove every place: Place {
+    if is_searched(place) { places.has(place) }
+  } by {
+    prove places[(place.y - body.top) / search_step * columns + (place.x - body.left) / search_step]
+      == place
   }
 
   places
