@@ -1,5 +1,9 @@
 // Steps and questions that the page's tests share.
 import test_tabs { BrowserTab, css, open_blank_tab, wait }
+import ./rules/body { Place }
+import ./rules/clues { Clue }
+import ./rules/picture { Picture }
+import ./rules/shark { Verdict }
 
 // Opens the page, and waits for the octopus to crawl in and settle.
 pub fn open_game() -> BrowserTab {
@@ -38,4 +42,29 @@ pub fn seabed_color(tab: BrowserTab, x: Int, y: Int) -> (Int, Int, Int) {
 // Stretching the picture blends each pixel a little with its neighbors.
 pub fn is_about(a: (Int, Int, Int), b: (Int, Int, Int)) -> Bool {
   (a.0 - b.0).abs() <= 3 and (a.1 - b.1).abs() <= 3 and (a.2 - b.2).abs() <= 3
+}
+
+// The three meters as they should read.
+pub fn meters_of(verdict: Verdict) -> List<Text> {
+  Clue.all.map(clue => "{verdict.strength_of(clue)}%")
+}
+
+// Whether the canvas has this picture's colors at some points on the octopus and beside it.
+pub fn shows(tab: BrowserTab, scene: Picture, place: Place) -> Bool {
+  scale = tab.bounding_box("The seabed").width / 768.0
+  for (dx, dy) in [(0, -34), (0, -30), (3, 7), (-28, 14), (28, 14), (0, 20), (-45, -40), (0, 62)] {
+    (x, y) = (place.x + dx, place.y + dy)
+    color = tab.color_at("The seabed", (F64(x) + 0.75) * scale, (F64(y) + 0.75) * scale)
+    for (level, shift) in [(color.r, 16), (color.g, 8), (color.b, 0)] {
+      if (level - stretched(scene, x, y, shift)).abs() > 1 { return false }
+    }
+  }
+
+  true
+}
+
+// One channel of a pixel's lower right quarter, once the picture is stretched to twice its size.
+fn stretched(scene: Picture, x: Int, y: Int, shift: Int) -> Int {
+  sixteenths = [(0, 0, 9), (1, 0, 3), (0, 1, 3), (1, 1, 1)]
+  sixteenths.sum(((dx, dy, share)) => share * Int(u8.wrap(scene.at(x + dx, y + dy) >> shift))) / 16
 }

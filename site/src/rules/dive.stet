@@ -19,9 +19,23 @@ fn resting_scene(design: Design, ground: Picture, place: Place) -> Picture {
   scene_of(ground, Skin(design, ground, place), place, body.at_rest)
 }
 
-// What practice shows, which is what the shark would say if it looked right at the octopus.
-pub fn practice_at(design: Design, ground: Picture, place: Place) -> Verdict {
-  shark.inspect(resting_scene(design, ground, place), place)
+// What the shark would say if it looked right at a resting octopus. The skin and the picture come
+// with the verdict, so that the page can show the very ones that it was made from.
+pub type Practice {
+  pub readonly skin: Skin,
+  pub readonly scene: Picture,
+  pub readonly verdict: Verdict,
+}
+
+pub fn practice_at(design: Design, ground: Picture, place: Place) -> Practice {
+  claim identical(result.skin, Skin(design, ground, place))
+  claim result.scene == resting_scene(design, ground, place)
+  claim result.verdict == shark.inspect(result.scene, place)
+
+  skin = Skin(design, ground, place)
+  scene = scene_of(ground, skin, place, body.at_rest)
+  verdict = shark.inspect(scene, place)
+  Practice { skin, scene, verdict }
 }
 
 // `place` is where the octopus really lay, which the shark was never told.
@@ -54,14 +68,14 @@ pub fn Dive.new(design: Design, ground: Picture, seed: Int) -> Dive {
   // A dive never holds more against the octopus than practice shows at the same place.
   claim every pass in result.passes {
     if practice_at(design, ground, pass.place) returns practice {
-      pass.suspicion() <= practice.strongest.strength
+      pass.suspicion() <= practice.verdict.strongest.strength
     }
   }
 
   // A pass that counts has just the meters, clue, part and place that practice shows.
   claim every pass in result.passes {
     if practice_at(design, ground, pass.place) returns practice {
-      if pass.is_found() { pass.verdict == practice }
+      if pass.is_found() { pass.verdict == practice.verdict }
     }
   }
 

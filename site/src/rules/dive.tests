@@ -58,7 +58,7 @@ test "a gaudy skin is spotted at every place where the octopus can rest" {
 fn try_example(example: Habitat, habitat: Habitat, seed: Int) -> (Dive, List<Verdict>) {
   (design, ground) = (worked_example(example), seabed.generate(habitat, seed))
   places = List.filled_by(stretch_count, stretch => resting_place(seed, stretch))
-  (Dive(design, ground, seed), places.map(place => practice_at(design, ground, place)))
+  (Dive(design, ground, seed), places.map(place => practice_at(design, ground, place).verdict))
 }
 
 test "a look just beside a well hidden octopus costs it nothing" {

@@ -5,7 +5,6 @@ import ../rules/crawl { Crawler }
 import ../rules/dive { Dive, practice_at, scene_of }
 import ../rules/playback { Frame, frame_at, length_of, look_time }
 import ../rules/seabed { Habitat }
-import ../rules/shark
 import ../rules/skin { Skin }
 import ./record
 import ./workshop
@@ -30,19 +29,28 @@ pub live place = @frame?.place else @crawler.place()
 pub live pose = @frame?.pose else @crawler.pose
 
 live ground = seabed.generate(@habitat, @seed)
-pub live skin = Skin(workshop.design, @ground, @place)
-pub live scene = scene_of(@ground, @skin, @place, @pose)
+
+// Once the octopus has settled, the skin and the picture on show are those that the meters judge.
+pub live skin = if @shows_practice {
+  @practice.skin
+} else {
+  Skin(workshop.design, @ground, @place)
+}
+
+pub live scene = if @shows_practice {
+  @practice.scene
+} else {
+  scene_of(@ground, @skin, @place, @pose)
+}
 
 // All that the skin is made from. It's far cheaper to watch for changes than the skin itself.
 pub live skin_sources = (workshop.design, @habitat, @seed, @place)
 
 // What the shark would say if it looked right at the octopus, once that has arrived and lain flat.
-pub live forecast = if @is_settled {
-  shark.inspect(@scene, @goal)
-} else {
-  practice_at(workshop.design, @ground, @goal)
-}
+pub live forecast = @practice.verdict
 
+live practice = practice_at(workshop.design, @ground, @goal)
+live shows_practice = @current_dive is none and @is_settled
 live goal = @crawler.goal
 live is_settled = @crawler.is_still()
 
