@@ -1,6 +1,6 @@
 // Steps and questions that the page's tests share.
 import test_tabs { BrowserTab, css, open_blank_tab, wait }
-import ./rules/body { Place }
+import ./rules/body { Part, Place }
 import ./rules/clues { Clue }
 import ./rules/picture { Picture }
 import ./rules/shark { Verdict }
@@ -50,9 +50,11 @@ pub fn meters_of(verdict: Verdict) -> List<Text> {
 }
 
 // Whether the canvas has this picture's colors at some points on the octopus and beside it.
-pub fn shows(tab: BrowserTab, scene: Picture, place: Place) -> Bool {
+// `marked` is a part that the replay has painted over.
+pub fn shows(tab: BrowserTab, scene: Picture, place: Place, marked: Part? = none) -> Bool {
   scale = tab.bounding_box("The seabed").width / 768.0
   for (dx, dy) in [(0, -34), (0, -30), (3, 7), (-28, 14), (28, 14), (0, 20), (-45, -40), (0, 62)] {
+    if body.part_at(dx, dy) == marked { continue }
     (x, y) = (place.x + dx, place.y + dy)
     color = tab.color_at("The seabed", (F64(x) + 0.75) * scale, (F64(y) + 0.75) * scale)
     for (level, shift) in [(color.r, 16), (color.g, 8), (color.b, 0)] {

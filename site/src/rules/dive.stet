@@ -39,7 +39,13 @@ pub fn practice_at(design: Design, ground: Picture, place: Place) -> Practice {
 }
 
 // `place` is where the octopus really lay, which the shark was never told.
-pub data Pass { place: Place, verdict: Verdict }
+pub type Pass {
+  pub readonly place: Place,
+  pub readonly scene: Picture,
+  pub readonly verdict: Verdict,
+}
+  // The picture that's kept for the replay is the one that the shark judged.
+  claim @verdict == shark.look(@scene)
 
 // The shark has found the octopus only if it chose the very place. Even one step off, it takes
 // ground for skin and the real outline for markings, so its clues aren't about the skin.
@@ -79,6 +85,11 @@ pub fn Dive.new(design: Design, ground: Picture, seed: Int) -> Dive {
     }
   }
 
+  // The picture that a pass keeps is that of the octopus lying flat at its place.
+  claim every pass in result.passes {
+    if resting_scene(design, ground, pass.place) returns scene { pass.scene == scene }
+  }
+
   // Whether or not a pass counts, its verdict is what the shark made of the picture alone.
   claim every pass in result.passes {
     if resting_scene(design, ground, pass.place) returns scene {
@@ -97,7 +108,9 @@ pub fn Dive.new(design: Design, ground: Picture, seed: Int) -> Dive {
 }
 
 fn shark_pass(design: Design, ground: Picture, place: Place) -> Pass {
-  Pass { place, verdict: shark.look(resting_scene(design, ground, place)) }
+  scene = resting_scene(design, ground, place)
+  verdict = shark.look(scene)
+  Pass { place, scene, verdict }
 }
 
 pub fn resting_place(seed: Int, stretch: Int) -> Place {

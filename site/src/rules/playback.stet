@@ -1,8 +1,11 @@
 // Where everyone is at each moment of a dive. Times are in milliseconds from its start.
 import ./body { Place, Pose }
 import ./crawl { stride_a_second }
-import ./dive { Dive }
+import ./dive { Dive, scene_of }
 import ./noise { blend, ease }
+import ./picture { Picture }
+import ./shark { look }
+import ./skin { Skin }
 
 // Each leg is a crawl to the next resting place, and then a pass of the shark.
 const crawl_time = 1600
@@ -43,6 +46,19 @@ pub fn frame_at(dive: Dive, time: Int) -> Frame {
   }
 }
 
+// The picture at this time. `ground` and `skin` are only used for the crawls between the passes.
+pub fn scene_at(dive: Dive, time: Int, ground: Picture, skin: Skin) -> Picture {
+  // For as long as the shark is in view, the picture is the one from which it gave its verdict.
+  claim if frame_at(dive, time) returns frame {
+    pass = dive.passes[frame.leg]
+    if frame.shark is not none { result == pass.scene and look(result) == pass.verdict }
+  }
+
+  frame = frame_at(dive, time)
+  if frame.shark is not none { return dive.passes[frame.leg].scene }
+  scene_of(ground, skin, frame.place, frame.pose)
+}
+
 // When the replay shows the shark looking, the octopus is where it was judged, in the same pose.
 pub proof fn replay_shows_what_was_judged(dive: Dive, leg: Int) {
   require 0 <= leg < dive.passes.size
@@ -51,4 +67,6 @@ pub proof fn replay_shows_what_was_judged(dive: Dive, leg: Int) {
   claim if frame_at(dive, look_time(leg)) returns frame {
     frame.leg == leg and frame.place == dive.passes[leg].place and frame.pose == body.at_rest
   }
+
+  claim if frame_at(dive, look_time(leg)) returns frame { frame.shark == 0.0 }
 }

@@ -1,5 +1,7 @@
 import ./design { Design }
 import ./grounds { flat }
+import ./lessons
+import ./seabed
 import ./tint { Tint }
 
 test "the octopus never jumps, and never moves while the shark is in view" {
@@ -14,4 +16,15 @@ test "the octopus never jumps, and never moves while the shark is in view" {
   }
 
   expect last == dive.passes[3].place
+}
+
+test "the kept pictures and the drawn ones both show the octopus where its frame has it" {
+  set_time_limit(120s)
+  (design, ground) = (lessons.worked_example(:ripples), seabed.generate(:ripples, 4))
+  dive = Dive(design, ground, 4)
+  for time in 0..=16_000 by 400 {
+    frame = frame_at(dive, time)
+    skin = Skin(design, ground, frame.place)
+    expect scene_at(dive, time, ground, skin) == scene_of(ground, skin, frame.place, frame.pose)
+  }
 }

@@ -3,7 +3,7 @@ import widgets/toasts
 import ../rules/body { Place }
 import ../rules/crawl { Crawler }
 import ../rules/dive { Dive, practice_at, scene_of }
-import ../rules/playback { Frame, frame_at, length_of, look_time }
+import ../rules/playback { Frame, frame_at, length_of, look_time, scene_at }
 import ../rules/seabed { Habitat }
 import ../rules/skin { Skin }
 import ./record
@@ -37,7 +37,9 @@ pub live skin = if @shows_practice {
   Skin(workshop.design, @ground, @place)
 }
 
-pub live scene = if @shows_practice {
+pub live scene = if @current_dive is some(it) {
+  scene_at(it, @time, @ground, @skin)
+} else if @shows_practice {
   @practice.scene
 } else {
   scene_of(@ground, @skin, @place, @pose)

@@ -91,6 +91,22 @@ test "rewiring in the middle of a dive calls it off, and so does leaving the hab
   expect tab.count(css(".outcome")) == 0
 }
 
+test "the replay closes when the design changes, by a knob, by Undo or in another tab" {
+  set_time_limit(240s)
+  (other, tab) = (open_game(), open_game())
+  for way in 0..3 {
+    dive_to_the_end(tab)
+    expect tab.is_visible("Practice here")
+    match way {
+      0 => tab.type("Red Amount", "90")
+      1 => tab.click("Undo")
+      else => other.click("Add Blur")
+    }
+
+    expect not tab.is_visible("Practice here") and tab.is_visible("Face the shark")
+  }
+}
+
 test "a pass at which the shark looked elsewhere says so, and still names its clue" {
   set_time_limit(120s)
   tab = open_game()
