@@ -35,10 +35,20 @@ pub fn Finding.sentence(self) -> Text { "{@sign.words} the {@part.title}." }
 
 // Everything that can be held against a place, however slight.
 pub fn findings(scene: Picture, place: Place) -> List<Finding> {
+  claim every part in Part.all { has_every_clue(result, part) }
+
   Part.all.flat_map(part => findings_on(scene, place, part))
 }
 
+spec fn has_every_clue(evidence: [Finding], part: Part) -> Bool {
+  every clue: Clue {
+    any finding in evidence { finding.part == part and finding.sign.clue == clue }
+  }
+}
+
 fn findings_on(scene: Picture, place: Place, part: Part) -> List<Finding> {
+  claim has_every_clue(result, part)
+
   region = silhouette.regions[Int(part)]
   skin = survey_of(scene, place, region.skin)
   ground = survey_of(scene, place, region.ground)

@@ -86,6 +86,19 @@ pub fn Design.move(edit self, id: NodeId, position: Position) {
 
 // Removes a block with its wires and knobs, so that the next block to get its id starts clean.
 pub fn Design.remove(edit self, id: NodeId) {
+  claim every other: NodeId {
+    @blocks.get(other) == if other == id { none } else { (old @blocks).get(other) }
+  }
+
+  claim every socket: Socket {
+    if socket.node != id { @knobs.get(socket) == (old @knobs).get(socket) }
+  }
+
+  claim every socket: Socket {
+    from = (old self).source(socket)
+    if socket.node != id and from != id { @source(socket) == from }
+  }
+
   if not @blocks.has(id) { return }
   @wiring.isolate(id)
   @knobs.retain((socket, _) => socket.node != id)

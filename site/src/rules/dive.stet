@@ -145,6 +145,8 @@ pub fn Dive.closest_call(self) -> Size {
 pub fn Dive.stars(self) -> Stars {
   // An octopus that gets across always earns a star, and one that's spotted never does.
   claim (result == 0) == any pass in @passes { pass.is_spotted() }
+  claim (result >= 2) == every pass in @passes { pass.suspicion() < 80 }
+  claim (result == 3) == every pass in @passes { pass.suspicion() < 60 }
 
   stars_for(@passes[@closest_call()].suspicion())
 }
