@@ -146,11 +146,7 @@ pub proof fn source_comes_first(wiring: Wiring, turn: Int, socket: Socket) {
 
   claim if wiring.wires.get(socket) is some(from) { wiring.order[..turn].has(from) }
 
-  if wiring.wires.get(socket) is some(from) {
-    prove feeds(wiring.wires, from, socket.node)
-    prove wiring.order.has(from)
-    prove turn_of(wiring, from) < turn
-  }
+  if wiring.wires.get(socket) is some(from) { prove wiring.order.has(from) }
 }
 
 // However the wires are followed, they never come back to where they began.
@@ -180,17 +176,14 @@ pub proof fn own_wire_closes_no_loop(
 
   prove every route: Route {
     if is_path(pulled.wires, route.path, to, from) { leads_to(held.wires, to, from) }
-  } by {
-    route_leads(held.wires, route, to, from)
   }
 
   prove every route: Route {
     if is_path(held.wires, route.path, to, from) { leads_to(pulled.wires, to, from) }
   } by {
+    // The path can't pass through `from` on its way there, so it uses no wire out of it.
     prove every step in 0..route.path.size - 1 { route.path[step] != from } by {
       never_loops(held, route.path[step..], from)
     }
-
-    route_leads(pulled.wires, route, to, from)
   }
 }
