@@ -31,38 +31,68 @@ design serves them all. The browser keeps it, and your best stars.
 
 ## The rules that it keeps
 
+The proofs are about calls that return. That nothing panics is only tested.
+
 **The skin uses only what its sensors report, never the ground beneath it.**
-- Proved: drawing the octopus changes no pixel outside a circle round its middle, in any pose. Two
-  seabeds that differ only inside that circle give the same readings and the same skin, for every
-  design.
-- Only tested: that the readings describe the patches truly, and that each block does what it says.
+- Proved, for every design: if the six 28 by 28 patches round two places look the same, on one seabed
+  or on two, the readings and the skin are the same. No ground beneath, between or beyond the patches
+  counts, and nor does the place itself. Drawing the octopus changes no pixel outside a circle round
+  its middle, in any pose, and nothing inside that circle is sensed.
+- Only tested: that the readings describe the patches truly, that the squares are drawn round them,
+  and that no ground shows through the body, except on its soft rim.
+
+**Each block's signal follows from the final signals at its inputs.**
+- Proved, for every design, and for the pigments too. Two designs with the same blocks, knobs and
+  wires give the same signals, in whatever order they were added and wired.
+- Only tested: that each block does what it says, and how a knob or a reading becomes a signal.
 
 **The shark decides from the picture alone, and names its strongest clue.**
 - `shark.look` is a pure function whose only argument is a grid of colors. It knows the shape of a
   resting octopus, but isn't told where one is, so it can be fooled by a rock or a decoy.
-- Proved: the clue that it names is one that it found at the spot it chose, and it found none
-  stronger there. It strikes exactly when one of those clues reaches 100%. Every pass of a dive
-  keeps the verdict that the shark gave from the picture, whether or not it counts.
-- Only tested: how it chooses the spot, and how it measures edge, shade and texture.
+- Proved: at the spot it chose, it has a finding on the edge, shade and texture of every part. The
+  clue that it names is one of those, and none is stronger. It strikes exactly when one reaches 100%.
+  Every pass of a dive keeps the verdict that the shark gave from the picture, whether or not it
+  counts.
+- Only tested: how it measures edge, shade and texture.
+
+**The shark's search skips no place where a diving octopus can rest.**
+- Proved: every pass is on a grid of places 8 pixels apart, and the shark scores the outline at all
+  of them. It shortlists forty, and no place that's left out scores higher than any of those. It
+  chooses one from the shortlist, and none there stands out more.
+- Only tested: the two scores themselves, and so that a poor skin is found. A bright yellow one is
+  spotted at all 28 resting places, on a seabed of each habitat. The shark can still overlook a poor
+  skin on a pass.
 
 **A dive never holds more against the octopus than practice shows at the same place.**
-- Proved, for every design and seabed: no pass is scored higher than practice's strongest clue at
-  that resting place. A pass that counts has exactly practice's verdict, with its clues, its part and
-  its place. A look right at the octopus counts in full, and a pass that doesn't count scores zero
-  and never ends the dive early.
-- Only tested: that the two panels show those verdicts, that the replay's marks lie on the named
-  part, and that the shark finds a poor skin. It can overlook one on a pass.
+- The practice meters always come from `practice_at`, whether or not the octopus has settled. Once it
+  has, the picture on show comes from that same call.
+- Proved, for every design and seabed: practice's verdict is the shark's, of that picture at that
+  place. No pass is scored higher than practice's strongest clue at that resting place. A pass that
+  counts has exactly practice's verdict, with its clues, its part and its place. A look right at the
+  octopus counts in full, and a pass that doesn't count scores zero and never ends the dive early.
+- Only tested: that the page gives `practice_at` the current design, seabed and place, and that the
+  two panels show those verdicts.
+
+**The replay shows the picture that the shark judged.**
+- Proved: each pass keeps the picture that its verdict came from, of the octopus lying flat at its
+  place. `playback.scene_at` gives that picture, pixel for pixel, for as long as the shark is in view.
+  At each look the shark is in view, and the replay is on that pass.
+- Only tested: that the canvas is painted with that picture, that the marks lie on the named part,
+  and that a change to the design closes the replay.
 
 **A wire that would close a loop is refused, leaving the design unchanged.**
-- Proved: no design has a loop. A wire from an output to an input is refused exactly when it would
-  close one, and the design is then as it was. A wire that's accepted changes no other wire, knob or
-  block. A saved design is checked for loops each time that it's read.
-- Only tested: that a refused wire leaves nothing to undo, and that one which was being moved goes
-  back to its old socket.
+- Proved: no design has a loop. A wire from an output to an input, whether it's new or moved, is
+  refused exactly when it would close one. The design is then as it was, with a moved wire still in
+  its old socket. A wire that's accepted leaves its old socket and takes the new one, and changes no
+  other wire, knob or block. The page only adopts the result if the wire was accepted, which is
+  proved by Stet's experimental model of pages.
+- Checked at run time: a saved design is checked for loops each time that it's read.
+- Only tested: that a drag or a click asks for the right wire, and that a refused one leaves the
+  board, the saved design, Undo and Redo as they were.
 
-It's also proved that a dive stops early only when the octopus is spotted, that it earns no stars
-exactly when the octopus is spotted, and that at each of the shark's looks the replay has the octopus
-lying flat where it was judged.
+It's also proved that a dive stops early only when the octopus is spotted, and that it earns no stars
+exactly then. It earns at least two exactly when every pass scores under 80%, and three exactly when
+they're all under 60%. Removing a block changes no other block, and no knob or wire but its own.
 
 The seabeds, the gestures, saving and all that's drawn are only tested. So is the balance: each
 worked example gets across at least seven of eight trial seabeds, and the design from the habitat
