@@ -3,6 +3,8 @@ import ../player { block_names, inputs_of, lay_wire, open_game }
 
 with test_tabs
 
+const changed_elsewhere = "The design was changed in another tab. This is the newest, so try again."
+
 test "the design outlasts a reload, unless someone has edited a loop into it" {
   set_time_limit(120s)
   tab = open_game()
@@ -34,5 +36,20 @@ test "the game can still be played when nothing can be saved" {
   tab.set_storage_full(true)
   tab.click("Add Blur")
   tab.click("Add Mix")
+  expect block_names(tab) == ["Stripes", "Blur", "Mix"]
+}
+
+test "a tab that missed another's work doesn't save over it" {
+  set_time_limit(120s)
+  tab = open_game()
+  tab.click("Add Blur")
+  theirs = tab.stored(:local, "design")
+  tab.click("Undo")
+  tab.store(:local, "design", theirs, is_heard: false)
+  tab.click("Add Mix")
+  expect block_names(tab) == ["Stripes", "Blur"]
+  expect tab.is_visible(changed_elsewhere)
+  tab.click("Add Mix")
+  tab.reload()
   expect block_names(tab) == ["Stripes", "Blur", "Mix"]
 }
