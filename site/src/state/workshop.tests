@@ -1,5 +1,7 @@
-import test_tabs
+import json
+import test_tabs { BrowserTab, css }
 import ../player { block_names, inputs_of, lay_wire, open_game }
+import ../rules/lessons
 
 with test_tabs
 
@@ -52,4 +54,37 @@ test "a tab that missed another's work doesn't save over it" {
   tab.click("Add Mix")
   tab.reload()
   expect block_names(tab) == ["Stripes", "Blur", "Mix"]
+}
+
+// Each way in which the page changes the design.
+const edits: List<Text> = [
+  "Add Mix", "Remove Stripes", "To Brown Amount", "Undo", "Redo", "Clear", "Show me", "knob",
+  "wire", "pull", "move",
+]
+
+fn make_edit(tab: BrowserTab, name: Str) {
+  match name {
+    "knob" => tab.type("Red Amount", "90")
+    "wire" => lay_wire(tab, "Grain", "Stripes Size")
+    "pull" => tab.drag("To Brown Amount", "From Grain")
+    "move" => tab.drag(css(".handle"), "To Yellow Amount")
+    else => tab.click(name)
+  }
+}
+
+test "no edit of any kind replaces a design that the tab hasn't shown" {
+  set_time_limit(240s)
+  tab = open_game()
+  (ours, theirs) =
+    (json.encode(lessons.first_design()), json.encode(lessons.worked_example(:dunes)))
+  for name in edits {
+    // This leaves a step to undo, and another to redo.
+    tab.store(:local, "design", ours)
+    for _ in 0..2 { tab.press_in("Stripes Slant", "left") }
+    tab.click("Undo")
+    tab.store(:local, "design", theirs, is_heard: false)
+    make_edit(tab, name)
+    expect (name, tab.stored(:local, "design")) == (name, theirs)
+    expect block_names(tab) == ["Blur"] and tab.is_disabled("Undo") and tab.is_disabled("Redo")
+  }
 }
