@@ -21,8 +21,26 @@ pub live can_redo = @history.can_redo()
 pub fn adopt(next: Design, turned: Socket? = none) {
   if next == @design { return }
   if turned is none or turned != @turning { @history.record(@design) }
-  @saved.set(next)
   @turning = turned
+  save(next)
+}
+
+// A tab that was frozen can miss another's saves. An edit of the old design is then dropped, and
+// not tried on the newest, where its ids may mean other blocks.
+fn save(next: Design) {
+  shown = copy @design
+  is_saved = @saved.change(newest => {
+    if newest != shown { return false }
+    newest = copy next
+    true
+  })
+
+  if is_saved { return }
+  forget_history()
+  toasts.show(
+    "The design was changed in another tab. This is the newest, so try again.",
+    kind: :warning,
+  )
 }
 
 fn change(make_change: fn(edit Design), turned: Socket? = none) {
@@ -67,13 +85,13 @@ pub fn release_knob() { @turning = none }
 
 pub fn step_back() {
   var earlier = copy @design
-  if @history.undo(edit earlier) { @saved.set(earlier) }
+  if @history.undo(edit earlier) { save(earlier) }
   @turning = none
 }
 
 pub fn step_forward() {
   var later = copy @design
-  if @history.redo(edit later) { @saved.set(later) }
+  if @history.redo(edit later) { save(later) }
   @turning = none
 }
 

@@ -41,6 +41,19 @@ test "the game can still be played when nothing can be saved" {
   expect block_names(tab) == ["Stripes", "Blur", "Mix"]
 }
 
+test "a save that fails isn't taken for another tab's change" {
+  set_time_limit(120s)
+  tab = open_game()
+  tab.click("Add Blur")
+  tab.set_storage_full(true)
+  for step in ["Add Mix", "Add Spots", "Undo"] { tab.click(step) }
+  tab.set_storage_full(false)
+  tab.click("Add Invert")
+  expect not tab.is_visible(changed_elsewhere)
+  tab.reload()
+  expect block_names(tab) == ["Stripes", "Blur", "Mix", "Invert"]
+}
+
 test "a tab that missed another's work doesn't save over it" {
   set_time_limit(120s)
   tab = open_game()
