@@ -101,3 +101,14 @@ test "no edit of any kind replaces a design that the tab hasn't shown" {
     expect block_names(tab) == ["Blur"] and tab.is_disabled("Undo") and tab.is_disabled("Redo")
   }
 }
+
+test "wiring that Show me replaced can be brought back after a reload" {
+  set_time_limit(120s)
+  tab = open_game()
+  tab.click("Add Blur")
+  tab.click("Show me")
+  tab.reload()
+  expect block_names(tab) == [] and tab.is_disabled("Undo")
+  tab.click("Bring back")
+  expect block_names(tab) == ["Stripes", "Blur"]
+}
