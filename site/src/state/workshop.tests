@@ -1,6 +1,7 @@
 import json
+import random
 import test_tabs { BrowserTab, css }
-import ../player { block_names, inputs_of, lay_wire, open_game }
+import ../player { block_names, go_to, inputs_of, lay_wire, open_game }
 import ../rules/lessons
 
 with test_tabs
@@ -111,4 +112,35 @@ test "wiring that Show me replaced can be brought back after a reload" {
   expect block_names(tab) == [] and tab.is_disabled("Undo")
   tab.click("Bring back")
   expect block_names(tab) == ["Stripes", "Blur"]
+}
+
+test "whatever follows, each wiring of the player's that was replaced can be brought back" {
+  set_time_limit(240s)
+  tab = open_game()
+  go_to(tab, "Dunes")
+  var rng = random.new(each(1, 2)), made = List<Text>()
+
+  // Red's knob tells the player's designs apart. Each is built on whatever the board has by then.
+  for setting in ["11", "22", "33", "44"] {
+    if inputs_of(tab, "Red") == ["Amount Redness"] { tab.click("To Red Amount") }
+    tab.type("Red Amount", setting)
+    made.push("Amount {setting}")
+    tab.click(if rng.chance(0.5) { "Show me" } else { "Clear" })
+    match rng.below(4) {
+      0 => tab.reload()
+      1 => tab.store(:local, "design", json.encode(lessons.first_design()))
+      2 => tab.click("Show me")
+      else => tab.click("Undo")
+    }
+  }
+
+  tab.click("Clear")
+  tab.reload()
+  var found = List<Text>()
+  for _ in 0..5 {
+    tab.click("Bring back")
+    found.append(inputs_of(tab, "Red"))
+  }
+
+  expect found == made.reversed() + ["Amount 44"]
 }
