@@ -36,6 +36,13 @@ pub fn worked_example(habitat: Habitat) -> Design {
   design
 }
 
+// Whether there's nothing of the player's own in a design.
+pub fn is_ready_made(design: Design) -> Bool {
+  design == Design()
+    or design == first_design()
+    or Habitat.all.any(habitat => design == worked_example(habitat))
+}
+
 fn wire_for_dunes(edit design: Design) {
   brown = add(edit design, :blur, 2, 2, [:sense(:darkness), :knob(90)])
   paint(edit design, :sense(:yellowness), :sense(:redness), brown)

@@ -6,17 +6,22 @@ import ../rules/design { Design, Refusal }
 import ../rules/layout
 import ../rules/lessons
 import ../rules/nodes { BlockKind, Percent }
+import ../rules/shelf { Shelf }
 import ../rules/wiring { NodeId, Socket }
 
 live saved = storage.slot("design", lessons.first_design(), on.outside_change: forget_history())
 pub live design = @saved.value
 var history = undo.History<Design>.new()
 
+// Undo's history ends with the tab, so a design that's replaced whole is also kept here.
+live replaced = storage.slot("shelf", Shelf())
+
 // The knob that's being turned. However far it goes, that's one step to undo.
 var turning: Socket? = none
 
 pub live can_undo = @history.can_undo()
 pub live can_redo = @history.can_redo()
+pub live can_bring_back = @replaced.value.before(@design) is not none
 
 pub fn adopt(next: Design, turned: Socket? = none) {
   if next == @design { return }
@@ -47,6 +52,23 @@ fn change(make_change: fn(edit Design), turned: Socket? = none) {
   var next = copy @design
   make_change(edit next)
   adopt(next, turned: turned)
+}
+
+pub fn start_over(next: Design) {
+  shelve(@design)
+  adopt(next)
+}
+
+pub fn bring_back() {
+  earlier = copy (@replaced.value.before(@design) else return)
+
+  // Putting one back on the shelf would change their order, and the older ones would never come up.
+  if not @replaced.value.has(@design) { shelve(@design) }
+  adopt(earlier)
+}
+
+fn shelve(outgoing: Design) {
+  if not lessons.is_ready_made(outgoing) { @replaced.change(it => it.put(outgoing)) }
 }
 
 pub fn add_block(kind: BlockKind) {

@@ -1,6 +1,6 @@
 import json
 import random
-import test_tabs { BrowserTab, css }
+import test_tabs { BrowserTab, becomes_true, css }
 import ../player { block_names, go_to, inputs_of, lay_wire, open_game }
 import ../rules/lessons
 
@@ -72,8 +72,8 @@ test "a tab that missed another's work doesn't save over it" {
 
 // Each way in which the page changes the design.
 const edits: List<Text> = [
-  "Add Mix", "Remove Stripes", "To Brown Amount", "Undo", "Redo", "Clear", "Show me", "knob",
-  "wire", "pull", "move",
+  "Add Mix", "Remove Stripes", "To Brown Amount", "Undo", "Redo", "Clear", "Show me", "Bring back",
+  "knob", "wire", "pull", "move",
 ]
 
 fn make_edit(tab: BrowserTab, name: Str) {
@@ -91,6 +91,9 @@ test "no edit of any kind replaces a design that the tab hasn't shown" {
   tab = open_game()
   (ours, theirs) =
     (json.encode(lessons.first_design()), json.encode(lessons.worked_example(:dunes)))
+
+  // This leaves a design to bring back.
+  for step in ["Add Spots", "Clear"] { tab.click(step) }
   for name in edits {
     // This leaves a step to undo, and another to redo.
     tab.store(:local, "design", ours)
@@ -100,6 +103,10 @@ test "no edit of any kind replaces a design that the tab hasn't shown" {
     make_edit(tab, name)
     expect (name, tab.stored(:local, "design")) == (name, theirs)
     expect block_names(tab) == ["Blur"] and tab.is_disabled("Undo") and tab.is_disabled("Redo")
+
+    // Toasts that piled up would cover the board.
+    expect tab.is_visible(changed_elsewhere)
+    expect becomes_true(60s, () => not tab.is_visible(changed_elsewhere))
   }
 }
 

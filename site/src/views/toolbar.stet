@@ -35,15 +35,23 @@ pub view Toolbar() {
       >
         <Icon name={icons.redo_2}/>"Redo"
       </button>
-      <button class="small ghost" on.click={workshop.adopt(Design())}>
+      <button class="small ghost" on.click={workshop.start_over(Design())}>
         <Icon name={icons.eraser}/>"Clear"
       </button>
       <button
         class="small ghost"
-        data-tip="Replaces your wiring with one that suits this habitat. Undo brings yours back."
-        on.click={workshop.adopt(lessons.worked_example(sea.habitat))}
+        data-tip="Replaces your wiring with one that suits this habitat. Yours is kept, to bring back."
+        on.click={workshop.start_over(lessons.worked_example(sea.habitat))}
       >
         <Icon name={icons.lightbulb}/>"Show me"
+      </button>
+      <button
+        class="small ghost"
+        data-tip="Brings back wiring of yours that Show me or Clear replaced. Press again for older ones."
+        disabled={not workshop.can_bring_back}
+        on.click={workshop.bring_back()}
+      >
+        <Icon name={icons.archive_restore}/>"Bring back"
       </button>
     </div>
   </div>
