@@ -43,6 +43,18 @@ test "a wrong shade is blamed on the pigment that's wrong" {
   expect verdict.is_strike() and verdict.strongest.sign == sign
 }
 
+test "a skin that's darker than the ground isn't called paler for its lack of brown, or the reverse" {
+  (error, sign) = each(
+    (Tint { yellow: 0.4, red: 0.3, brown: -0.22 }, Sign.redder),
+    (Tint { yellow: -0.4, red: -0.3, brown: 0.22 }, Sign.less_red),
+  )
+
+  is_darker = density_of((sand + error).color()).green > density_of(sand.color()).green
+  expect is_darker == (error.brown < 0.0)
+  verdict = look(wearing(flat(sand + error), flat(sand)))
+  expect verdict.is_strike() and verdict.strongest.sign == sign
+}
+
 test "a wrong texture is named for what's wrong with it" {
   (cloth, sign) = match each(0..3) {
     0 => (flat(Tint { brown: 0.35 }), Sign.plainer)
