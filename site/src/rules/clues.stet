@@ -88,6 +88,10 @@ fn compare_shade(skin: Survey, ground: Survey) -> (Sign, F64) {
 
 // Names the pigment that's most to blame. Brown shows most for its amount, and yellow least.
 fn shade_sign(excess: Density) -> Sign {
+  // The skin is only called darker or paler than the ground if it is.
+  claim if result == :darker { excess.green > 0.0 }
+  claim if result == :paler { excess.green < 0.0 }
+
   pigments = excess.tint()
   (yellow, red, brown) = (0.7 * pigments.yellow, 1.2 * pigments.red, 1.8 * pigments.brown)
   if brown.abs() >= max(red.abs(), yellow.abs()) {
