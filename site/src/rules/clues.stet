@@ -95,7 +95,9 @@ fn shade_sign(excess: Density) -> Sign {
   pigments = excess.tint()
   (yellow, red, brown) = (0.7 * pigments.yellow, 1.2 * pigments.red, 1.8 * pigments.brown)
   if brown.abs() >= max(red.abs(), yellow.abs()) {
-    return if brown > 0.0 { :darker } else { :paler }
+    // Yellow and red darken the skin too, and together they can outweigh the brown.
+    if brown > 0.0 and excess.green > 0.0 { return :darker }
+    if brown < 0.0 and excess.green < 0.0 { return :paler }
   }
 
   if red.abs() >= yellow.abs() {
