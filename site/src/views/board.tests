@@ -173,3 +173,22 @@ test "pointing at a node picks out its wires" {
   tab.hover("Undo")
   expect tab.count(css(".traced .cable")) == 0
 }
+
+test "the arrow keys move a block, and stop it at the board's edge" {
+  set_time_limit(120s)
+  tab = open_game()
+  card = css(".node[aria-label=Stripes]")
+  start = tab.bounding_box(card)
+  tab.focus("Move Stripes")
+  for key in ["left", "left", "down", "down", "shift+up"] { tab.press(key) }
+  expect (tab.bounding_box(card).x, tab.bounding_box(card).y) == (start.x - 32.0, start.y + 7.0)
+}
+
+test "tabbing to a node picks out its wires" {
+  set_time_limit(120s)
+  tab = open_game()
+  tab.focus("From Stripes")
+  expect tab.count(css(".traced .cable")) == 1 and tab.count(css(".cable")) == 2
+  tab.focus("Clear")
+  expect tab.count(css(".traced .cable")) == 0
+}

@@ -43,3 +43,12 @@ test "a settled octopus's meters and picture follow the design and the ground" {
   go_to(tab, "Pebbles")
   expect_practice(tab, practice_at(design, seabed.generate(:pebbles, 8), place))
 }
+
+test "the keys can reach a row between their long steps, where a dive may rest" {
+  set_time_limit(120s)
+  tab = open_game()
+  for _ in 0..8 { tab.press_in("The seabed", "shift+up") }
+  wait(2s)
+  ground = seabed.generate(:sand, 8)
+  expect_practice(tab, practice_at(lessons.first_design(), ground, Place { x: 288, y: 120 }))
+}
