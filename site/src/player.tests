@@ -6,8 +6,8 @@ import ./rules/picture { Picture }
 import ./rules/shark { Verdict }
 
 // Opens the page, and waits for the octopus to crawl in and settle.
-pub fn open_game() -> BrowserTab {
-  tab = open_blank_tab()
+pub fn open_game(browser: Str = "tab") -> BrowserTab {
+  tab = open_blank_tab(browser: browser)
   tab.set_frame_rate(4)
   tab.visit("/")
   wait(3s)

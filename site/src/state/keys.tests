@@ -1,0 +1,39 @@
+import random
+import test_tabs { BrowserTab, css, wait }
+import ../player { open_game }
+
+with test_tabs
+
+// Covers a distance with the arrow keys, by long steps and then by short ones.
+fn step_by(tab: BrowserTab, distance: Int, back: Str, forward: Str) {
+  key = if distance < 0 { back } else { forward }
+  for _ in 0..distance.abs() / 16 { tab.press(key) }
+  for _ in 0..distance.abs() % 16 { tab.press("shift+{key}") }
+}
+
+test "wherever a pointer can put a block or the octopus, the keys can too" {
+  set_time_limit(240s)
+  var rng = random.new(each(1, 2))
+  (dx, dy) = (rng.below(121) - 60, -6 - rng.below(40))
+  (by_pointer, by_keys) = (open_game(browser: "mouse"), open_game(browser: "keyboard"))
+
+  by_pointer.point_at(css(".handle"), 30.0, 10.0)
+  by_pointer.pointer_down()
+  by_pointer.point_at(css(".board"), F64(660 + dx), F64(278 + dy))
+  by_pointer.pointer_up()
+  scale = by_pointer.bounding_box("The seabed").width / 768.0
+  by_pointer.point_at("The seabed", F64(288 + dx) * scale, F64(128 + dy) * scale)
+  by_pointer.pointer_down()
+  by_pointer.pointer_up()
+
+  for target in ["Move Stripes", "The seabed"] {
+    by_keys.focus(target)
+    step_by(by_keys, dx, "left", "right")
+    step_by(by_keys, dy, "up", "down")
+  }
+
+  wait(2s)
+  expect by_keys.stored(:local, "design") is some(saved)
+    and saved == by_pointer.stored(:local, "design")
+  expect by_keys.texts(css(".strength, .reading")) == by_pointer.texts(css(".strength, .reading"))
+}
