@@ -21,3 +21,22 @@ pub fn press(event: KeyEvent) {
     :let_go => hand.let_go()
   }
 }
+
+const long_step = 16
+
+// How far an arrow key moves something, in pixels. With Shift it's just one. The page doesn't
+// scroll for a key that this takes.
+pub fn take_arrow(event: KeyEvent) -> (Int, Int)? {
+  if event.ctrl or event.alt or event.meta { return none }
+  length = if event.shift { 1 } else { long_step }
+  step = match event.key {
+    "ArrowLeft" => (-length, 0)
+    "ArrowRight" => (length, 0)
+    "ArrowUp" => (0, -length)
+    "ArrowDown" => (0, length)
+    else => return none
+  }
+
+  event.prevent_default()
+  step
+}

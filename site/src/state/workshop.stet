@@ -77,6 +77,11 @@ pub fn add_block(kind: BlockKind) {
 
 pub fn remove_block(id: NodeId) { change(it => it.remove(id)) }
 
+pub fn nudge_block(id: NodeId, dx: Int, dy: Int) {
+  at = copy (@design.blocks.get(id) else return).position
+  change(it => it.move(id, layout.position_near(at.x + dx, at.y + dy)))
+}
+
 pub fn disconnect(socket: Socket) { change(it => it.disconnect(socket)) }
 
 pub fn connect(from: NodeId, to: Socket, moved_from: Socket? = none) {

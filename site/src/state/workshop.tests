@@ -73,7 +73,7 @@ test "a tab that missed another's work doesn't save over it" {
 // Each way in which the page changes the design.
 const edits: List<Text> = [
   "Add Mix", "Remove Stripes", "To Brown Amount", "Undo", "Redo", "Clear", "Show me", "Bring back",
-  "knob", "wire", "pull", "move",
+  "knob", "wire", "pull", "move", "nudge",
 ]
 
 fn make_edit(tab: BrowserTab, name: Str) {
@@ -82,6 +82,7 @@ fn make_edit(tab: BrowserTab, name: Str) {
     "wire" => lay_wire(tab, "Grain", "Stripes Size")
     "pull" => tab.drag("To Brown Amount", "From Grain")
     "move" => tab.drag(css(".handle"), "To Yellow Amount")
+    "nudge" => tab.press_in("Move Stripes", "left")
     else => tab.click(name)
   }
 }

@@ -7,7 +7,7 @@ import ../state/hand
 import ./node { NodeCard }
 
 pub view Board() {
-  // The node under the pointer. Its wires stand out from the rest.
+  // The node that the pointer or the focus came to last. Its wires stand out from the rest.
   var traced: NodeId? = none
 
   <p class="sideways">
@@ -45,7 +45,9 @@ pub view Board() {
           design={hand.shown}
           id={id}
           on.pointerover={@traced = id}
-          on.pointerout={@traced = none}
+          on.pointerout={if @traced == id { @traced = none }}
+          on.focusin={@traced = id}
+          on.focusout={if @traced == id { @traced = none }}
         />
       }
       <svg class="loose" width={board_width} height={board_height}><HeldWire/></svg>

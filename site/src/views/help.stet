@@ -41,6 +41,9 @@ view Story() {
     </p>
     <p>"Get across for one star. Keep its suspicion under 80% for two, and under 60% for three."</p>
     <h3>"Keys"</h3>
+    <p>
+      "Tab to the seabed or to a block's name, and the arrow keys move the octopus or the block. Hold Shift for small steps."
+    </p>
     <shortcuts.Sheet commands={keys.commands}/>
   </div>
 }

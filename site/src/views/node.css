@@ -18,8 +18,8 @@ canvas { position: absolute; top: 27px; right: 12px; width: 54px; height: 54px; 
 .pigment canvas { top: 14px; right: 8px; width: 60px; height: 60px; border-radius: 50%; }
 
 .heading { display: flex; }
-.heading > b { flex: 1; padding: 7px 0 0 14px; }
-.handle { cursor: grab; touch-action: none; }
+.heading > b, .handle { flex: 1; padding: 7px 0 0 14px; }
+.handle { display: flex; align-items: start; justify-content: start; min-height: 0; line-height: inherit; cursor: grab; touch-action: none; }
 .remove { display: grid; place-items: center; width: 28px; min-height: 0; color: var(--muted-foreground); }
 .remove:hover { color: var(--alarm); }
 

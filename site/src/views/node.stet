@@ -8,6 +8,7 @@ import ../rules/layout { header_height, input_height }
 import ../rules/nodes { Node, Percent }
 import ../rules/wiring { NodeId, Socket }
 import ../state/hand
+import ../state/keys
 import ../state/sea
 import ../state/workshop
 import ./plug { PlugButton }
@@ -34,14 +35,19 @@ pub view NodeCard(design: Design, id: NodeId, ...div) {
       <div class="name" data-tip={sense.about}><b>"{title} "</b><Reading id={id}/></div>
     } else {
       <div class="heading" style.height="{header_height}px">
-        <b
-          class.handle={node is :block(_)}
-          on.pointerdown={hand.press_block(id, event)}
-          on.pointermove={}
-        >
-          {title}
-        </b>
         if node is :block(_) {
+          <button
+            class="plain handle"
+            aria-label="Move {title}"
+            aria-description="Use the arrow keys."
+            on.pointerdown={hand.press_block(id, event)}
+            on.pointermove={}
+            on.keydown={
+              if keys.take_arrow(event) is some((dx, dy)) { workshop.nudge_block(id, dx, dy) }
+            }
+          >
+            <b>{title}</b>
+          </button>
           <button
             class="plain remove"
             aria-label="Remove {title}"
@@ -49,6 +55,8 @@ pub view NodeCard(design: Design, id: NodeId, ...div) {
           >
             <Icon name={icons.x}/>
           </button>
+        } else {
+          <b>{title}</b>
         }
       </div>
       for input in 0..node.inputs().size {

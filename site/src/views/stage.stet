@@ -5,9 +5,8 @@ import ../drawing/hunter
 import ../drawing/scene { paint_picture, paint_sensors, sharpness }
 import ../rules/dive { Pass }
 import ../rules/picture { height, width }
+import ../state/keys
 import ../state/sea
-
-const key_step = 16
 
 pub view Stage() {
   task repaint {
@@ -27,10 +26,7 @@ pub view Stage() {
       role="application"
       aria-label="The seabed"
       on.pointerdown={send_to_pointer(event)}
-      on.keydown.left.prevent={sea.nudge(-key_step, 0)}
-      on.keydown.right.prevent={sea.nudge(key_step, 0)}
-      on.keydown.up.prevent={sea.nudge(0, -key_step)}
-      on.keydown.down.prevent={sea.nudge(0, key_step)}
+      on.keydown={if keys.take_arrow(event) is some((dx, dy)) { sea.nudge(dx, dy) }}
     ></canvas>
     if sea.current_dive is none {
       <p class="caption">"Click to move the octopus. It senses only the six squares."</p>
