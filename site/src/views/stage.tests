@@ -124,3 +124,14 @@ test "the six squares are drawn round the patches that are sensed" {
     expect (mark.r, mark.g, mark.b) == (0xe6, 0xff, 0xfb)
   }
 }
+
+test "in a narrow window, tabbing back to the toolbar doesn't leave the focus behind the seabed" {
+  set_time_limit(120s)
+  tab = open_game()
+  tab.resize(900, 640)
+  tab.focus("From Streaks")
+  tab.scroll_by(css(".board"), 0.0, 2000.0)
+  for _ in 0..7 { tab.press("shift+tab") }
+  expect tab.is_focused("Show me")
+  expect not tab.bounding_box("Show me").overlaps(tab.bounding_box(css(".stage")))
+}
