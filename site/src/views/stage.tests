@@ -135,3 +135,20 @@ test "in a narrow window, tabbing back to the toolbar doesn't leave the focus be
   expect tab.is_focused("Show me")
   expect not tab.bounding_box("Show me").overlaps(tab.bounding_box(css(".stage")))
 }
+
+test "at any size of window, no control is behind the seabed while it has the focus" {
+  set_time_limit(240s)
+  tab = open_game()
+  for (window_width, window_height) in [
+    (320, 600), (390, 700), (700, 600), (1000, 600), (1280, 600),
+  ] {
+    tab.resize(window_width, window_height)
+    tab.focus("From Stripes")
+    tab.scroll_by(css(".node[aria-label=Stripes]"), 0.0, 2000.0)
+    while not tab.is_focused("The seabed") {
+      is_hidden = tab.bounding_box(css(":focus")).overlaps(tab.bounding_box(css(".stage")))
+      expect (window_width, tab.name_of(css(":focus")), is_hidden) is (_, _, false)
+      tab.press("shift+tab")
+    }
+  }
+}
