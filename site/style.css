@@ -63,6 +63,11 @@ button:not(.primary, .ghost, .plain, [role="tab"]):enabled:hover { background: v
   .sea { display: contents; }
 }
 
+@media (max-width: 1000px) and (min-height: 600px) {
+  /* A control that gets the focus scrolls clear of the seabed and its caption (stage.css). */
+  html { scroll-padding-top: calc(100vw / 3 + 3rem); }
+}
+
 @media (max-width: 700px) {
   main { padding-inline: 8px; }
   .top { column-gap: 8px; }
