@@ -13,6 +13,13 @@ expect evenly(:overlay, 0.9, b: 1.0, c: 1.0) == even_signal(1.0)
 expect evenly(:threshold, 0.45, b: 0.4) == even_signal(1.0)
 expect evenly(:threshold, 0.35, b: 0.4) == even_signal(0.0)
 
+test "a threshold is partly full just where In is within 4 of Level" {
+  level = each(5, 40, 95)
+  (gap, least, most) =
+    each((-5, 0.0, 0.0), (-4, 0.001, 0.002), (0, 0.5, 0.5), (4, 0.998, 0.999), (5, 1.0, 1.0))
+  expect least <= evenly(:threshold, F64(level + gap) / 100.0, b: F64(level) / 100.0)[0] <= most
+}
+
 test "a blur turns a step into a slope, and a radius of 0 leaves it alone" {
   step = signal_by((_, x, _) => if x < 0.0 { 0.0 } else { 1.0 })
   expect apply(:blur, step, even_signal(0.0), []) == step

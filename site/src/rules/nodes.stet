@@ -20,7 +20,7 @@ pub table Pigment | title: Str {
 
 pub table BlockKind | title: Str  | about: Str {
   blur              | "Blur"      | "Softens edges and seams."
-  threshold         | "Threshold" | "Full where In is above Level, and empty elsewhere."
+  threshold         | "Threshold" | "Full where In is above Level, empty where it's below, and partly full within 4 of it."
   stripes           | "Stripes"   | "Makes wavy bands."
   spots             | "Spots"     | "Makes a net of round cells."
   mottle            | "Mottle"    | "Makes soft, uneven clouds."
