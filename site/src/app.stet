@@ -2,10 +2,12 @@
 import widgets/tabs
 import widgets/toasts
 import widgets/tooltips
+import ./rules/design { Design }
 import ./rules/seabed { Habitat }
 import ./state/keys
 import ./state/record
 import ./state/sea
+import ./state/workshop
 import ./views/board { Board }
 import ./views/help { Help }
 import ./views/practice { PracticePanel }
@@ -13,6 +15,9 @@ import ./views/report { DivePanel, ReplayPanel }
 import ./views/stage { Stage }
 import ./views/stars { StarRow }
 import ./views/toolbar { Toolbar }
+
+// If a wire is refused, nothing is saved and there's nothing to undo.
+claim before workshop.adopt_wire(_) { Design.lay_wire returned _ }
 
 view Page() {
   <main class="dark" on.keydown={keys.press(event)}>

@@ -85,16 +85,18 @@ pub fn nudge_block(id: NodeId, dx: Int, dy: Int) {
 pub fn disconnect(socket: Socket) { change(it => it.disconnect(socket)) }
 
 pub fn connect(from: NodeId, to: Socket, moved_from: Socket? = none) {
-  // If the wire is refused, nothing is saved and there's nothing to undo.
-  claim before adopt(_, _) { Design.lay_wire returned _ }
+  claim never uses adopt except [adopt_wire]
 
   var next = copy @design
   next.lay_wire(from, to, moved_from) catch refusal {
     return toasts.show(explain(refusal, to), kind: :warning)
   }
 
-  adopt(next)
+  adopt_wire(next)
 }
+
+// This has a name so that app.stet can claim when it's called.
+pub fn adopt_wire(next: Design) { adopt(next) }
 
 fn explain(refusal: Refusal, to: Socket) -> Text {
   match refusal {
