@@ -106,6 +106,16 @@ pub fn Design.remove(edit self, id: NodeId) {
 }
 
 fn Design.has_ends(self, from: NodeId, to: Socket) -> Bool {
+  // Every sense and block has an output, and every pigment has one input.
+  spec is_output = from < 7 or @blocks.has(from)
+  spec is_input = if @blocks.get(to.node) is some(block) {
+    to.input < Node.block(block.kind).inputs().size
+  } else {
+    7 <= to.node < 10 and to.input == 0
+  }
+
+  claim result == (is_output and is_input)
+
   @node(from) is some(source) and source.has_output() and @input(to) is not none
 }
 

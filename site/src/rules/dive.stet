@@ -10,6 +10,13 @@ import ./skin { Skin }
 
 // The picture of an octopus on the ground, which is all that the player or the shark gets to see.
 pub fn scene_of(ground: Picture, skin: Skin, place: Place, pose: Pose) -> Picture {
+  // Nothing is added round the octopus, that could lead the shark to it or away from it.
+  claim every y in 0..picture.height {
+    every x in 0..picture.width {
+      figure.may_hide(place, x, y) or result.at(x, y) == ground.at(x, y)
+    }
+  }
+
   var scene = copy ground
   figure.draw(edit scene, skin.tints(), place, pose)
   scene

@@ -37,6 +37,28 @@ test "the shark strikes at a painted decoy, since it can't know which octopus is
   expect not pass.is_spotted() and pass.suspicion() == 0
 }
 
+test "in the picture that's judged, the body owes nothing to the ground beneath it" (
+  habitat: Habitat,
+) {
+  set_time_limit(120s)
+  (design, ground) = (worked_example(habitat), seabed.generate(habitat, 3))
+  painted =
+    Picture((x, y) => if figure.may_hide(middle, x, y) { 0xff00ff } else { ground.at(x, y) })
+  (plain, over_paint) =
+    (resting_scene(design, ground, middle), resting_scene(design, painted, middle))
+  discs = body.discs(body.at_rest)
+  var covered = 0
+  for y in -body.reach..body.reach {
+    for x in -body.reach..body.reach {
+      if not discs.any(disc => disc.depth_at(F64(x), F64(y)) >= 1.0) { continue }
+      expect plain.at(middle.x + x, middle.y + y) == over_paint.at(middle.x + x, middle.y + y)
+      covered += 1
+    }
+  }
+
+  expect covered > 4000
+}
+
 test "the octopus only rests where the shark looks" (seed: u32) {
   place = resting_place(seed, each(0..stretch_count))
   expect (place.x - body.left) % shark.search_step == 0

@@ -45,6 +45,9 @@ pub fn Node.title(self) -> Str {
 pub fn Node.has_output(self) -> Bool { self is not :pigment(_) }
 
 pub fn Node.inputs(self) -> List<Input> {
+  claim result.is_empty() == (self is :sense(_))
+  claim result.size <= 3
+
   match self {
     :sense(_) => []
     :pigment(_) => [input("Amount", usual: 0)]

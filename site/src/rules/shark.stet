@@ -56,6 +56,14 @@ pub fn Verdict.strength_of(self, clue: Clue) -> Size {
   claim result <= @strongest.strength
   claim if clue == @strongest.sign.clue { result == @strongest.strength }
 
+  // Each meter stands at the strongest finding of its own kind.
+  claim every finding in @evidence {
+    if finding.sign.clue == clue { finding.strength <= result }
+  }
+
+  claim result == 0
+    or any finding in @evidence { finding.sign.clue == clue and finding.strength == result }
+
   strength_in(@evidence, clue)
 }
 
