@@ -8,6 +8,15 @@ and then send it over a seabed that it has never seen, while a shark looks for i
 
 It's written in Stet, whose pages are experimental. It has only been tried in Chromium.
 
+## An open question
+
+**Should a skin that practice condemns be able to earn stars?** Today it can, because a pass that
+reads "Unseen" is free, and on the reef the shark often settles somewhere else. Take the reef example
+and unplug its Stripes' Slant. On seabeds 1 to 200 it gets across 95 times, and in 42 of those
+practice says that the shark would strike at one of the resting places. Ten of the 42 earn three
+stars, such as The reef 20, where practice reads 227%. The other way is to give stars by practice's
+clue at each resting place, whether or not the shark looked there.
+
 ## How to play
 
 - **Wire.** Drag from one dot to another, or click one and then the other. Tab and Enter work too.
@@ -31,7 +40,8 @@ It's written in Stet, whose pages are experimental. It has only been tried in Ch
   off a dive.
 
 Each of the six habitats needs one more idea than the last, and all are open from the start. One
-design serves them all. The browser keeps it, and your best stars.
+design serves them all. The browser keeps it, and your best stars. A browser that's killed can
+lose the last minute of changes.
 
 ## The rules that it keeps
 
@@ -41,7 +51,8 @@ The proofs are about calls that return. That nothing panics is only tested.
 - Proved, for every design: if the six 28 by 28 patches round two places look the same, on one seabed
   or on two, the readings and the skin are the same. No ground beneath, between or beyond the patches
   counts, and nor does the place itself. Drawing the octopus changes no pixel outside a circle round
-  its middle, in any pose, and nothing inside that circle is sensed.
+  its middle, in any pose, and nothing inside that circle is sensed. Outside it, the picture that the
+  shark gets is the bare seabed.
 - Only tested: that the readings describe the patches truly, that the squares are drawn round them,
   and that no ground shows through the body, except on its soft rim.
 
@@ -56,8 +67,10 @@ The proofs are about calls that return. That nothing panics is only tested.
 - Proved: at the spot it chose, it has a finding on the edge, shade and texture of every part. The
   clue that it names is one of those, and none is stronger. It strikes exactly when one reaches 100%.
   Every pass of a dive keeps the verdict that the shark gave from the picture, whether or not it
-  counts.
-- Only tested: how it measures edge, shade and texture.
+  counts. Each meter's value is the strongest finding of its kind. A difference in shade is only
+  named darker or paler if it goes that way in green light.
+- Only tested: how it measures edge, shade and texture, including that difference, and the sentences
+  that it puts them in.
 
 **The shark's search skips no place where a diving octopus can rest.**
 - Proved: every pass is on a grid of places 8 pixels apart, and the shark scores the outline at all
@@ -65,7 +78,7 @@ The proofs are about calls that return. That nothing panics is only tested.
   chooses one from the shortlist, and none there stands out more.
 - Only tested: the two scores themselves, and so that a poor skin is found. A bright yellow one is
   spotted at all 28 resting places, on a seabed of each habitat. The shark can still overlook a poor
-  skin on a pass.
+  skin on a pass, as the open question says.
 
 **A dive never holds more against the octopus than practice shows at the same place.**
 - The practice meters always come from `practice_at`, whether or not the octopus has settled. Once it
@@ -78,11 +91,11 @@ The proofs are about calls that return. That nothing panics is only tested.
   two panels show those verdicts.
 
 **The replay shows the picture that the shark judged.**
-- Proved: each pass keeps the picture that its verdict came from, of the octopus lying flat at its
+- Proved: each pass keeps the picture that its verdict came from, which is practice's picture at that
   place. `playback.scene_at` gives that picture, pixel for pixel, for as long as the shark is in view.
   At each look the shark is in view, and the replay is on that pass.
-- Only tested: that the canvas is painted with that picture, that the marks lie on the named part,
-  and that a change to the design closes the replay.
+- Only tested: that the octopus is drawn in that picture, that the canvas is painted with it, that the
+  marks lie on the named part, and that a change to the design closes the replay.
 
 **A wire that would close a loop is refused, leaving the design unchanged.**
 - Proved: no design has a loop. A wire from an output to an input, whether it's new or moved, is
@@ -90,17 +103,20 @@ The proofs are about calls that return. That nothing panics is only tested.
   its old socket. A wire that's accepted leaves its old socket and takes the new one, and changes no
   other wire, knob or block. The page only adopts the result if the wire was accepted, which is
   proved by Stet's experimental model of pages.
-- Checked at run time: a saved design is checked for loops each time that it's read.
+- Checked at run time: a saved design is checked for loops each time that it's read. One that was
+  edited by hand can still have a wire at a plug that doesn't exist.
 - Only tested: that a drag or a click asks for the right wire, and that a refused one leaves the
   board, the saved design, Undo and Redo as they were.
 
 It's also proved that a dive stops early only when the octopus is spotted, and that it earns no stars
 exactly then. It earns at least two exactly when every pass scores under 80%, and three exactly when
 they're all under 60%. Removing a block changes no other block, and no knob or wire but its own.
+Putting a design on the shelf that Bring back reads loses none that was there.
 
 The seabeds, the gestures, saving and all that's drawn are only tested. So is the balance: each
 worked example gets across at least seven of eight trial seabeds, and the design from the habitat
-before gets across none. An example can still lose on an unlucky seabed.
+before gets across none. An example can still lose on an unlucky seabed: of seabeds 1 to 200, the Red
+crust example loses 13, the reef's 12, and the others at most 2.
 
 ## The code
 
