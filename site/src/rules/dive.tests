@@ -4,6 +4,7 @@ import ./grounds { flat, middle }
 import ./lessons { worked_example }
 import ./seabed { Habitat }
 import ./tint { Tint }
+import ./wiring { Socket }
 
 expect [0, 59, 60, 79, 80, 99, 100].map(n => stars_for(n)) == [3, 3, 2, 2, 1, 1, 0]
 
@@ -76,9 +77,9 @@ test "a gaudy skin is spotted at every place where the octopus can rest" {
   for place in places { expect shark_pass(gaudy, ground, place).is_spotted() }
 }
 
-// A worked example's dive, and what practice finds at each of its four resting places.
-fn try_example(example: Habitat, habitat: Habitat, seed: Int) -> (Dive, List<Verdict>) {
-  (design, ground) = (worked_example(example), seabed.generate(habitat, seed))
+// A design's dive, and what practice finds at each of its four resting places.
+fn try_design(design: Design, habitat: Habitat, seed: Int) -> (Dive, List<Verdict>) {
+  ground = seabed.generate(habitat, seed)
   places = List.filled_by(stretch_count, stretch => resting_place(seed, stretch))
   (Dive(design, ground, seed), places.map(place => practice_at(design, ground, place).verdict))
 }
@@ -95,7 +96,7 @@ test "a look just beside a well hidden octopus costs it nothing" {
     (Habitat.reef, 164, [38, 26, 57, 54], 1, 77, 3),
   )
 
-  (dive, practice) = try_example(habitat, habitat, seed)
+  (dive, practice) = try_design(worked_example(habitat), habitat, seed)
   expect practice.map(verdict => verdict.strongest.strength) == practiced
   expect dive.stars() == stars
   expect not dive.passes[missed].is_found()
@@ -109,9 +110,46 @@ test "a poor skin is spotted for just what practice shows" {
     (Habitat.ripples, 4, 0, [20, 21, 187], "The ground is more boldly marked than the front arms."),
   )
 
-  (dive, practice) = try_example(:sand, habitat, seed)
+  (dive, practice) = try_design(worked_example(:sand), habitat, seed)
   expect dive.stars() == 0 and dive.passes.size == last + 1
   verdict = dive.passes[last].verdict
   expect Clue.all.map(clue => verdict.strength_of(clue)) == meters
   expect verdict.strongest.sentence() == sentence and verdict == practice[last]
+}
+
+// The reef example with its Stripes' Slant unplugged, which only shows on ripples.
+fn unslanted() -> Design {
+  var design = worked_example(:reef)
+  for id, block in worked_example(:reef).blocks {
+    if block.kind == :stripes { design.disconnect(Socket { node: id, input: 1 }) }
+  }
+
+  design
+}
+
+test "a skin that practice condemns gets only the star for crossing, though the shark missed it" {
+  set_time_limit(120s)
+  (dive, practice) = try_design(unslanted(), :reef, 20)
+  expect practice.map(verdict => verdict.strongest.strength) == [54, 227, 58, 51]
+  expect dive.passes.map(pass => pass.is_found()) == [true, false, true, true]
+  expect dive.stars() == 1 and dive.closest_call() == 1
+}
+
+test "an Unseen pass doesn't end a dive, and the replay opens on the strike that does" {
+  set_time_limit(120s)
+  (dive, practice) = try_design(unslanted(), :reef, 22)
+  expect practice[..3].map(verdict => verdict.strongest.strength) == [230, 47, 117]
+  expect dive.passes.map(pass => pass.is_found()) == [false, true, true]
+  expect dive.stars() == 0 and dive.closest_call() == 2
+}
+
+test "an Unseen pass costs the third star at 60%, and not at 59%" {
+  set_time_limit(120s)
+  (habitat, seed, practiced, stars) =
+    each((Habitat.ripples, 161, [60, 53, 58, 36], 2), (Habitat.pebbles, 57, [59, 44, 44, 44], 3))
+
+  (dive, practice) = try_design(worked_example(habitat), habitat, seed)
+  expect practice.map(verdict => verdict.strongest.strength) == practiced
+  expect dive.passes.map(pass => pass.is_found()) == [false, true, true, true]
+  expect dive.stars() == stars and dive.closest_call() == 0
 }
