@@ -85,6 +85,12 @@ pub fn Dive.new(design: Design, ground: Picture, seed: Int) -> Dive {
     }
   }
 
+  // The second and third stars are earned exactly when the octopus gets across, and practice bears
+  // them out at all four resting places.
+  spec is_across = every pass in result.passes { not pass.is_spotted() }
+  claim (result.stars() >= 2) == (is_across and practice_stays_under(80, design, ground, seed))
+  claim (result.stars() == 3) == (is_across and practice_stays_under(60, design, ground, seed))
+
   // A pass that counts has just the meters, clue, part and place that practice shows.
   claim every pass in result.passes {
     if practice_at(design, ground, pass.place) returns practice {
@@ -112,6 +118,12 @@ pub fn Dive.new(design: Design, ground: Picture, seed: Int) -> Dive {
   }
 
   Dive { passes }
+}
+
+spec fn practice_stays_under(limit: Int, design: Design, ground: Picture, seed: Int) -> Bool {
+  every stretch in 0..4 {
+    practice_at(design, ground, resting_place(seed, stretch)).verdict.strongest.strength < limit
+  }
 }
 
 fn shark_pass(design: Design, ground: Picture, place: Place) -> Pass {
