@@ -8,15 +8,6 @@ and then send it over a seabed that it has never seen, while a shark looks for i
 
 It's written in Stet, whose pages are experimental. It has only been tried in Chromium.
 
-## An open question
-
-**Should a skin that practice condemns be able to earn stars?** Today it can, because a pass that
-reads "Unseen" is free, and on the reef the shark often settles somewhere else. Take the reef example
-and unplug its Stripes' Slant. On seabeds 1 to 200 it gets across 95 times, and in 42 of those
-practice says that the shark would strike at one of the resting places. Ten of the 42 earn three
-stars, such as The reef 20, where practice reads 227%. The other way is to give stars by practice's
-clue at each resting place, whether or not the shark looked there.
-
 ## How to play
 
 - **Wire.** Drag from one dot to another, or click one and then the other. Tab and Enter work too.
@@ -28,16 +19,19 @@ clue at each resting place, whether or not the shark looked there.
   it, newest first. An edit in a tab that's out of date is dropped, and the newest design is shown.
 - **Practice.** Click the seabed, or use the arrow keys, to move the octopus. The meters say what
   the shark would think if it looked right at the place where the octopus comes to rest.
-- **Face the shark.** It passes four times, and strikes at a clue of 100%. Getting across earns one
-  star, staying under 80% two, and under 60% three.
-- **When a pass counts.** A pass counts exactly when the spot that the shark chose is the very place
-  where the octopus lies. Its three meters, its clue and its part are then those that practice finds
-  there. Any other pass reads "Unseen", costs no star, and gives the shark's strongest clue at the
-  spot it chose. The shark tries spots 8 pixels apart, and in a dive the octopus always rests on one.
-  The next spot along is a miss, even though it overlaps the octopus and the shark may bite there.
-- **Replay.** On a pass that counts, the replay marks the edge, shade or texture that the shark
-  named. **Practice here** keeps that seabed. Any change to the design closes the replay, or calls
-  off a dive.
+- **Face the shark.** It passes four times, and strikes at a clue of 100%. Only a strike at the very
+  place where the octopus lies ends a dive. Getting across earns one star. The other two go by
+  practice's strongest clue at all four resting places, whether or not the shark looked there: all
+  under 80% for two, and all under 60% for three.
+- **Passes.** Every pass shows practice's percentage, meters and sentence for its resting place. It
+  also reads "Unseen" unless the spot that the shark chose is that very place, and its report then
+  gives the shark's own strongest clue, at the spot it chose, apart from those. The shark tries spots
+  8 pixels apart, and in a dive the octopus always rests on one. The next spot along is a miss, even
+  though it overlaps the octopus and the shark may bite there.
+- **Replay.** It opens on the strike, or else on the highest pass, the earliest of any that tie.
+  Where the shark found the octopus, it marks the edge, shade or texture that the shark named.
+  **Practice here** keeps that seabed. Any change to the design closes the replay, or calls off a
+  dive.
 
 Each of the six habitats needs one more idea than the last, and all are open from the start. One
 design serves them all. The browser keeps it, and your best stars. A browser that's killed can
@@ -66,8 +60,8 @@ The proofs are about calls that return. That nothing panics is only tested.
   resting octopus, but isn't told where one is, so it can be fooled by a rock or a decoy.
 - Proved: at the spot it chose, it has a finding on the edge, shade and texture of every part. The
   clue that it names is one of those, and none is stronger. It strikes exactly when one reaches 100%.
-  Every pass of a dive keeps the verdict that the shark gave from the picture, whether or not it
-  counts. Each meter's value is the strongest finding of its kind. A difference in shade is only
+  Every pass of a dive keeps the verdict that the shark gave from the picture, wherever it
+  looked. Each meter's value is the strongest finding of its kind. A difference in shade is only
   named darker or paler if it goes that way in green light.
 - Only tested: how it measures edge, shade and texture, including that difference, and the sentences
   that it puts them in.
@@ -78,17 +72,23 @@ The proofs are about calls that return. That nothing panics is only tested.
   chooses one from the shortlist, and none there stands out more.
 - Only tested: the two scores themselves, and so that a poor skin is found. A bright yellow one is
   spotted at all 28 resting places, on a seabed of each habitat. The shark can still overlook a poor
-  skin on a pass, as the open question says.
+  skin on a pass, which then gets across, but earns no second star.
 
 **A dive never holds more against the octopus than practice shows at the same place.**
 - The practice meters always come from `practice_at`, whether or not the octopus has settled. Once it
   has, the picture on show comes from that same call.
 - Proved, for every design and seabed: practice's verdict is the shark's, of that picture at that
-  place. No pass is scored higher than practice's strongest clue at that resting place. A pass that
-  counts has exactly practice's verdict, with its clues, its part and its place. A look right at the
-  octopus counts in full, and a pass that doesn't count scores zero and never ends the dive early.
+  place. Every pass keeps that verdict, and is scored at exactly its strongest clue. Where the shark
+  chose the very place, its own verdict is that one too. A look anywhere else never ends the dive.
 - Only tested: that the page gives `practice_at` the current design, seabed and place, and that the
   two panels show those verdicts.
+
+**A second or third star is earned exactly when the octopus gets across and practice bears it out.**
+- Proved, for every design and seabed: a dive earns at least two stars exactly when the octopus isn't
+  spotted and practice's strongest clue is under 80% at all four resting places, and three exactly
+  when that holds for 60%. It stops early only when the octopus is spotted, and earns no stars exactly
+  when it's spotted. Its closest call is the strike, or else the earliest of its highest passes.
+- Only tested: that the page shows and saves those stars, and opens the replay on the closest call.
 
 **The replay shows the picture that the shark judged.**
 - Proved: each pass keeps the picture that its verdict came from, which is practice's picture at that
@@ -108,9 +108,7 @@ The proofs are about calls that return. That nothing panics is only tested.
 - Only tested: that a drag or a click asks for the right wire, and that a refused one leaves the
   board, the saved design, Undo and Redo as they were.
 
-It's also proved that a dive stops early only when the octopus is spotted, and that it earns no stars
-exactly then. It earns at least two exactly when every pass scores under 80%, and three exactly when
-they're all under 60%. Removing a block changes no other block, and no knob or wire but its own.
+It's also proved that removing a block changes no other block, and no knob or wire but its own.
 Putting a design on the shelf that Bring back reads loses none that was there.
 
 The seabeds, the gestures, saving and all that's drawn are only tested. So is the balance: each

@@ -45,28 +45,37 @@ pub fn practice_at(design: Design, ground: Picture, place: Place) -> Practice {
   Practice { skin, scene, verdict }
 }
 
-// `place` is where the octopus really lay, which the shark was never told.
+// `place` is where the octopus really lay, which the shark was never told. `verdict` is of the spot
+// that it chose, and `forecast` is what a look right at the octopus would have found.
 pub type Pass {
   pub readonly place: Place,
   pub readonly scene: Picture,
   pub readonly verdict: Verdict,
+  pub readonly forecast: Verdict,
 }
   // The picture that's kept for the replay is the one that the shark judged.
   claim @verdict == shark.look(@scene)
+  claim @forecast == shark.inspect(@scene, @place)
+  claim if @verdict.place == @place { @verdict == @forecast }
 
 // The shark has found the octopus only if it chose the very place. Even one step off, it takes
 // ground for skin and the real outline for markings, so its clues aren't about the skin.
 pub fn Pass.is_found(self) -> Bool { @verdict.place == @place }
 
-pub fn Pass.is_spotted(self) -> Bool { @is_found() and @verdict.is_strike() }
+pub fn Pass.is_spotted(self) -> Bool {
+  // Only a strike at the very place ends a dive, however poor the skin is.
+  claim result == (@verdict.place == @place and @verdict.strongest.strength >= 100)
 
-// What the shark thinks of some rock isn't held against the octopus.
+  @is_found() and @verdict.is_strike()
+}
+
+// A pass is scored by the skin, wherever the shark looked. So a miss excuses nothing, and what the
+// shark thinks of some rock isn't held against the octopus.
 pub fn Pass.suspicion(self) -> Size {
-  // A look right at the octopus counts in full, and a pass that reads "Unseen" costs nothing.
+  // A look right at the octopus counts in full.
   claim if @verdict.place == @place { result == @verdict.strongest.strength }
-  claim @is_found() or (result == 0 and not @is_spotted())
 
-  if @is_found() { @verdict.strongest.strength } else { 0 }
+  @forecast.strongest.strength
 }
 
 pub type Dive { pub readonly passes: List<Pass> }
@@ -78,10 +87,10 @@ pub type Dive { pub readonly passes: List<Pass> }
   claim @passes.size == stretch_count or @passes[@passes.size - 1].is_spotted()
 
 pub fn Dive.new(design: Design, ground: Picture, seed: Int) -> Dive {
-  // A dive never holds more against the octopus than practice shows at the same place.
+  // A dive holds just what practice shows at the same place against the octopus, and never more.
   claim every pass in result.passes {
     if practice_at(design, ground, pass.place) returns practice {
-      pass.suspicion() <= practice.verdict.strongest.strength
+      pass.forecast == practice.verdict and pass.suspicion() == practice.verdict.strongest.strength
     }
   }
 
@@ -91,7 +100,7 @@ pub fn Dive.new(design: Design, ground: Picture, seed: Int) -> Dive {
   claim (result.stars() >= 2) == (is_across and practice_stays_under(80, design, ground, seed))
   claim (result.stars() == 3) == (is_across and practice_stays_under(60, design, ground, seed))
 
-  // A pass that counts has just the meters, clue, part and place that practice shows.
+  // Where the shark finds the octopus, it has just the meters, clue and part that practice shows.
   claim every pass in result.passes {
     if practice_at(design, ground, pass.place) returns practice {
       if pass.is_found() { pass.verdict == practice.verdict }
@@ -103,7 +112,7 @@ pub fn Dive.new(design: Design, ground: Picture, seed: Int) -> Dive {
     if resting_scene(design, ground, pass.place) returns scene { pass.scene == scene }
   }
 
-  // Whether or not a pass counts, its verdict is what the shark made of the picture alone.
+  // Wherever the shark looked, its verdict is what it made of the picture alone.
   claim every pass in result.passes {
     if resting_scene(design, ground, pass.place) returns scene {
       if shark.look(scene) returns verdict { pass.verdict == verdict }
@@ -112,6 +121,12 @@ pub fn Dive.new(design: Design, ground: Picture, seed: Int) -> Dive {
 
   var passes = List<Pass>()
   for stretch in 0..stretch_count {
+    invariant passes.size == stretch
+    invariant every done in 0..stretch { passes[done].place == resting_place(seed, done) }
+    invariant every done in passes {
+      done.forecast == practice_at(design, ground, done.place).verdict
+    }
+
     pass = shark_pass(design, ground, resting_place(seed, stretch))
     passes.push(pass)
     if pass.is_spotted() { break }
@@ -128,8 +143,8 @@ spec fn practice_stays_under(limit: Int, design: Design, ground: Picture, seed: 
 
 fn shark_pass(design: Design, ground: Picture, place: Place) -> Pass {
   scene = resting_scene(design, ground, place)
-  verdict = shark.look(scene)
-  Pass { place, scene, verdict }
+  (verdict, forecast) = (shark.look(scene), shark.inspect(scene, place))
+  Pass { place, scene, verdict, forecast }
 }
 
 pub fn resting_place(seed: Int, stretch: Int) -> Place {
@@ -141,20 +156,29 @@ pub fn resting_place(seed: Int, stretch: Int) -> Place {
 
 pub type Stars = Int where 0 <= it <= 3
 
-pub table stars_for(suspicion: Size) -> Stars {
+// What a crossing earns, by its highest pass.
+table stars_for(suspicion: Size) -> Stars {
   0..=59  => 3
   60..=79 => 2
-  80..=99 => 1
-  else    => 0
+  else    => 1
 }
 
-// The index of the pass at which the shark was most suspicious.
+// The index of the strike, if the octopus was spotted, and otherwise of the highest pass.
 pub fn Dive.closest_call(self) -> Size {
   claim result < @passes.size
-  claim every pass in @passes { pass.suspicion() <= @passes[result].suspicion() }
+  claim every index, pass in @passes {
+    if pass.is_spotted() { result == index }
+  }
+
+  // Of passes that tie, it's the earliest.
+  claim if not @passes[result].is_spotted() {
+    every pass in @passes { pass.suspicion() <= @passes[result].suspicion() }
+      and every pass in @passes[..result] { pass.suspicion() < @passes[result].suspicion() }
+  }
 
   var closest: Size = 0
   for index, pass in @passes {
+    if pass.is_spotted() { return index }
     if pass.suspicion() > @passes[closest].suspicion() { closest = index }
   }
 
@@ -167,5 +191,6 @@ pub fn Dive.stars(self) -> Stars {
   claim (result >= 2) == every pass in @passes { pass.suspicion() < 80 }
   claim (result == 3) == every pass in @passes { pass.suspicion() < 60 }
 
-  stars_for(@passes[@closest_call()].suspicion())
+  closest = @passes[@closest_call()]
+  if closest.is_spotted() { 0 } else { stars_for(closest.suspicion()) }
 }

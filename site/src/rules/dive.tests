@@ -6,7 +6,7 @@ import ./seabed { Habitat }
 import ./tint { Tint }
 import ./wiring { Socket }
 
-expect [0, 59, 60, 79, 80, 99, 100].map(n => stars_for(n)) == [3, 3, 2, 2, 1, 1, 0]
+expect [0, 59, 60, 79, 80, 99, 100].map(n => stars_for(n)) == [3, 3, 2, 2, 1, 1, 1]
 
 // Its left half is as pale as bare skin, and its right half is dark.
 fn two_tone() -> Picture {
@@ -35,7 +35,8 @@ test "the shark strikes at a painted decoy, since it can't know which octopus is
   with_decoy = scene_of(ground, Skin(painted, ground, middle), middle, body.at_rest)
   pass = shark_pass(Design(), with_decoy, Place { x: 96, y: 128 })
   expect pass.verdict.place == middle and pass.verdict.is_strike()
-  expect not pass.is_spotted() and pass.suspicion() == 0
+  expect not pass.is_spotted()
+  expect pass.forecast == practice_at(Design(), ground, pass.place).verdict
 }
 
 test "in the picture that's judged, the body owes nothing to the ground beneath it" (
@@ -98,7 +99,7 @@ test "a look just beside a well hidden octopus costs it nothing" {
 
   (dive, practice) = try_design(worked_example(habitat), habitat, seed)
   expect practice.map(verdict => verdict.strongest.strength) == practiced
-  expect dive.stars() == stars
+  expect dive.passes.map(pass => pass.suspicion()) == practiced and dive.stars() == stars
   expect not dive.passes[missed].is_found()
   expect dive.passes[missed].verdict.strongest.strength == stray
 }
@@ -133,6 +134,11 @@ test "a skin that practice condemns gets only the star for crossing, though the 
   expect practice.map(verdict => verdict.strongest.strength) == [54, 227, 58, 51]
   expect dive.passes.map(pass => pass.is_found()) == [true, false, true, true]
   expect dive.stars() == 1 and dive.closest_call() == 1
+  missed = dive.passes[1]
+  expect Clue.all.map(clue => missed.forecast.strength_of(clue)) == [23, 6, 227]
+  expect missed.forecast.strongest.sentence()
+    == "The markings don't run as the ground's do on the front arms."
+  expect (missed.verdict.strongest.sign.clue, missed.verdict.strongest.strength) == (:texture, 55)
 }
 
 test "an Unseen pass doesn't end a dive, and the replay opens on the strike that does" {
@@ -152,4 +158,10 @@ test "an Unseen pass costs the third star at 60%, and not at 59%" {
   expect practice.map(verdict => verdict.strongest.strength) == practiced
   expect dive.passes.map(pass => pass.is_found()) == [false, true, true, true]
   expect dive.stars() == stars and dive.closest_call() == 0
+}
+
+test "the replay opens on the earliest of the passes that tie" {
+  dive = Dive(Design(), flat(Tint {}), 1)
+  expect Set.of(dive.passes.map(pass => pass.suspicion())).size == 1
+  expect dive.passes.size == 4 and dive.closest_call() == 0
 }

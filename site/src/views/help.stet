@@ -39,7 +39,16 @@ view Story() {
       "It picks the spot that looks most like an octopus, and compares edge, shade and texture "
       "with the ground around. A clue of 100% makes it strike."
     </p>
-    <p>"Get across for one star. Keep its suspicion under 80% for two, and under 60% for three."</p>
+    <h3>"Earn stars"</h3>
+    <p>
+      "Get across for one star. Only a strike at the very place where the octopus lies ends a dive. "
+      "The other two stars go by the strongest clue that practice shows at each of the four resting "
+      "places, whether or not the shark looked there: all under 80% for two, and all under 60% for three."
+    </p>
+    <p>
+      "A pass reads Unseen if the shark chose another spot. Its percentage and its meters are what a "
+      "look right at the octopus would have found, and they count toward your stars."
+    </p>
     <h3>"Keys"</h3>
     <p>
       "Tab to the seabed or to a block's name, and the arrow keys move the octopus or the block. Hold Shift for small steps."

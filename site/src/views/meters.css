@@ -1,4 +1,4 @@
-.meters { display: flex; flex-direction: column; gap: 3px; margin: 0; }
+.meters { display: flex; flex-direction: column; gap: var(--meters-gap, 3px); margin: 0; }
 .meter { display: grid; grid-template-columns: 3.6rem 1fr 3.4rem; gap: 6px; align-items: center; }
 dt, dd { margin: 0; font-size: 13px; }
 

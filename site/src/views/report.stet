@@ -59,39 +59,51 @@ view Passes(passes: [Pass], selected: Int?) {
       pass: read Pass? = passes.get(leg)
       <button
         class="plain pass"
-        class.spotted={pass?.is_spotted() else false}
+        class.over={pass?.forecast.is_strike() else false}
         disabled={pass is none or selected is none}
         aria-pressed={selected == leg}
         on.click={sea.show_pass(leg)}
       >
         <small>"Pass {leg + 1} "</small>
         <b>
-          if pass is some(known) { {summary(known)} } else { "–" }
+          if pass is some(known) {
+            if not known.is_found() { <span class="unseen">"Unseen "</span> }
+            "{known.suspicion()}%"
+          } else {
+            "–"
+          }
         </b>
       </button>
     }
   </div>
 }
 
-fn summary(pass: Pass) -> Text {
-  if pass.is_found() { "{pass.suspicion()}%" } else { "Unseen" }
-}
-
 view PassReport(pass: Pass) {
-  finding = pass.verdict.strongest
+  finding = pass.forecast.strongest
 
-  if pass.is_found() { <Meters verdict={pass.verdict}/> }
-  <p class="finding" role="status">
-    if pass.is_found() {
+  <div class="report" class.missed={not pass.is_found()} role="status">
+    if not pass.is_found() {
+      <Miss pass={pass}/>
+      <h3 class="eyebrow">"If it had looked right at the octopus"</h3>
+    }
+    <Meters verdict={pass.forecast}/>
+    <p class="finding">
       <strong class="named clue-{finding.sign.clue.name}">
         "Strongest clue: {finding.sign.clue.name}. "
       </strong>
       {finding.sentence()}
-      if not pass.is_spotted() { " It wasn't enough, and the shark swam on." }
-    } else {
-      <strong class="calm">"The shark never found the octopus. "</strong>
-      "It {if pass.verdict.is_strike() { "bit" } else { "eyed" }} the wrong spot, where its strongest clue was {finding.sign.clue.name}, at {finding.strength}%."
-    }
+      if pass.is_found() and not pass.is_spotted() { " It wasn't enough, and the shark swam on." }
+    </p>
+  </div>
+}
+
+// What the shark made of the spot that it chose, which says nothing about the skin.
+view Miss(pass: Pass) {
+  finding = pass.verdict.strongest
+
+  <p class="miss">
+    <strong class="calm">"The shark never found the octopus. "</strong>
+    "It {if pass.verdict.is_strike() { "bit" } else { "eyed" }} the wrong spot, where its strongest clue was {finding.sign.clue.name}, at {finding.strength}%."
   </p>
 }
 

@@ -114,13 +114,13 @@ test "a pass at which the shark looked elsewhere says so, and still names its cl
   tab.click("Show me")
   dive_to_the_end(tab)
   expect tab.has_text(css(".outcome"), "Safely across") and tab.is_visible("Dive again")
-  missed = tab.texts(css(".pass b")).find("Unseen") else panic("the shark found it every time")
+  missed = tab.texts(css(".pass b")).find_where(text => text.starts_with("Unseen"))
+    else panic("the shark found it every time")
   tab.click(css(".pass", showing: "Pass {missed + 1}"))
-  expect tab.has_text(css(".finding"), "the wrong spot, where its strongest clue was")
-  expect tab.count(css(".meter")) == 0
+  expect tab.has_text(css(".miss"), "the wrong spot, where its strongest clue was")
 }
 
-test "a look just beside the octopus reads Unseen, and costs no star" {
+test "a look just beside the octopus reads Unseen, and is scored as practice is" {
   set_time_limit(120s)
   tab = open_game()
   tab.click("Show me")
@@ -128,11 +128,52 @@ test "a look just beside the octopus reads Unseen, and costs no star" {
   // On the fourteenth seabed, the shark's last look is one step off.
   for _ in 0..13 { tab.click("New ground") }
   dive_to_the_end(tab)
-  expect tab.texts(css(".pass b")) == ["52%", "26%", "72%", "Unseen"]
+  expect tab.texts(css(".pass b")) == ["52%", "26%", "72%", "Unseen 24%"]
   expect tab.texts(css(".outcome")) == ["Safely across ★★☆"]
   tab.click(css(".pass", showing: "Pass 4"))
-  expect tab.has_text(css(".finding"), "wrong spot, where its strongest clue was texture, at 161%.")
-  expect tab.count(css(".meter")) == 0
+  expect tab.has_text(css(".miss"), "wrong spot, where its strongest clue was texture, at 161%.")
+  expect percents(tab, ".strength") == [21, 24, 13]
   tab.click("Practice here")
   expect percents(tab, ".strength") == [21, 24, 13]
+}
+
+// Opens the game with the reef example, less the wire to its Stripes' Slant. On the next seabed,
+// the shark overlooks that.
+fn open_unslanted_reef() -> BrowserTab {
+  tab = open_game()
+  go_to(tab, "The reef")
+  tab.click("Show me")
+  tab.click("To Stripes Slant")
+  tab.click("New ground")
+  tab
+}
+
+test "the replay opens on an Unseen pass that cost stars, and says what to mend" {
+  set_time_limit(120s)
+  tab = open_unslanted_reef()
+  dive_to_the_end(tab)
+  expect tab.texts(css(".pass b")) == ["Unseen 49%", "Unseen 48%", "87%", "Unseen 226%"]
+  expect tab.texts(css(".outcome")) == ["Safely across ★☆☆"]
+  expect tab.texts(css(".pass[aria-pressed=true] small")) == ["Pass 4"]
+  expect tab.texts(css(".miss")) == [
+    "The shark never found the octopus. It eyed the wrong spot, where its strongest clue was shade, at 78%.",
+  ]
+
+  sentence = "The markings don't run as the ground's do on the front arms."
+  expect tab.is_visible("If it had looked right at the octopus")
+  expect percents(tab, ".strength") == [24, 15, 226]
+  expect tab.texts(css(".finding")) == ["Strongest clue: texture. {sentence}"]
+  tab.click("Practice here")
+  expect percents(tab, ".strength") == [24, 15, 226] and tab.has_text(css(".finding"), sentence)
+}
+
+test "the board stays where it is, whichever pass is reported" {
+  set_time_limit(120s)
+  tab = open_unslanted_reef()
+  board = tab.bounding_box(css(".board"))
+  dive_to_the_end(tab)
+  for pass in 1..=4 {
+    tab.click(css(".pass", showing: "Pass {pass}"))
+    expect tab.bounding_box(css(".board")) == board
+  }
 }
