@@ -1,5 +1,7 @@
+import json
 import test_tabs { BrowserTab, css, wait }
 import ../player { dive_to_the_end, go_to, open_game }
+import ../rules/lessons
 
 with test_tabs
 
@@ -42,4 +44,54 @@ test "stars aren't lost by going on to the next habitat while the shark swims of
   expect tab.texts(css(".pass b")) == ["44%", "68%", "46%", "60%"] and tab.is_visible("Skip")
   go_to(tab, "Ripples")
   expect stars_won(tab) == [0, 2, 0, 0, 0, 0]
+}
+
+test "at every frame, the stars are saved exactly if the last pass is on show" {
+  set_time_limit(120s)
+  tab = start_dunes_dive()
+  for _ in 0..68 {
+    wait(250ms)
+    is_over = not tab.texts(css(".pass b")).has("–")
+    expect (tab.stored(:local, "record") is not none) == is_over
+    expect stars_won(tab) == [0, if is_over { 2 } else { 0 }, 0, 0, 0, 0]
+  }
+
+  expect tab.texts(css(".outcome")) == ["Safely across ★★☆"]
+}
+
+const called_off = "The dive was called off, since the design changed."
+
+type Exit = habitat | new_block | undo | other_tab | reload
+
+fn leave_by(tab: BrowserTab, exit: Exit) {
+  match exit {
+    :habitat => go_to(tab, "Ripples")
+    :new_block => tab.click("Add Blur")
+    :undo => tab.click("Undo")
+    :other_tab => tab.store(:local, "design", json.encode(lessons.first_design()))
+    :reload => tab.reload()
+  }
+}
+
+test "however a dive is left, it counts from the shark's last look on, and not before" {
+  set_time_limit(240s)
+  exit = Exit.all[each(0..Exit.all.size)]
+  (moment, is_over) = each((14s, false), (15200ms, true))
+  tab = start_dunes_dive()
+  wait(moment)
+  leave_by(tab, exit)
+  expect tab.is_visible("Face the shark")
+  expect tab.is_visible(called_off) == (not is_over and exit is :new_block | :undo | :other_tab)
+  wait(3s)
+  expect stars_won(tab) == [0, if is_over { 2 } else { 0 }, 0, 0, 0, 0]
+}
+
+test "a dive that ended in a strike isn't called off either" {
+  set_time_limit(120s)
+  tab = open_game()
+  tab.click("Face the shark")
+  wait(3200ms)
+  expect tab.count(css(".pass.over")) == 1 and tab.is_visible("Skip")
+  tab.click("Add Blur")
+  expect not tab.is_visible(called_off) and stars_won(tab) == [0, 0, 0, 0, 0, 0]
 }
