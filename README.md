@@ -22,7 +22,9 @@ It's written in Stet, whose pages are experimental. It has only been tried in Ch
 - **Face the shark.** It passes four times, and strikes at a clue of 100%. Only a strike at the very
   place where the octopus lies ends a dive. Getting across earns one star. The other two go by
   practice's strongest clue at all four resting places, whether or not the shark looked there: all
-  under 80% for two, and all under 60% for three.
+  under 80% for two, and all under 60% for three. They're saved at the shark's last look, or when you
+  press **Skip**. Before that, changing the design or the habitat, or reloading, calls off the dive,
+  and it earns nothing.
 - **Passes.** Every pass shows practice's percentage, meters and sentence for its resting place. It
   also reads "Unseen" unless the spot that the shark chose is that very place, and its report then
   gives the shark's own strongest clue, at the spot it chose, apart from those. The shark tries spots
@@ -30,8 +32,7 @@ It's written in Stet, whose pages are experimental. It has only been tried in Ch
   though it overlaps the octopus and the shark may bite there.
 - **Replay.** It opens on the strike, or else on the highest pass, the earliest of any that tie.
   Where the shark found the octopus, it marks the edge, shade or texture that the shark named.
-  **Practice here** keeps that seabed. Any change to the design closes the replay, or calls off a
-  dive.
+  **Practice here** keeps that seabed. Any change to the design closes the replay.
 
 Each of the six habitats needs one more idea than the last, and all are open from the start. One
 design serves them all. The browser keeps it, and your best stars. A browser that's killed can
@@ -88,7 +89,8 @@ The proofs are about calls that return. That nothing panics is only tested.
   spotted and practice's strongest clue is under 80% at all four resting places, and three exactly
   when that holds for 60%. It stops early only when the octopus is spotted, and earns no stars exactly
   when it's spotted. Its closest call is the strike, or else the earliest of its highest passes.
-- Only tested: that the page shows and saves those stars, and opens the replay on the closest call.
+- Only tested: that the page shows those stars, saves them at the shark's last look, and opens the
+  replay on the closest call.
 
 **The replay shows the picture that the shark judged.**
 - Proved: each pass keeps the picture that its verdict came from, which is practice's picture at that

@@ -22,6 +22,9 @@ pub fn length_of(dive: Dive) -> Int { dive.passes.size * leg_time }
 // When the shark looks, on this leg.
 pub fn look_time(leg: Int) -> Int { leg * leg_time + crawl_time + pass_time / 2 }
 
+// When the shark has had its last look, and has only to swim off.
+pub fn last_look_time(dive: Dive) -> Int { look_time(dive.passes.size - 1) }
+
 pub fn frame_at(dive: Dive, time: Int) -> Frame {
   require 0 <= time <= length_of(dive)
 

@@ -3,7 +3,7 @@ import widgets/toasts
 import ../rules/body { Place }
 import ../rules/crawl { Crawler }
 import ../rules/dive { Dive, practice_at, scene_of }
-import ../rules/playback { Frame, frame_at, length_of, look_time, scene_at }
+import ../rules/playback { Frame, frame_at, last_look_time, length_of, look_time, scene_at }
 import ../rules/seabed { Habitat }
 import ../rules/skin { Skin }
 import ./record
@@ -23,6 +23,9 @@ var crawler = Crawler(Place { x: 96, y: 150 }, Place { x: 288, y: 128 })
 pub var current_dive: Dive? = none
 pub var phase = Phase.diving
 pub var time = 0
+
+// Until the shark's last look, a dive can be called off, and has earned nothing.
+live is_undecided = @current_dive is some(it) and @phase == :diving and @time < last_look_time(it)
 
 pub live frame: Frame? = if @current_dive is some(it) { frame_at(it, @time) } else { none }
 pub live place = @frame?.place else @crawler.place()
@@ -81,8 +84,14 @@ pub fn start_dive() {
 // Goes on to the replay, at the moment that mattered most.
 pub fn finish_dive() {
   finished = @current_dive else return
-  record.award(@habitat, finished.stars())
+  play_until(finished, length_of(finished))
   show_pass(finished.closest_call())
+}
+
+// The stars are saved as the last look goes by, so nothing that the player does next can lose them.
+fn play_until(playing: Dive, moment: Int) {
+  if @is_undecided and moment >= last_look_time(playing) { record.award(@habitat, playing.stars()) }
+  @time = min(moment, length_of(playing))
 }
 
 pub fn show_pass(leg: Int) { seek(look_time(leg)) }
@@ -109,10 +118,7 @@ pub fn practice_here() {
 task leave_dive_on_rewiring {
   restart on workshop.design
 
-  if @current_dive is not none and @phase == :diving {
-    toasts.show("The dive was called off, since the design changed.")
-  }
-
+  if @is_undecided { toasts.show("The dive was called off, since the design changed.") }
   practice_here()
 }
 
@@ -133,7 +139,7 @@ task animate {
 
 fn advance(milliseconds: Int) {
   playing = @current_dive else return @crawler.advance(F64(milliseconds) / 1000.0)
-  @time = min(@time + milliseconds, length_of(playing))
+  play_until(playing, @time + milliseconds)
   if @time < length_of(playing) { return }
   if @phase == :diving { finish_dive() } else { @phase = :replay_paused }
 }
