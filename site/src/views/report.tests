@@ -120,7 +120,7 @@ test "a pass at which the shark looked elsewhere says so, and still names its cl
   expect tab.has_text(css(".miss"), "the wrong spot, where its strongest clue was")
 }
 
-test "a look just beside the octopus reads Unseen, and is scored as practice is" {
+test "a look just beside the octopus is a narrow escape, and is scored as any Unseen pass" {
   set_time_limit(120s)
   tab = open_game()
   tab.click("Show me")
@@ -131,7 +131,10 @@ test "a look just beside the octopus reads Unseen, and is scored as practice is"
   expect tab.texts(css(".pass b")) == ["52%", "26%", "72%", "Unseen 24%"]
   expect tab.texts(css(".outcome")) == ["Safely across ★★☆"]
   tab.click(css(".pass", showing: "Pass 4"))
-  expect tab.has_text(css(".miss"), "wrong spot, where its strongest clue was texture, at 161%.")
+  expect tab.texts(css(".miss")) == [
+    "A narrow escape: the shark just missed. Where it bit, its strongest clue was texture, at 161%.",
+  ]
+
   expect percents(tab, ".strength") == [21, 24, 13]
   tab.click("Practice here")
   expect percents(tab, ".strength") == [21, 24, 13]
