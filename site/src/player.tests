@@ -5,6 +5,12 @@ import ./rules/clues { Clue }
 import ./rules/picture { Picture }
 import ./rules/shark { Verdict }
 
+// Random numbers are the same on every run of a test, and give a tab's dives these seabeds in turn.
+pub const dive_seeds = [
+  888_730, 1_624_837, 1_861_295, 2_375_426, 3_297_500, 3_338_998, 4_114_162, 5_093_500, 5_733_472,
+  6_087_845, 6_414_534, 6_537_390, 7_445_247,
+]
+
 // Opens the page, and waits for the octopus to crawl in and settle.
 pub fn open_game(browser: Str = "tab") -> BrowserTab {
   tab = open_blank_tab(browser: browser)

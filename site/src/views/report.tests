@@ -1,5 +1,8 @@
 import test_tabs { BrowserTab, css, wait }
-import ../player { dive_to_the_end, go_to, lay_wire, open_game, seabed_color }
+import ../player { dive_seeds, dive_to_the_end, go_to, lay_wire, open_game, seabed_color }
+import ../rules/dive { Dive }
+import ../rules/lessons
+import ../rules/seabed
 
 with test_tabs
 
@@ -178,5 +181,30 @@ test "the board stays where it is, whichever pass is reported" {
   for pass in 1..=4 {
     tab.click(css(".pass", showing: "Pass {pass}"))
     expect tab.bounding_box(css(".board")) == board
+  }
+}
+
+// These dives have misses on every side, by anything from 29 pixels to 497. The two that are
+// nearest to the ring are by 72 and 80.
+test "a pass is called a narrow escape exactly when the shark's ring is round the octopus" {
+  set_time_limit(240s)
+  tab = open_game()
+  go_to(tab, "Ripples")
+  tab.click("Show me")
+  for seed in dive_seeds {
+    dive_to_the_end(tab)
+    expected = Dive(lessons.worked_example(:ripples), seabed.generate(:ripples, seed), seed)
+    for leg, pass in expected.passes {
+      (spot, clue) = (pass.verdict.place, pass.verdict.strongest)
+      if spot == pass.place { continue }
+      is_in_ring = F64(spot.x - pass.place.x).hypot(F64(spot.y - pass.place.y)) < 74.0
+      tab.click(css(".pass", showing: "Pass {leg + 1}"))
+      expect tab.has_text(css(".miss"), "narrow escape") == is_in_ring
+      expect tab.has_text(css(".miss"), "never found") == not is_in_ring
+      expect tab.has_text(css(".miss"), " bit") == (clue.strength >= 100)
+      expect tab.has_text(css(".miss"), "was {clue.sign.clue.name}, at {clue.strength}%.")
+    }
+
+    tab.click("Practice here")
   }
 }

@@ -1,5 +1,7 @@
 import test_tabs { BrowserTab, css }
-import ../player { dive_to_the_end, go_to, is_about, meters_of, open_game, seabed_color, shows }
+import ../player {
+  dive_seeds, dive_to_the_end, go_to, is_about, meters_of, open_game, seabed_color, shows,
+}
 import ../rules/body { Part }
 import ../rules/clues { Clue }
 import ../rules/dive { Dive }
@@ -67,17 +69,14 @@ test "the replay marks the clue that the shark named, on the part that it named"
   expect lens_rim(tab) != color and marked_parts(tab, color).is_empty()
 }
 
-// Random numbers are the same on every run of a test, and give the first dive this seabed.
-const first_dive_seed = 888_730
-
 test "each pass of the replay has the picture that the shark judged, beside its verdict" {
   set_time_limit(120s)
   tab = open_game()
   go_to(tab, "Dunes")
   tab.click("Show me")
   dive_to_the_end(tab)
-  ground = seabed.generate(:dunes, first_dive_seed)
-  passes = Dive(lessons.worked_example(:dunes), ground, first_dive_seed).passes
+  ground = seabed.generate(:dunes, dive_seeds[0])
+  passes = Dive(lessons.worked_example(:dunes), ground, dive_seeds[0]).passes
   for leg in [2, 0, 3, 1] {
     tab.click(css(".pass", showing: "Pass {leg + 1}"))
     pass = passes[leg]
