@@ -29,7 +29,8 @@ It's written in Stet, whose pages are experimental. It has only been tried in Ch
   also reads "Unseen" unless the spot that the shark chose is that very place, and its report then
   gives the shark's own strongest clue, at the spot it chose, apart from those. The shark tries spots
   8 pixels apart, and in a dive the octopus always rests on one. The next spot along is a miss, even
-  though it overlaps the octopus and the shark may bite there.
+  though the shark may bite there. If the octopus's middle is inside the shark's ring, under 74 pixels
+  from its spot, the report calls it a narrow escape. It still reads "Unseen", and is scored the same.
 - **Replay.** It opens on the strike, or else on the highest pass, the earliest of any that tie.
   Where the shark found the octopus, it marks the edge, shade or texture that the shark named.
   **Practice here** keeps that seabed. Any change to the design closes the replay.
@@ -97,7 +98,8 @@ The proofs are about calls that return. That nothing panics is only tested.
   place. `playback.scene_at` gives that picture, pixel for pixel, for as long as the shark is in view.
   At each look the shark is in view, and the replay is on that pass.
 - Only tested: that the octopus is drawn in that picture, that the canvas is painted with it, that the
-  marks lie on the named part, and that a change to the design closes the replay.
+  marks lie on the named part, that a narrow escape is a miss inside the ring, and that a change to
+  the design closes the replay.
 
 **A wire that would close a loop is refused, leaving the design unchanged.**
 - Proved: no design has a loop. A wire from an output to an input, whether it's new or moved, is

@@ -3,13 +3,13 @@ import browser
 import math { tau }
 import ../rules/body { Part, Place }
 import ../rules/clues { Clue }
+import ../rules/dive { ring_radius }
 import ../rules/picture { Picture, Point, height, width }
 import ../rules/shark { Verdict }
 import ../rules/silhouette { Crossing, Region }
 import ./hunter
 import ./scene { sharpness }
 
-const spotlight_radius = 74.0
 const lens_radius = 54.0
 const lens_y = 168.0
 const lens_power = 2.0
@@ -34,7 +34,7 @@ pub fn paint_spotlight(pen: CanvasRenderingContext2D, place: Place, strength: F6
   pen.fill_style = "rgb(3 20 27 / {0.66 * strength})"
   pen.begin_path()
   pen.rect(0, 0, width, height)
-  pen.arc(place.x, place.y, spotlight_radius, 0, tau)
+  pen.arc(place.x, place.y, ring_radius, 0, tau)
   pen.fill(:evenodd)
 }
 

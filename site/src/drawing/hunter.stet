@@ -2,7 +2,7 @@
 import browser
 import math { pi, tau }
 import ../rules/body { Place }
-import ../rules/dive { Pass }
+import ../rules/dive { Pass, ring_radius }
 import ../rules/noise { blend, ease }
 import ../rules/picture { width }
 
@@ -44,7 +44,7 @@ pub fn paint_gaze(pen: CanvasRenderingContext2D, target: Place, progress: F64) {
   pen.set_line_dash([6, 5])
   pen.line_dash_offset = 40.0 * progress
   pen.begin_path()
-  pen.arc(target.x, target.y, 100.0 - 26.0 * attention(progress), 0, tau)
+  pen.arc(target.x, target.y, blend(100.0, F64(ring_radius), attention(progress)), 0, tau)
   pen.stroke()
   pen.restore()
 }

@@ -69,6 +69,19 @@ pub fn Pass.is_spotted(self) -> Bool {
   @is_found() and @verdict.is_strike()
 }
 
+// How far the ring that's drawn round the shark's spot reaches, as it looks.
+pub const ring_radius = 74
+
+// A miss that has the octopus's middle inside the ring. It's scored as any other miss is.
+pub fn Pass.is_narrow_escape(self) -> Bool {
+  not @is_found() and is_in_ring(@verdict.place, @place)
+}
+
+fn is_in_ring(spot: Place, place: Place) -> Bool {
+  (dx, dy) = (place.x - spot.x, place.y - spot.y)
+  dx * dx + dy * dy < ring_radius * ring_radius
+}
+
 // A pass is scored by the skin, wherever the shark looked. So a miss excuses nothing, and what the
 // shark thinks of some rock isn't held against the octopus.
 pub fn Pass.suspicion(self) -> Size {

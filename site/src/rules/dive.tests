@@ -165,3 +165,24 @@ test "the replay opens on the earliest of the passes that tie" {
   expect Set.of(dive.passes.map(pass => pass.suspicion())).size == 1
   expect dive.passes.size == 4 and dive.closest_call() == 0
 }
+
+test "the ring takes in what's under 74 pixels from the shark's spot, in any direction" {
+  (dx, dy, is_inside) =
+    each((73, 0, true), (74, 0, false), (56, 48, true), (64, 40, false), (70, 24, false))
+  (spot, flip) = (Place { x: 384, y: 128 }, each(1, -1))
+  expect is_in_ring(spot, Place { x: spot.x + flip * dx, y: spot.y - flip * dy }) == is_inside
+}
+
+test "a miss is a narrow escape if it's close, and a find never is" {
+  set_time_limit(120s)
+  (habitat, seed, offsets, narrow) = each(
+    (Habitat.sand, 4, [(0, 0), (-8, 8), (0, 0), (0, 0)], [false, true, false, false]),
+    (Habitat.ripples, 127, [(0, 0), (8, -8), (160, 16), (-40, 24)], [false, true, false, true]),
+  )
+
+  (dive, _) = try_design(worked_example(habitat), habitat, seed)
+  expect dive.passes.map(it => (it.verdict.place.x - it.place.x, it.verdict.place.y - it.place.y))
+    == offsets
+  expect dive.passes.map(pass => pass.is_narrow_escape()) == narrow
+  expect dive.passes[1].verdict.strongest.sign.clue == :texture
+}

@@ -118,7 +118,10 @@ pub fn practice_here() {
 task leave_dive_on_rewiring {
   restart on workshop.design
 
-  if @is_undecided { toasts.show("The dive was called off, since the design changed.") }
+  if @is_undecided {
+    toasts.show("The dive was called off, since the design changed.")
+  }
+
   practice_here()
 }
 

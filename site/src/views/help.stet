@@ -47,7 +47,8 @@ view Story() {
     </p>
     <p>
       "A pass reads Unseen if the shark chose another spot. Its percentage and its meters are what a "
-      "look right at the octopus would have found, and they count toward your stars."
+      "look right at the octopus would have found, and they count toward your stars. "
+      "If the octopus was inside the shark's ring, it's a narrow escape, which is scored the same way."
     </p>
     <h3>"Keys"</h3>
     <p>

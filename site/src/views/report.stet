@@ -100,10 +100,17 @@ view PassReport(pass: Pass) {
 // What the shark made of the spot that it chose, which says nothing about the skin.
 view Miss(pass: Pass) {
   finding = pass.verdict.strongest
+  is_bite = pass.verdict.is_strike()
 
   <p class="miss">
-    <strong class="calm">"The shark never found the octopus. "</strong>
-    "It {if pass.verdict.is_strike() { "bit" } else { "eyed" }} the wrong spot, where its strongest clue was {finding.sign.clue.name}, at {finding.strength}%."
+    if pass.is_narrow_escape() {
+      <strong class="calm">"A narrow escape: the shark just missed. "</strong>
+      "Where it {if is_bite { "bit" } else { "looked" }}, "
+    } else {
+      <strong class="calm">"The shark never found the octopus. "</strong>
+      "It {if is_bite { "bit" } else { "eyed" }} the wrong spot, where "
+    }
+    "its strongest clue was {finding.sign.clue.name}, at {finding.strength}%."
   </p>
 }
 
