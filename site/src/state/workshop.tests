@@ -152,3 +152,25 @@ test "whatever follows, each wiring of the player's that was replaced can be bro
 
   expect found == made.reversed() + ["Amount 44"]
 }
+
+// Takes hold of a knob, drags it to each setting in turn, and lets go.
+fn drag_knob(tab: BrowserTab, knob: Str, settings: [Int]) {
+  start = tab.value(knob).to_int() else panic("a knob's value is a number")
+  for index, setting in [start] + settings {
+    // The thumb is 7 pixels wide, on a track of 86.
+    tab.point_at(knob, 3.5 + 0.79 * F64(setting), 6.0)
+    if index == 0 { tab.pointer_down() }
+    expect tab.value(knob) == "{setting}"
+  }
+
+  tab.pointer_up()
+}
+
+test "a knob that's dragged away and back leaves no step to undo" {
+  set_time_limit(120s)
+  tab = open_game()
+  tab.click("Add Blur")
+  drag_knob(tab, "Red Amount", [94, 45])
+  tab.click("Undo")
+  expect block_names(tab) == ["Stripes"] and tab.is_disabled("Undo")
+}
