@@ -14,7 +14,8 @@ It's written in Stet, whose pages are experimental. It has only been tried in Ch
   Click a wire's right end to unplug it. An input with no wire has a knob. The board holds twelve
   blocks, and **Show me** loads a worked example. Drag a block by its name, or Tab to that and use
   the arrow keys, with Shift for single pixels.
-- **Go back.** Undo lasts until the page is reloaded, or another tab changes the design. Wiring of
+- **Go back.** One drag of a knob is one step, and whatever leaves the board as it was leaves no
+  step. Undo lasts until the page is reloaded, or another tab changes the design. Wiring of
   your own that **Show me** or **Clear** replaced is kept for good, and **Bring back** goes through
   it, newest first. An edit in a tab that's out of date is dropped, and the newest design is shown.
 - **Practice.** Click the seabed, or use the arrow keys, to move the octopus. The meters say what

@@ -61,6 +61,15 @@ pub fn Design.set_knob(edit self, socket: Socket, setting: Percent) {
   if @input(socket) is not none and setting != @knob(socket) { @knobs[socket] = setting }
 }
 
+// Whether two designs have the same blocks, wires and settings. `==` also tells apart the order in
+// which the wires were laid, and a knob that was never turned from one that was turned back.
+pub fn Design.is_like(self, other: Design) -> Bool {
+  @blocks == other.blocks
+    and @wiring.wires == other.wiring.wires
+    and @knobs.all((socket, setting) => other.knob(socket) == setting)
+    and other.knobs.all((socket, setting) => @knob(socket) == setting)
+}
+
 pub fn Design.is_full(self) -> Bool { @blocks.size >= most_blocks }
 
 // Returns none if the board is full.

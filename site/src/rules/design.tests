@@ -71,3 +71,20 @@ test "the board holds twelve blocks, each with a name of its own" {
   design.remove(10)
   expect design.title(11) == "Blur 2"
 }
+
+test "a design is like another however it came about, unless a block, a wire or a knob differs" {
+  var plain = Design()
+  radius = Socket { node: added(edit plain, :blur), input: 1 }
+  var other = copy plain
+  for setting in [70, 50] { other.set_knob(radius, setting) }
+  other.connect(sense_id(:grain), pigment_socket(:red))
+  other.disconnect(pigment_socket(:red))
+  expect other != plain and other.is_like(plain) and plain.is_like(other)
+  match each(0..3) {
+    0 => other.move(radius.node, Position { x: 1, y: 0 })
+    1 => other.connect(sense_id(:grain), radius)
+    else => other.set_knob(radius, 51)
+  }
+
+  expect not other.is_like(plain) and not plain.is_like(other)
+}

@@ -16,17 +16,19 @@ var history = undo.History<Design>.new()
 // Undo's history ends with the tab, so a design that's replaced whole is also kept here.
 live replaced = storage.slot("shelf", Shelf())
 
-// The knob that's being turned. However far it goes, that's one step to undo.
-var turning: Socket? = none
+// A knob that's being held away from where it started. However far it goes, that's one step to
+// undo, which isn't recorded until it's let go, since it may yet come back.
+data Turn { socket: Socket, before: Design }
+var turning: Turn? = none
 
-pub live can_undo = @history.can_undo()
-pub live can_redo = @history.can_redo()
+pub live can_undo = @turning is not none or @history.can_undo()
+pub live can_redo = @turning is none and @history.can_redo()
 pub live can_bring_back = @replaced.value.before(@design) is not none
 
-pub fn adopt(next: Design, turned: Socket? = none) {
+pub fn adopt(next: Design) {
   if next == @design { return }
-  if turned is none or turned != @turning { @history.record(@design) }
-  @turning = turned
+  release_knob()
+  if not next.is_like(@design) { @history.record(@design) }
   save(next)
 }
 
@@ -48,10 +50,10 @@ fn save(next: Design) {
   )
 }
 
-fn change(make_change: fn(edit Design), turned: Socket? = none) {
+fn change(make_change: fn(edit Design)) {
   var next = copy @design
   make_change(edit next)
-  adopt(next, turned: turned)
+  adopt(next)
 }
 
 pub fn start_over(next: Design) {
@@ -107,21 +109,29 @@ fn explain(refusal: Refusal, to: Socket) -> Text {
 }
 
 pub fn turn_knob(socket: Socket, setting: Percent) {
-  change(it => it.set_knob(socket, setting), turned: socket)
+  if @turning?.socket != socket { release_knob() }
+  before = copy (@turning?.before else @design)
+  var next = copy before
+  next.set_knob(socket, setting)
+  @turning = if next == before { none } else { Turn { socket, before } }
+  if next != @design { save(next) }
 }
 
-pub fn release_knob() { @turning = none }
+pub fn release_knob() {
+  if @turning is some(turn) { @history.record(turn.before) }
+  @turning = none
+}
 
 pub fn step_back() {
+  release_knob()
   var earlier = copy @design
   if @history.undo(edit earlier) { save(earlier) }
-  @turning = none
 }
 
 pub fn step_forward() {
+  release_knob()
   var later = copy @design
   if @history.redo(edit later) { save(later) }
-  @turning = none
 }
 
 // Otherwise Undo would erase what another tab has just done.
