@@ -55,3 +55,41 @@ test "a larger size makes fewer marks" {
   kind = each(BlockKind.spots, BlockKind.mottle)
   expect crossings(evenly(kind, 0.05)).0 > 2 * crossings(evenly(kind, 0.8)).0
 }
+
+// 20% on the left half of the skin, and 80% on the right.
+fn halves() -> Signal {
+  signal_by((_, x, _) => if x < 0.0 { 0.2 } else { 0.8 })
+}
+
+fn is_split(signal: [F64], left: F64, right: F64) -> Bool {
+  every cell, level in signal {
+    (level - if cell % side < reach { left } else { right }).abs() < 1e-9
+  }
+}
+
+expect is_split(apply(:threshold, even_signal(0.5), halves(), []), 1.0, 0.0)
+expect is_split(apply(:overlay, even_signal(0.5), even_signal(1.0), halves()), 0.6, 0.9)
+
+// What a block gives with this signal at one input. The others are such that it shows.
+fn with_input(kind: BlockKind, input: Int, signal: Signal) -> Signal {
+  var inputs = [0.5, 0.7, 0.4].map(level => even_signal(level))
+  if kind == :blur { inputs = [evenly(:stripes, 0.5), even_signal(0.2), []] }
+  inputs[input] = copy signal
+  apply(kind, inputs[0], inputs[1], inputs[2])
+}
+
+test "every input of every block can vary over the skin" {
+  kind = BlockKind.all[each(0..BlockKind.all.size)]
+  input = each(0..nodes.Node.block(kind).inputs().size)
+  split = with_input(kind, input, halves())
+  (low, high) =
+    (with_input(kind, input, even_signal(0.2)), with_input(kind, input, even_signal(0.8)))
+  expect low != high
+
+  // Each half is what a knob would give there, except where a blur reaches across the join.
+  (left_end, right_start) = if kind == :blur { (-2, 20) } else { (0, 0) }
+  for y in -reach..reach {
+    for x in -reach..left_end { expect (at(split, x, y) - at(low, x, y)).abs() < 1e-9 }
+    for x in right_start..reach { expect (at(split, x, y) - at(high, x, y)).abs() < 1e-9 }
+  }
+}
