@@ -15,9 +15,9 @@ It's written in Stet, whose pages are experimental. It has only been tried in Ch
   blocks, and **Show me** loads a worked example. Drag a block by its name, or Tab to that and use
   the arrow keys, with Shift for single pixels.
 - **Go back.** One drag of a knob is one step, and whatever leaves the board as it was leaves no
-  step. Undo lasts until the page is reloaded, or another tab changes the design. Wiring of
-  your own that **Show me** or **Clear** replaced is kept for good, and **Bring back** goes through
-  it, newest first. An edit in a tab that's out of date is dropped, and the newest design is shown.
+  step. Undo lasts until the page is reloaded, or another tab changes the design. Wiring of your own
+  that **Show me** or **Clear** replaced is kept for good, and **Bring back** goes through it, newest
+  first. An edit in a tab that's out of date is dropped, and the newest design is shown.
 - **Practice.** Click the seabed, or use the arrow keys, to move the octopus. The meters say what
   the shark would think if it looked right at the place where the octopus comes to rest.
 - **Face the shark.** It passes four times, and strikes at a clue of 100%. Only a strike at the very
@@ -75,7 +75,7 @@ The proofs are about calls that return. That nothing panics is only tested.
   chooses one from the shortlist, and none there stands out more.
 - Only tested: the two scores themselves, and so that a poor skin is found. A bright yellow one is
   spotted at all 28 resting places, on a seabed of each habitat. The shark can still overlook a poor
-  skin on a pass, which then gets across, but earns no second star.
+  skin on a pass. It may then get across, but its stars still go by practice.
 
 **A dive never holds more against the octopus than practice shows at the same place.**
 - The practice meters always come from `practice_at`, whether or not the octopus has settled. Once it

@@ -2,7 +2,7 @@
 .heading { display: flex; justify-content: space-between; }
 .skip { min-height: 24px; padding-block: 0; }
 
-/* The longest report is no taller than the seabed, so the board doesn't jump from pass to pass. */
+/* At the page's full width, the longest report fits beside the seabed, so the board doesn't jump. */
 .report { display: flex; flex-direction: column; gap: 6px; }
 .report.missed { --meters-gap: 1px; gap: 3px; font-size: 12px; line-height: 15px; }
 .report.missed .finding { font: inherit; }
