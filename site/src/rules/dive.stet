@@ -191,6 +191,10 @@ pub fn Dive.closest_call(self) -> Size {
 
   var closest: Size = 0
   for index, pass in @passes {
+    invariant closest <= index and closest < @passes.size
+    invariant every done in @passes[..index] { done.suspicion() <= @passes[closest].suspicion() }
+    invariant every done in @passes[..closest] { done.suspicion() < @passes[closest].suspicion() }
+
     if pass.is_spotted() { return index }
     if pass.suspicion() > @passes[closest].suspicion() { closest = index }
   }
