@@ -13,11 +13,13 @@ It's written in Stet, whose pages are experimental. It has only been tried in Ch
 - **Wire.** Drag from one dot to another, or click one and then the other. Tab and Enter work too.
   Click a wire's right end to unplug it. An input with no wire has a knob. The board holds twelve
   blocks, and **Show me** loads a worked example. Drag a block by its name, or Tab to that and use
-  the arrow keys, with Shift for single pixels.
+  the arrow keys, with Shift for single pixels. Wires go round the blocks, in their source's color.
+  One that finds no way round is drawn over them.
 - **Go back.** One drag of a knob is one step, and whatever leaves the board as it was leaves no
   step. Undo lasts until the page is reloaded, or another tab changes the design. Wiring of your own
-  that **Show me** or **Clear** replaced is kept for good, and **Bring back** goes through it, newest
-  first. An edit in a tab that's out of date is dropped, and the newest design is shown.
+  that **Show me**, **Clear** or **Load best** replaced is kept for good, and **Bring back** goes
+  through it, newest first. An edit in a tab that's out of date is dropped, and the newest design is
+  shown.
 - **Practice.** Click the seabed, or use the arrow keys, to move the octopus. The meters say what
   the shark would think if it looked right at the place where the octopus comes to rest.
 - **Face the shark.** It passes four times, and strikes at a clue of 100%. Only a strike at the very
@@ -33,12 +35,31 @@ It's written in Stet, whose pages are experimental. It has only been tried in Ch
   though the shark may bite there. If the octopus's middle is inside the shark's ring, under 74 pixels
   from its spot, the report calls it a narrow escape. It still reads "Unseen", and is scored the same.
 - **Replay.** It opens on the strike, or else on the highest pass, the earliest of any that tie.
-  Where the shark found the octopus, it marks the edge, shade or texture that the shark named.
-  **Practice here** keeps that seabed. Any change to the design closes the replay.
+  It lights the octopus, and marks practice's strongest clue, which is the shark's own if it found the
+  octopus. On an Unseen pass the shark's ring stays at the spot that it chose. **Hide marks** shows
+  the bare skin. **Practice here** keeps that seabed. Any change to the design closes the replay.
+- **Run trial.** It takes practice's strongest clue on the habitat's seabeds 1 to 8, at a dive's four
+  resting places on each, and earns no stars. The 32 readings are counted in four bands: under 60%,
+  under 80%, under 100%, and the rest. Their average is rounded to one decimal, halves up, and a tie
+  for the worst goes to the earliest seabed, and then place. **Stop**, a dive, a reload, or a change
+  of design or habitat calls a trial off, and nothing of it is kept. Each habitat's last grid stays
+  until a reload, and is marked out of date while the design differs. A dive and its replay hide it.
+- **Go and look.** Choose a reading, by the pointer or by the arrow keys and Enter, to practice at that
+  place. The strongest clue of the design that's on the board is named and marked, until you move the
+  octopus or change ground. Dives and **New ground** never use seabeds 1 to 8, or one that has been
+  shown since the page was loaded.
+- **Best and par.** Each habitat keeps its best trial, with the design. Fewer readings at 100% or more
+  wins, and then the lower total. A tie keeps the old one. A finished trial shows its differences from
+  the best that was saved when it ended, by any tab. Par is the worked example's trial. No habitat's
+  example is ever kept as a best, in any habitat, even if you wired it yourself. **Load best** is one
+  step to undo, and **Bring back** next returns any wiring of yours that it replaced.
+
+For dives, replays and trials, a design is its blocks, by name, with their wires and the knobs that
+show. So moving a block changes nothing, and nor does a knob's setting once a wire covers it.
 
 Each of the six habitats needs one more idea than the last, and all are open from the start. One
-design serves them all. The browser keeps it, and your best stars. A browser that's killed can
-lose the last minute of changes.
+design serves them all. The browser keeps it, your best stars and your best trials. A browser that's
+killed can lose the last minute of changes.
 
 ## The rules that it keeps
 
@@ -117,7 +138,7 @@ It's also proved that removing a block changes no other block, and no knob or wi
 Putting a design on the shelf that Bring back reads loses none that was there.
 
 The seabeds, the gestures, saving and all that's drawn are only tested. So is the balance: each
-worked example gets across at least seven of eight trial seabeds, and the design from the habitat
+worked example gets across at least seven of eight test seabeds, and the design from the habitat
 before gets across none. An example can still lose on an unlucky seabed: of seabeds 1 to 200, the Red
 crust example loses 13, the reef's 12, and the others at most 2.
 
