@@ -88,3 +88,33 @@ test "a design is like another however it came about, unless a block, a wire or 
 
   expect not other.is_like(plain) and not plain.is_like(other)
 }
+
+// Darkness goes through a Blur and then an Invert, which are added in this order, to Brown.
+fn chain(kinds: [BlockKind]) -> Design {
+  var design = Design()
+  ids = kinds.map(kind => added(edit design, kind))
+  (blur, invert) = if kinds[0] == :blur { (ids[0], ids[1]) } else { (ids[1], ids[0]) }
+  design.connect(sense_id(:darkness), Socket { node: blur, input: 0 })
+  design.connect(blur, Socket { node: invert, input: 0 })
+  design.connect(invert, pigment_socket(:brown))
+  design
+}
+
+test "a design works like another wherever its blocks are, and whatever is under its wires" {
+  plain = chain([:blur, :invert])
+  var other = chain([:invert, :blur])
+  other.move(10, Position { x: 300, y: 40 })
+  other.set_knob(pigment_socket(:brown), 77)
+  for setting in [70, 50] { other.set_knob(Socket { node: 11, input: 1 }, setting) }
+  expect other.works_like(plain) and plain.works_like(other)
+  match each(0..6) {
+    0 => other.set_knob(Socket { node: 11, input: 1 }, 51)
+    1 => other.set_knob(pigment_socket(:red), 1)
+    2 => other.connect(11, pigment_socket(:brown))
+    3 => other.disconnect(Socket { node: 11, input: 0 })
+    4 => { _ = added(edit other, :invert) }
+    else => other.remove(10)
+  }
+
+  expect not other.works_like(plain) and not plain.works_like(other)
+}

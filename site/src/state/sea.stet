@@ -2,6 +2,7 @@
 import widgets/toasts
 import ../rules/body { Place }
 import ../rules/crawl { Crawler }
+import ../rules/design { Design }
 import ../rules/dive { Dive, practice_at, scene_of }
 import ../rules/playback { Frame, frame_at, last_look_time, length_of, look_time, scene_at }
 import ../rules/seabed { Habitat }
@@ -21,6 +22,7 @@ var crawler = Crawler(Place { x: 96, y: 150 }, Place { x: 288, y: 128 })
 
 // This is none while the player practices.
 pub var current_dive: Dive? = none
+var dived_with = Design()
 pub var phase = Phase.diving
 pub var time = 0
 
@@ -78,6 +80,7 @@ pub fn start_dive() {
   change_ground()
   @time = 0
   @phase = :diving
+  @dived_with = workshop.design
   @current_dive = Dive(workshop.design, @ground, @seed)
 }
 
@@ -118,6 +121,7 @@ pub fn practice_here() {
 task leave_dive_on_rewiring {
   restart on workshop.design
 
+  if workshop.design.works_like(@dived_with) { return }
   if @is_undecided {
     toasts.show("The dive was called off, since the design changed.")
   }

@@ -110,6 +110,19 @@ test "the replay closes when the design changes, by a knob, by Undo or in anothe
   }
 }
 
+test "moving a block, or undoing that, ends neither a dive nor its replay" {
+  set_time_limit(120s)
+  tab = open_game()
+  tab.click("Face the shark")
+  tab.press_in("Move Stripes", "left")
+  tab.click("Skip")
+  tab.drag(css(".handle"), "To Yellow Amount")
+  tab.click("Undo")
+  expect tab.is_visible("Practice here") and tab.count(css(".toast")) == 0
+  tab.type("Red Amount", "90")
+  expect tab.is_visible("Face the shark")
+}
+
 test "a pass at which the shark looked elsewhere says so, and still names its clue" {
   set_time_limit(120s)
   tab = open_game()
