@@ -18,6 +18,11 @@
 .clue-shade { --clue: #ffd166; }
 .clue-texture { --clue: #f99bff; }
 
+.band-low { --band: #14594a; --on-band: #e6fffb; }
+.band-middling { --band: #6b6420; --on-band: #fffbe0; }
+.band-high { --band: #f2a04b; --on-band: #1f1203; }
+.band-struck { --band: #c62f3e; --on-band: #ffffff; }
+
 body { min-height: 100dvh; background: radial-gradient(120% 60% at 30% 0%, #0d3f4d, var(--deep)) no-repeat var(--deep); }
 
 main {
@@ -45,7 +50,7 @@ button:not(.primary, .ghost, .plain, [role="tab"]):enabled:hover { background: v
 
 .panel { display: flex; flex-direction: column; gap: 6px; padding: 10px 14px; border-radius: 12px; background: var(--water); }
 .panel p, .panel h2 { margin: 0; }
-.panel .advice { padding-bottom: 9px; border-bottom: 1px solid var(--line); line-height: 1.4; }
+.advice { max-width: none; margin: 0; padding: 7px 14px; border-radius: 12px; background: var(--water); font-size: 13px; line-height: 16px; }
 .eyebrow { color: var(--muted-foreground); font-size: 11px; letter-spacing: 0.08em; text-transform: uppercase; }
 .finding { font-size: 13px; line-height: 1.35; }
 .alarm { color: var(--alarm); }
@@ -57,6 +62,25 @@ button:not(.primary, .ghost, .plain, [role="tab"]):enabled:hover { background: v
 
 /* At the bottom, a toast would cover the plugs. */
 .toasts { --toasts-inset: 0.5rem auto auto 1rem; }
+
+@media (min-width: 1001px) {
+  /* In practice, the advice, the meters and the trial share the column beside the seabed. */
+  .sea:has(.trial) { grid-template: "stage advice" auto "stage meters" 1fr "stage trial" auto / minmax(0, 1fr) 336px; row-gap: 4px; }
+  .sea:has(.trial) > .stage { grid-area: stage; }
+  .sea:has(.trial) > .advice { grid-area: advice; }
+  .sea:has(.trial) > aside { grid-area: meters; gap: 4px; padding-block: 7px; line-height: 16px; }
+  .sea:has(.trial) > .trial { grid-area: trial; }
+
+  /* A grid needs that column, so the meters go below a smaller seabed, and the board stays put. */
+  .sea:has(.readings) { grid-template: "stage advice" auto "stage trial" 1fr "meters trial" auto / minmax(0, 1fr) 526px; }
+}
+
+@media (min-width: 1200px) {
+  .sea:has(.readings) > aside { --meters-gap: 1px; display: grid; grid-template-columns: 220px minmax(0, 1fr) auto; gap: 14px; align-items: center; min-height: 59px; padding: 3px 3px 3px 14px; }
+  .sea:has(.readings) > aside .eyebrow { position: absolute; clip-path: inset(50%); }
+  .sea:has(.readings) > aside .actions { flex-direction: column; gap: 3px; margin: 0; }
+  .sea:has(.readings) > aside .actions > button { min-height: 25px; padding-block: 0; font-size: 13px; }
+}
 
 @media (max-width: 1000px) {
   /* This lets the seabed stay in view while the board below it is being wired. */

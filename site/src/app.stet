@@ -3,6 +3,7 @@ import widgets/tabs
 import widgets/toasts
 import widgets/tooltips
 import ./rules/design { Design }
+import ./rules/lessons
 import ./rules/seabed { Habitat }
 import ./state/keys
 import ./state/record
@@ -15,6 +16,7 @@ import ./views/report { DivePanel, ReplayPanel }
 import ./views/stage { Stage }
 import ./views/stars { StarRow }
 import ./views/toolbar { Toolbar }
+import ./views/trial { TrialPanel }
 
 // If a wire is refused, nothing is saved and there's nothing to undo.
 claim before workshop.adopt_wire(_) { Design.lay_wire returned _ }
@@ -40,7 +42,9 @@ view Page() {
     </header>
     <tabs.Panel id="habitats" class="sea">
       <Stage/>
+      if sea.current_dive is none { <p class="advice">{lessons.advice(sea.habitat)}</p> }
       <aside class="panel" tabindex="-1"><SidePanel/></aside>
+      if sea.current_dive is none { <TrialPanel/> }
     </tabs.Panel>
     <Toolbar/>
     <Board/>

@@ -76,3 +76,19 @@ fn stretched(scene: Picture, x: Int, y: Int, shift: Int) -> Int {
   sixteenths = [(0, 0, 9), (1, 0, 3), (0, 1, 3), (1, 1, 1)]
   sixteenths.sum(((dx, dy, share)) => share * Int(u8.wrap(scene.at(x + dx, y + dy) >> shift))) / 16
 }
+
+// In a test, each of a trial's eight seabeds takes 10 ms.
+pub fn run_trial(tab: BrowserTab) {
+  tab.click("Run trial")
+  wait(100ms)
+}
+
+pub fn open_example(habitat: Str) -> BrowserTab {
+  tab = open_game()
+  go_to(tab, habitat)
+  tab.click("Show me")
+  tab
+}
+
+// The average of the grid that's on show, if there is one.
+pub fn average_of(tab: BrowserTab) -> Text? { tab.texts(css(".average b")).first() }

@@ -1,11 +1,9 @@
 // The panel beside the seabed while the player is trying things out.
 import icons { Icon }
-import ../rules/lessons
 import ../state/sea
 import ./meters { Meters }
 
 pub view PracticePanel() {
-  <p class="advice">{lessons.advice(sea.habitat)}</p>
   <h2 class="eyebrow">"If the shark looked here"</h2>
   <Meters verdict={sea.forecast}/>
   <p class="finding">

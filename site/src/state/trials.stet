@@ -1,0 +1,47 @@
+// The sea trial that's under way, and the last one to finish in each habitat.
+import worker
+import widgets/toasts
+import ../rules/design { Design }
+import ../rules/seabed { Habitat }
+import ../rules/trial { Run, Trial }
+import ./sea
+import ./workshop
+
+// This is only of use while `is_running`.
+var progress = Run(Design(), :sand)
+pub live is_running = run_trial.running
+pub live seabeds_done = @progress.seabeds_done()
+
+var grids = Map<Habitat, Trial>()
+pub live grid: Trial? = @grids.get(sea.habitat)
+pub live is_out_of_date = @grid is some(it) and not it.design.works_like(workshop.design)
+
+pub action run_trial() {
+  skip if running
+
+  @progress = Run(workshop.design, sea.habitat)
+  loop {
+    so_far = copy @progress
+    if so_far.finished() is some(finished) { return finish(finished) }
+    @progress = await worker.run(() => so_far.after_next_seabed())
+      else return toasts.show("The trial couldn't be run. Try reloading the page.", kind: :error)
+  }
+}
+
+fn finish(finished: Trial) { @grids[finished.habitat] = finished }
+
+pub fn stop() { run_trial.stop() }
+
+task call_off_on_leaving {
+  restart on sea.habitat, sea.current_dive is none
+
+  stop()
+}
+
+task call_off_on_rewiring {
+  restart on workshop.design
+
+  if not @is_running or workshop.design.works_like(@progress.design) { return }
+  stop()
+  toasts.show("The trial was called off, since the design changed.")
+}

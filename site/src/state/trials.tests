@@ -1,0 +1,73 @@
+import json
+import test_tabs { BrowserTab, css, wait }
+import ../player { average_of, go_to, open_example, run_trial }
+import ../rules/lessons
+
+with test_tabs
+
+fn start_radius_80(tab: BrowserTab) {
+  tab.type("Blur Radius", "80")
+  tab.click("Run trial")
+  wait(25ms)
+  expect tab.texts(css(".progress label")) == ["Seabed 3 of 8"]
+}
+
+type Exit = knob | stop | dive | reload | habitat | other_tab
+
+test "a trial that's called off leaves nothing behind, and can be run again" {
+  set_time_limit(240s)
+  tab = open_example("Dunes")
+  for exit in Exit.all {
+    start_radius_80(tab)
+    match exit {
+      :knob => tab.type("Blur Radius", "91")
+      :stop => tab.click("Stop")
+      :dive => tab.click("Face the shark")
+      :reload => tab.reload()
+      :habitat => go_to(tab, "Ripples")
+      :other_tab => tab.store(:local, "design", json.encode(lessons.worked_example(:dunes)))
+    }
+
+    expect not tab.is_visible("Stop")
+    if exit == :knob {
+      expect tab.is_visible("The trial was called off, since the design changed.")
+    }
+
+    wait(100ms)
+    expect (exit, average_of(tab), tab.stored_keys(:local)) == (exit, none, ["design"])
+    if exit == :dive { go_to(tab, "Ripples") }
+    go_to(tab, "Dunes")
+    expect average_of(tab) is none
+  }
+
+  start_radius_80(tab)
+  wait(100ms)
+  expect average_of(tab) == "64.5"
+}
+
+test "moving a block neither calls a trial off nor puts its grid out of date" {
+  set_time_limit(120s)
+  tab = open_example("Dunes")
+  start_radius_80(tab)
+  tab.press_in("Move Blur", "left")
+  tab.click("New ground")
+  wait(100ms)
+  tab.press_in("Move Blur", "up")
+  expect average_of(tab) == "64.5" and not tab.is_visible("Out of date")
+}
+
+test "a grid outlasts edits and stopped trials, and shows only in its own habitat" {
+  set_time_limit(120s)
+  tab = open_example("Dunes")
+  run_trial(tab)
+  start_radius_80(tab)
+  tab.click("Stop")
+  wait(100ms)
+  expect average_of(tab) == "53.4" and tab.is_visible("Out of date")
+  tab.type("Blur Radius", "90")
+  expect not tab.is_visible("Out of date")
+  go_to(tab, "Red crust")
+  expect average_of(tab) is none
+  go_to(tab, "Dunes")
+  expect average_of(tab) == "53.4"
+}

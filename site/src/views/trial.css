@@ -1,0 +1,18 @@
+.trial { gap: 3px; padding: 6px 12px; font-size: 12px; line-height: 15px; outline: none; }
+.controls { display: flex; gap: 6px; align-items: center; justify-content: end; min-height: 30px; }
+.run[aria-disabled="true"] { opacity: 0.5; }
+
+.progress { display: flex; flex: 1; gap: 6px; align-items: center; }
+.progress label { flex: 1; gap: 2px; font: inherit; white-space: nowrap; }
+progress { width: 100%; height: 5px; }
+
+.totals { display: flex; flex-wrap: wrap; gap: 2px 6px; }
+.average { min-width: 6.2em; }
+.outdated { flex: 1 0 5.8em; color: var(--gold); white-space: nowrap; }
+.bands { display: flex; flex-wrap: wrap; gap: 2px; margin: 0; padding: 0; list-style: none; }
+.bands li { margin: 0; padding: 0 6px; border-radius: 4px; background: var(--band); color: var(--on-band); font-size: 11px; }
+
+.stale :is(.bands, :global(tbody)) { opacity: 0.7; }
+.summary { display: grid; gap: 2px; }
+.summary p { max-width: none; }
+.summary:empty { position: absolute; }
