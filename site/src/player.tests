@@ -4,6 +4,8 @@ import ./rules/body { Part, Place }
 import ./rules/clues { Clue }
 import ./rules/picture { Picture }
 import ./rules/shark { Verdict }
+import ./rules/silhouette
+import ./rules/trial { station_at }
 
 // Random numbers are the same on every run of a test, and give a tab's dives these seabeds in turn.
 pub const dive_seeds = [
@@ -92,3 +94,26 @@ pub fn open_example(habitat: Str) -> BrowserTab {
 
 // The average of the grid that's on show, if there is one.
 pub fn average_of(tab: BrowserTab) -> Text? { tab.texts(css(".average b")).first() }
+
+pub fn reading_at(seabed: Int, place: Int) -> Text { css("#reading-{station_at(seabed, place)}") }
+
+pub table mark_color(clue: Clue) -> (Int, Int, Int) {
+  :edge    => (0x5e, 0xe6, 0xff)
+  :shade   => (0xff, 0xd1, 0x66)
+  :texture => (0xf9, 0x9b, 0xff)
+}
+
+// The parts on whose outlines this color is drawn.
+pub fn parts_marked_at(tab: BrowserTab, place: Place, color: (Int, Int, Int)) -> List<Part> {
+  Part.all.filter(part => {
+    outline = silhouette.regions[Int(part)].outline
+    point = outline[outline.size / 2].outside
+    is_about(seabed_color(tab, place.x + point.x, place.y + point.y), color)
+  })
+}
+
+// Whether the canvas marks this verdict's strongest clue, and on no other part.
+pub fn marks(tab: BrowserTab, verdict: Verdict) -> Bool {
+  finding = verdict.strongest
+  parts_marked_at(tab, verdict.place, mark_color(finding.sign.clue)) == [finding.part]
+}

@@ -7,6 +7,7 @@ import ../rules/dive { Dive, practice_at, scene_of }
 import ../rules/playback { Frame, frame_at, last_look_time, length_of, look_time, scene_at }
 import ../rules/seabed { Habitat }
 import ../rules/skin { Skin }
+import ../rules/trial { Station }
 import ./record
 import ./workshop
 
@@ -18,7 +19,11 @@ pub type Phase = diving | replay_paused | replay_playing
 
 pub var habitat = Habitat.sand
 var seed = first_seed
+var highest_seed = max(first_seed, trial.seabed_count)
 var crawler = Crawler(Place { x: 96, y: 150 }, Place { x: 288, y: 128 })
+
+// The trial's station that the player has come to look at, for as long as the octopus lies there.
+pub var examined: Station? = none
 
 // This is none while the player practices.
 pub var current_dive: Dive? = none
@@ -65,13 +70,26 @@ pub fn visit(chosen: Habitat) {
   if chosen == @habitat { return }
   practice_here()
   @habitat = chosen
+  @examined = none
 }
 
-// Seeds only go up, so a seabed never comes round again.
-pub fn change_ground() { @seed += 1 + Random.below(1_000_000) }
+// New seeds only go up, so a seabed never comes round again, and is never one of a trial's.
+pub fn change_ground() {
+  @highest_seed += 1 + Random.below(1_000_000)
+  @seed = @highest_seed
+  @examined = none
+}
+
+pub fn examine(station: Station) {
+  @seed = trial.seabed_of(station)
+  @crawler = Crawler(trial.place_of(station), trial.place_of(station))
+  @examined = station
+}
 
 pub fn send_to(x: F64, y: F64) {
-  if @current_dive is none { @crawler.goal = Place.nearest(x, y) }
+  if @current_dive is not none or Place.nearest(x, y) == @goal { return }
+  @crawler.goal = Place.nearest(x, y)
+  @examined = none
 }
 
 pub fn nudge(dx: Int, dy: Int) { send_to(F64(@goal.x + dx), F64(@goal.y + dy)) }

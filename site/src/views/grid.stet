@@ -1,8 +1,10 @@
 // A trial's readings, with a column for each seabed and a row for each resting place.
 import fields
 import extra/data_table { Column }
+import extra/data_table/cells { Cell }
 import ../rules/seabed { stretch_count }
-import ../rules/trial { Station, Trial, band_of, seabed_count, station_at }
+import ../rules/trial { Station, Trial, band_of, place_number, seabed_count, seabed_of, station_at }
+import ../state/sea
 
 data PlaceRow { place: Int }
 PlaceRow is fields.Fields
@@ -18,13 +20,34 @@ fn all_columns() -> List<Column> {
   [data_table.column("place", "Place", sortable: false)] + seabeds
 }
 
+const last_cell = Cell { line: stretch_count - 1, column: seabed_count - 1 }
+
 pub view ReadingGrid(tried: Trial) {
   live table = data_table.table(rows, row => "{row.place}", all_columns())
 
-  <data_table.Table table={@table} label="Readings" cards={false} class="readings">
+  // Tab stops only at this reading, and the arrow keys go to the others.
+  var current: Station = 0
+
+  fn move_focus(event: KeyEvent) {
+    if event.alt { return }
+    move = cells.move_for(event.key, event.ctrl or event.meta, false) else return
+    event.prevent_default()
+    from = Cell { line: place_number(@current) - 1, column: seabed_of(@current) - 1 }
+    to = from.after(move, last_cell, stretch_count)
+    Window.focus("reading-{station_at(to.column + 1, to.line + 1)}")
+  }
+
+  <data_table.Table table={@table} label="Readings" cards={false} class="readings" tabindex="-1">
     view cell(row, field) {
       if field.to_int() is some(seabed) {
-        <Reading tried={tried} station={station_at(seabed, row.place)}/>
+        station = station_at(seabed, row.place)
+        <Reading
+          tried={tried}
+          station={station}
+          tabindex={if station == @current { 0 } else { -1 }}
+          on.focus={@current = station}
+          on.keydown={move_focus(event)}
+        />
       } else {
         "{row.place}"
       }
@@ -32,11 +55,18 @@ pub view ReadingGrid(tried: Trial) {
   </data_table.Table>
 }
 
-view Reading(tried: Trial, station: Station) {
+view Reading(tried: Trial, station: Station, ...button) {
   reading = tried.readings[station]
 
-  <div class="cell band-{band_of(reading.strength).name}">
+  <button
+    id="reading-{station}"
+    class="plain cell band-{band_of(reading.strength).name}"
+    aria-description="Practice on seabed {seabed_of(station)} at place {place_number(station)}"
+    aria-pressed={sea.examined == station}
+    on.click={sea.examine(station)}
+    ...
+  >
     <b>"{reading.strength}% "</b>
     <small>{reading.sign.clue.name}</small>
-  </div>
+  </button>
 }

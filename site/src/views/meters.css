@@ -10,3 +10,5 @@ dt, dd { margin: 0; font-size: 13px; }
 
 .strength { text-align: end; font-variant-numeric: tabular-nums; }
 .over .strength { color: var(--alarm); font-weight: 700; }
+
+.named { color: var(--clue); }

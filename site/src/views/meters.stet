@@ -1,5 +1,5 @@
 // How strong each kind of clue is, against the mark at which the shark strikes.
-import ../rules/clues { Clue }
+import ../rules/clues { Clue, Finding }
 import ../rules/shark { Verdict, striking_strength }
 
 // A bar is full at this strength, which puts the mark two thirds of the way along.
@@ -18,4 +18,11 @@ pub view Meters(verdict: Verdict) {
       </div>
     }
   </dl>
+}
+
+pub view NamedClue(finding: Finding) {
+  <strong class="named clue-{finding.sign.clue.name}">
+    "Strongest clue: {finding.sign.clue.name}. "
+  </strong>
+  {finding.sentence()}
 }

@@ -1,7 +1,7 @@
 // The panel beside the seabed while the player is trying things out.
 import icons { Icon }
 import ../state/sea
-import ./meters { Meters }
+import ./meters { Meters, NamedClue }
 
 pub view PracticePanel() {
   <h2 class="eyebrow">"If the shark looked here"</h2>
@@ -9,9 +9,14 @@ pub view PracticePanel() {
   <p class="finding">
     if sea.forecast.is_strike() {
       <strong class="alarm">"It would strike. "</strong>
-      {sea.forecast.strongest.sentence()}
     } else {
       <strong class="calm">"It would swim on. "</strong>
+    }
+    if sea.examined is not none {
+      <NamedClue finding={sea.forecast.strongest}/>
+    } else if sea.forecast.is_strike() {
+      {sea.forecast.strongest.sentence()}
+    } else {
       "No clue reaches 100%."
     }
   </p>

@@ -8,7 +8,6 @@
 .report.missed .finding { font: inherit; }
 .report h3 { margin: 0; line-height: 13px; }
 .miss { padding-bottom: 3px; border-bottom: 1px solid var(--line); }
-.named { color: var(--clue); }
 
 .passes { display: grid; grid-template-columns: repeat(4, 1fr); gap: 5px; }
 .pass { display: grid; gap: 0; padding: 3px; border-radius: 7px; background: var(--deep); line-height: 15px; text-align: center; opacity: 1; }

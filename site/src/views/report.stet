@@ -4,7 +4,7 @@ import ../rules/dive { Dive, Pass }
 import ../rules/playback { length_of, look_time }
 import ../rules/seabed { Habitat, stretch_count }
 import ../state/sea
-import ./meters { Meters }
+import ./meters { Meters, NamedClue }
 import ./stars { StarRow }
 
 pub view DivePanel(shown: Dive) {
@@ -79,8 +79,6 @@ view Passes(passes: [Pass], selected: Int?) {
 }
 
 view PassReport(pass: Pass) {
-  finding = pass.forecast.strongest
-
   <div class="report" class.missed={not pass.is_found()} role="status">
     if not pass.is_found() {
       <Miss pass={pass}/>
@@ -88,10 +86,7 @@ view PassReport(pass: Pass) {
     }
     <Meters verdict={pass.forecast}/>
     <p class="finding">
-      <strong class="named clue-{finding.sign.clue.name}">
-        "Strongest clue: {finding.sign.clue.name}. "
-      </strong>
-      {finding.sentence()}
+      <NamedClue finding={pass.forecast.strongest}/>
       if pass.is_found() and not pass.is_spotted() { " It wasn't enough, and the shark swam on." }
     </p>
   </div>

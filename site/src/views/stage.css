@@ -25,10 +25,15 @@ canvas { display: block; width: 100%; height: auto; border-radius: 12px; cursor:
   pointer-events: none;
 }
 
+/* At the bottom, this would cover the lens's label. */
+.marks { position: absolute; z-index: 1; inset: 6px 8px auto auto; display: flex; gap: 6px; align-items: center; font-size: 12px; pointer-events: none; }
+.marks p { margin: 0; padding: 2px 10px; border-radius: 1rem; background: rgb(4 24 31 / 0.75); }
+
 @media (max-width: 1000px) and (min-height: 600px) {
   .stage { position: sticky; z-index: 3; top: 0; background: var(--deep); border-radius: 12px 12px 0 0; }
 }
 
 @media (max-width: 700px) {
   .caption { position: static; background: none; color: var(--muted-foreground); }
+  .marks { position: static; justify-content: end; }
 }

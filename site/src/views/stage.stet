@@ -5,12 +5,13 @@ import ../drawing/hunter
 import ../drawing/scene { paint_picture, paint_sensors, sharpness }
 import ../rules/dive { Pass }
 import ../rules/picture { height, width }
+import ../rules/trial { place_number, seabed_of }
 import ../state/keys
 import ../state/sea
 
 pub view Stage() {
   task repaint {
-    restart on sea.skin_sources, sea.pose, sea.frame, sea.phase
+    restart on sea.skin_sources, sea.pose, sea.frame, sea.phase, sea.examined
 
     await next_draw()
     canvas = document.element("canvas#seabed")
@@ -28,7 +29,11 @@ pub view Stage() {
       on.pointerdown={send_to_pointer(event)}
       on.keydown={if keys.take_arrow(event) is some((dx, dy)) { sea.nudge(dx, dy) }}
     ></canvas>
-    if sea.current_dive is none {
+    if sea.examined is some(station) {
+      <div class="marks">
+        <p>"Seabed {seabed_of(station)}, place {place_number(station)}"</p>
+      </div>
+    } else if sea.current_dive is none {
       <p class="caption">"Click to move the octopus. It senses only the six squares."</p>
     }
   </div>
@@ -45,9 +50,15 @@ fn paint(pen: CanvasRenderingContext2D) {
       and sea.frame is some(frame)
       and frame.shark is some(progress) {
     paint_pass(pen, shown.passes[frame.leg], progress)
-  } else {
-    paint_sensors(pen, sea.place)
+    return
   }
+
+  if sea.examined is not none {
+    highlight.paint_spotlight(pen, sea.place, 1.0)
+    highlight.paint_clue(pen, sea.scene, sea.forecast, 1.0)
+  }
+
+  paint_sensors(pen, sea.place)
 }
 
 fn paint_pass(pen: CanvasRenderingContext2D, pass: Pass, progress: F64) {

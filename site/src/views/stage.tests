@@ -1,13 +1,13 @@
 import test_tabs { BrowserTab, css }
 import ../player {
-  dive_seeds, dive_to_the_end, go_to, is_about, meters_of, open_game, seabed_color, shows,
+  dive_seeds, dive_to_the_end, go_to, is_about, meters_of, open_game, parts_marked_at, seabed_color,
+  shows,
 }
-import ../rules/body { Part }
+import ../rules/body { Part, Place }
 import ../rules/clues { Clue }
 import ../rules/dive { Dive }
 import ../rules/lessons
 import ../rules/seabed
-import ../rules/silhouette
 
 with test_tabs
 
@@ -20,14 +20,8 @@ fn resting_y(tab: BrowserTab) -> Int {
   rows.min_by(y => seabed_color(tab, 85, y - 5).1) else panic("there are rows")
 }
 
-// The parts on whose outlines this color is drawn.
 fn marked_parts(tab: BrowserTab, color: (Int, Int, Int)) -> List<Part> {
-  y = resting_y(tab)
-  Part.all.filter(part => {
-    outline = silhouette.regions[Int(part)].outline
-    point = outline[outline.size / 2].outside
-    is_about(seabed_color(tab, 96 + point.x, y + point.y), color)
-  })
+  parts_marked_at(tab, Place { x: 96, y: resting_y(tab) }, color)
 }
 
 fn wire_with_fault(tab: BrowserTab, fault: Clue) {
