@@ -1,4 +1,5 @@
 // Lays the silhouette over one place in a picture, and compares what's inside with what's round it.
+import json { Json }
 import ./body { Part, Place }
 import ./noise { ease }
 import ./picture { Picture, Point }
@@ -30,6 +31,7 @@ pub table Sign | clue: Clue | words: Str {
 
 // `strength` is a percentage of what it takes to make the shark strike.
 pub data Finding { sign: Sign, part: Part, strength: Size }
+pub Finding is Json
 
 pub fn Finding.sentence(self) -> Text { "{@sign.words} the {@part.title}." }
 

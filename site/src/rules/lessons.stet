@@ -43,6 +43,11 @@ pub fn is_ready_made(design: Design) -> Bool {
     or Habitat.all.any(habitat => design == worked_example(habitat))
 }
 
+// Whether Show me gives this design in some habitat, apart from where its blocks are.
+pub fn is_example(design: Design) -> Bool {
+  Habitat.all.any(habitat => design.works_like(worked_example(habitat)))
+}
+
 fn wire_for_dunes(edit design: Design) {
   brown = add(edit design, :blur, 2, 2, [:sense(:darkness), :knob(90)])
   paint(edit design, :sense(:yellowness), :sense(:redness), brown)

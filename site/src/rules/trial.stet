@@ -1,4 +1,5 @@
 // A sea trial: practice's strongest clue at a dive's four resting places, on eight fixed seabeds.
+import json { Json }
 import ./body { Place }
 import ./clues { Finding }
 import ./design { Design }
@@ -59,7 +60,7 @@ pub fn Run.after_next_seabed(self) -> Run {
   Run { ..self, readings: @readings + taken }
 }
 
-// This is the only way to make a Trial.
+// This is the only way to make a Trial, other than reading one that was saved.
 pub fn Run.finished(self) -> Trial? {
   claim (result is none) == (@seabeds_done() < 8)
   claim if result is some(trial) {
@@ -78,6 +79,8 @@ pub type Trial {
   pub readonly design: Design,
   pub readonly readings: List<Finding>,
 } where readings.size == reading_count
+
+pub Trial is Json
 
 pub table Band | title: Str {
   low          | "under 60%"
