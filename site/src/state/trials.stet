@@ -1,6 +1,9 @@
-// The sea trial that's under way, and the last one to finish in each habitat.
+// The sea trial that's under way, the last one to finish in each habitat, and the best ones, which
+// the browser keeps.
+import storage
 import worker
 import widgets/toasts
+import ../rules/bests { Bests, Outcome }
 import ../rules/design { Design }
 import ../rules/seabed { Habitat }
 import ../rules/trial { Run, Trial }
@@ -12,9 +15,14 @@ var progress = Run(Design(), :sand)
 pub live is_running = run_trial.running
 pub live seabeds_done = @progress.seabeds_done()
 
-var grids = Map<Habitat, Trial>()
-pub live grid: Trial? = @grids.get(sea.habitat)
-pub live is_out_of_date = @grid is some(it) and not it.design.works_like(workshop.design)
+live saved = storage.slot("bests", Bests())
+pub live best: Trial? = @saved.value.of(sea.habitat)
+
+pub data Grid { tried: Trial, outcome: Outcome }
+
+var grids = Map<Habitat, Grid>()
+pub live grid: Grid? = @grids.get(sea.habitat)
+pub live is_out_of_date = @grid is some(it) and not it.tried.design.works_like(workshop.design)
 
 pub action run_trial() {
   skip if running
@@ -28,7 +36,11 @@ pub action run_trial() {
   }
 }
 
-fn finish(finished: Trial) { @grids[finished.habitat] = finished }
+// It's up against the newest saved best, even one that this tab hasn't heard of.
+fn finish(tried: Trial) {
+  outcome = @saved.change(newest => newest.offer(tried))
+  @grids[tried.habitat] = Grid { tried, outcome }
+}
 
 pub fn stop() { run_trial.stop() }
 

@@ -1,7 +1,8 @@
 import json
 import test_tabs { BrowserTab, css, wait }
-import ../player { average_of, go_to, open_example, run_trial }
+import ../player { average_of, go_to, open_example, open_game, run_trial }
 import ../rules/lessons
+import ../rules/samples { dunes_with_radius, trial_of }
 
 with test_tabs
 
@@ -54,6 +55,7 @@ test "moving a block neither calls a trial off nor puts its grid out of date" {
   wait(100ms)
   tab.press_in("Move Blur", "up")
   expect average_of(tab) == "64.5" and not tab.is_visible("Out of date")
+  expect tab.is_visible("Best 64.5")
 }
 
 test "a grid outlasts edits and stopped trials, and shows only in its own habitat" {
@@ -70,4 +72,38 @@ test "a grid outlasts edits and stopped trials, and shows only in its own habita
   expect average_of(tab) is none
   go_to(tab, "Dunes")
   expect average_of(tab) == "53.4"
+}
+
+test "two tabs share a best, even if their trials overlap" {
+  set_time_limit(120s)
+  (first, second) = (open_example("Dunes"), open_game())
+  go_to(second, "Dunes")
+  first.type("Blur Radius", "91")
+  first.click("Run trial")
+  wait(25ms)
+  second.click("Run trial")
+  wait(100ms)
+  expect first.texts(css(".fate")) == ["It became this habitat's first best."]
+  expect second.texts(css(".fate")) == ["It tied, so the old best stayed."]
+  second.type("Blur Radius", "95")
+  run_trial(second)
+  expect second.texts(css(".fate")) == ["It didn't beat 52.9."]
+  for tab in [first, second] {
+    tab.reload()
+    expect tab.is_visible("No best yet.")
+    go_to(tab, "Dunes")
+    expect tab.is_visible("Best 52.9")
+  }
+}
+
+test "a tab that missed another's best doesn't save a worse one over it" {
+  set_time_limit(120s)
+  tab = open_example("Dunes")
+  var theirs = Bests()
+  _ = theirs.offer(trial_of(dunes_with_radius(91), :dunes))
+  start_radius_80(tab)
+  tab.store(:local, "bests", json.encode(theirs), is_heard: false)
+  wait(100ms)
+  expect tab.has_text(css(".fate"), "It didn't beat 52.9") and tab.is_visible("Best 52.9")
+  expect tab.stored(:local, "bests") == json.encode(theirs)
 }

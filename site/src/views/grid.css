@@ -4,8 +4,9 @@
 .readings :global(:is(th, td)) { color: var(--muted-foreground); font-size: 10px; font-weight: 400; line-height: 11px; text-align: center; }
 .readings :global(th:first-child) { width: 28px; }
 
-.cell { display: block; width: 100%; min-height: 0; padding: 1px 0; border-radius: 4px; background: var(--band); color: var(--on-band); font-size: 12px; line-height: 12px; text-align: center; white-space: nowrap; }
+.cell { display: block; width: 100%; min-height: 0; padding: 1px 0; border-radius: 4px; background: var(--band); color: var(--on-band); font-size: 12px; line-height: 12px; text-align: center; }
 .cell small { display: block; color: inherit; font-size: 10.5px; line-height: 11px; }
+.difference { font-size: 10px; line-height: 1; }
 .cell:hover { filter: brightness(1.2); }
 .cell[aria-pressed="true"] { box-shadow: inset 0 0 0 2px #fff; }
 .cell:focus-visible { outline: 2px solid #5ee6ff; outline-offset: 0; }

@@ -2,6 +2,7 @@
 import fields
 import extra/data_table { Column }
 import extra/data_table/cells { Cell }
+import ../rules/bests
 import ../rules/seabed { stretch_count }
 import ../rules/trial { Station, Trial, band_of, place_number, seabed_count, seabed_of, station_at }
 import ../state/sea
@@ -22,7 +23,7 @@ fn all_columns() -> List<Column> {
 
 const last_cell = Cell { line: stretch_count - 1, column: seabed_count - 1 }
 
-pub view ReadingGrid(tried: Trial) {
+pub view ReadingGrid(tried: Trial, rival: Trial?) {
   live table = data_table.table(rows, row => "{row.place}", all_columns())
 
   // Tab stops only at this reading, and the arrow keys go to the others.
@@ -43,6 +44,7 @@ pub view ReadingGrid(tried: Trial) {
         station = station_at(seabed, row.place)
         <Reading
           tried={tried}
+          rival={rival}
           station={station}
           tabindex={if station == @current { 0 } else { -1 }}
           on.focus={@current = station}
@@ -55,7 +57,7 @@ pub view ReadingGrid(tried: Trial) {
   </data_table.Table>
 }
 
-view Reading(tried: Trial, station: Station, ...button) {
+view Reading(tried: Trial, rival: Trial?, station: Station, ...button) {
   reading = tried.readings[station]
 
   <button
@@ -67,6 +69,14 @@ view Reading(tried: Trial, station: Station, ...button) {
     ...
   >
     <b>"{reading.strength}% "</b>
+    if rival is some(best) {
+      <span class="difference">"{signed(bests.difference(tried, best, station))} "</span>
+    }
     <small>{reading.sign.clue.name}</small>
   </button>
+}
+
+fn signed(difference: Int) -> Text {
+  sign = if difference > 0 { "+" } else if difference < 0 { "−" } else { "±" }
+  "{sign}{difference.abs()}"
 }

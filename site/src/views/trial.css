@@ -2,6 +2,8 @@
 .controls { display: flex; gap: 6px; align-items: center; justify-content: end; min-height: 30px; }
 .run[aria-disabled="true"] { opacity: 0.5; }
 
+.standing { flex: 1; }
+
 .progress { display: flex; flex: 1; gap: 6px; align-items: center; }
 .progress label { flex: 1; gap: 2px; font: inherit; white-space: nowrap; }
 progress { width: 100%; height: 5px; }

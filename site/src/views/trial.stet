@@ -1,6 +1,8 @@
 // The panel that runs a sea trial, and sums it up.
 import icons { Icon }
-import ../rules/trial { Band, Trial, place_number, seabed_count, seabed_of }
+import ../rules/bests { Outcome, beats }
+import ../rules/trial { Band, Score, Trial, place_number, seabed_count, seabed_of }
+import ../state/sea
 import ../state/trials
 import ./grid { ReadingGrid }
 
@@ -8,21 +10,48 @@ pub view TrialPanel() {
   <section class="panel trial" aria-label="Sea trial" tabindex="-1">
     <div class="controls">
       // Stop is kept away from the other buttons, so that a double or a late click can't press two.
-      if trials.is_running { <Progress/> }
+      if trials.is_running { <Progress/> } else { <Standing/> }
       <button class="small run" aria-disabled={trials.is_running} on.click={trials.run_trial()}>
         <Icon name={icons.flask_conical}/>"Run trial"
       </button>
     </div>
-    if trials.grid is some(tried) {
+    if trials.grid is some(grid) {
       <div class="results" class.stale={trials.is_out_of_date}>
-        <Bands tried={tried}/>
-        <ReadingGrid tried={tried}/>
+        <Bands tried={grid.tried}/>
+        <ReadingGrid tried={grid.tried} rival={grid.outcome.rival}/>
       </div>
     }
     <div class="summary" role="status">
-      if trials.grid is some(tried) { <Summary tried={tried}/> }
+      if trials.grid is some(grid) {
+        <Worst tried={grid.tried}/>
+        <Comparison tried={grid.tried} outcome={grid.outcome}/>
+      }
     </div>
   </section>
+}
+
+view Standing() {
+  par = bests.par(sea.habitat)
+
+  <div class="standing">
+    <p><ScoreLine name="Par" score={par}/></p>
+    <p>
+      if trials.best is some(best) {
+        <ScoreLine name="Best" score={best.score()}/>
+        if beats(best.score(), par) {
+          <b class="calm">" Beats par."</b>
+        } else {
+          " Doesn't beat par."
+        }
+      } else {
+        "No best yet."
+      }
+    </p>
+  </div>
+}
+
+view ScoreLine(name: Str, score: Score) {
+  <b>"{name} {score.average()}"</b> ", with {score.strikes} at 100% or more."
 }
 
 view Progress() {
@@ -52,7 +81,7 @@ view Bands(tried: Trial) {
   </div>
 }
 
-view Summary(tried: Trial) {
+view Worst(tried: Trial) {
   station = tried.worst()
   worst = tried.readings[station]
 
@@ -60,4 +89,31 @@ view Summary(tried: Trial) {
     <b>"Worst: {worst.strength}%"</b>
     ", on seabed {seabed_of(station)} at place {place_number(station)}. {worst.sentence()}"
   </p>
+}
+
+view Comparison(tried: Trial, outcome: Outcome) {
+  <p class="comparison">
+    <b class="fate" class.calm={outcome.fate == :became_best}>{fate_of(tried, outcome)}</b>
+    if outcome.rival is some(rival) {
+      tally = bests.tally(tried, rival)
+      <span class="tally">
+        " Against {rival.score().average()}: {tally.lower} lower, {tally.higher} higher, {tally.same} the same."
+      </span>
+    }
+  </p>
+}
+
+fn fate_of(tried: Trial, outcome: Outcome) -> Text {
+  if outcome.fate == :only_an_example { return "A design from Show me is never kept as a best." }
+  rival = outcome.rival else return "It became this habitat's first best."
+  (ours, theirs) = (tried.score(), rival.score())
+  if ours == theirs { return "It tied, so the old best stayed." }
+
+  // When the readings at 100% decide it, the averages can point the other way.
+  match (outcome.fate, ours.strikes == theirs.strikes) {
+    (:became_best, true) => "It became the best."
+    (:became_best, false) => "It became the best, with fewer readings at 100% or more."
+    (_, true) => "It didn't beat {theirs.average()}."
+    (_, false) => "It didn't beat {theirs.average()}, which had fewer readings at 100% or more."
+  }
 }

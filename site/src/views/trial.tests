@@ -8,6 +8,7 @@ with test_tabs
 test "a trial shows each reading in its band, the bands' counts, the average and the worst" {
   set_time_limit(120s)
   tab = open_example("The reef")
+  tab.press_in("Move Blur", "down")
   run_trial(tab)
 
   // The grid is read a place at a time.
@@ -24,5 +25,33 @@ test "a trial shows each reading in its band, the bands' counts, the average and
     "Worst: 89%, on seabed 4 at place 1. The markings are too fine or too sharp on the left arms.",
   ]
 
+  expect tab.texts(css(".standing p")) == ["Par 45.5, with 0 at 100% or more.", "No best yet."]
+  expect tab.texts(css(".comparison")) == ["A design from Show me is never kept as a best."]
   expect tab.texts(css(".habitat .stars")) == List.filled(6, "☆☆☆")
+}
+
+test "each trial says how it did against the best, and the best how it stands against par" {
+  set_time_limit(240s)
+  tab = open_example("Dunes")
+  for (radius, fate, best) in [
+    (80, "It became this habitat's first best.", "64.5, with 1"),
+    (100, "It became the best, with fewer readings at 100% or more.", "67.1, with 0"),
+    (80, "It didn't beat 67.1, which had fewer readings at 100% or more.", "67.1, with 0"),
+    (95, "It became the best.", "55.8, with 0"),
+    (85, "It didn't beat 55.8.", "55.8, with 0"),
+    (89, "It became the best.", "53.4, with 0"),
+    (89, "It tied, so the old best stayed.", "53.4, with 0"),
+    (91, "It became the best.", "52.9, with 0"),
+  ] {
+    tab.type("Blur Radius", "{radius}")
+    run_trial(tab)
+    against_par = if radius == 91 { "Beats par." } else { "Doesn't beat par." }
+    expect tab.texts(css(".fate")) == [fate]
+    expect tab.texts(css(".standing p"))[1] == "Best {best} at 100% or more. {against_par}"
+    if radius == 100 {
+      differences = tab.texts(css(".difference"))
+      expect tab.texts(css(".tally")) == ["Against 64.5: 14 lower, 18 higher, 0 the same."]
+      expect differences[0] == "+22" and differences.count(it => it.starts_with("−")) == 14
+    }
+  }
 }
