@@ -72,14 +72,17 @@ button:not(.primary, .ghost, .plain, [role="tab"]):enabled:hover { background: v
   .sea:has(.trial) > .trial { grid-area: trial; }
 
   /* A grid needs that column, so the meters go below a smaller seabed, and the board stays put. */
-  .sea:has(.readings) { grid-template: "stage advice" auto "stage trial" 1fr "meters trial" auto / minmax(0, 1fr) 526px; }
+  .sea:has(.readings) { grid-template: "stage advice" auto "stage trial" auto "meters trial" 1fr / minmax(0, 1fr) 560px; }
 }
 
 @media (min-width: 1200px) {
-  .sea:has(.readings) > aside { --meters-gap: 1px; display: grid; grid-template-columns: 220px minmax(0, 1fr) auto; gap: 14px; align-items: center; min-height: 59px; padding: 3px 3px 3px 14px; }
-  .sea:has(.readings) > aside .eyebrow { position: absolute; clip-path: inset(50%); }
-  .sea:has(.readings) > aside .actions { flex-direction: column; gap: 3px; margin: 0; }
-  .sea:has(.readings) > aside .actions > button { min-height: 25px; padding-block: 0; font-size: 13px; }
+  /* This is as high as the seabed is when there's no grid. */
+  .sea:has(.readings) { min-height: calc((min(100vw, 1264px) - 378px) / 3); }
+  .sea:has(.readings) > aside { --meters-gap: 0px; display: grid; grid-template: auto auto / 200px minmax(0, 1fr) auto; gap: 0 12px; align-items: center; padding: 3px 6px 3px 14px; }
+  .sea:has(.readings) .eyebrow { line-height: 14px; }
+  .sea:has(.readings) .finding { grid-area: 1 / 2 / 3; line-height: 15px; }
+  .sea:has(.readings) .actions { grid-area: 1 / 3 / 3; flex-direction: column; gap: 3px; margin: 0; }
+  .sea:has(.readings) .actions > button { min-height: 28px; padding: 0 10px; font-size: 13px; }
 }
 
 @media (max-width: 1000px) {

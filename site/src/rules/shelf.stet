@@ -1,4 +1,4 @@
-// The player's own designs that were replaced whole, as by Show me or Clear.
+// The player's own designs that were replaced whole, as by Show me, Clear or Load best.
 import json { Json }
 import ./design { Design }
 
@@ -17,6 +17,16 @@ pub fn Shelf.put(edit self, design: Design) {
 
   @designs.retain(kept => kept != design)
   @designs.push(design)
+}
+
+// Puts away a design that `incoming` replaces, so that it's the next to be brought back, even if
+// `incoming` is on the shelf too.
+pub fn Shelf.put_behind(edit self, outgoing: Design, incoming: Design) {
+  claim if outgoing != incoming { @before(incoming) == outgoing }
+  claim every kept in old @designs { @designs.has(kept) }
+
+  @put(outgoing)
+  if @has(incoming) { @put(incoming) }
 }
 
 // The design to bring back in place of `current`. Asking again of each answer goes round them all.

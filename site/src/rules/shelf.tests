@@ -29,3 +29,11 @@ test "the design that was put there last comes back first, and there's none if i
   for setting in [2, 1] { shelf.put(with_red(setting)) }
   expect shelf.before(Design()) == with_red(1)
 }
+
+test "a design that's replaced comes back next, wherever either of the two was on the shelf" {
+  (outgoing, incoming) = (with_red(each(1, 2, 3, 4)), with_red(each(1, 2, 3, 5)))
+  var shelf = Shelf()
+  for setting in [1, 2, 3] { shelf.put(with_red(setting)) }
+  shelf.put_behind(outgoing, incoming)
+  expect outgoing == incoming or shelf.before(incoming) == outgoing
+}

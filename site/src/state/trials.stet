@@ -18,7 +18,8 @@ pub live seabeds_done = @progress.seabeds_done()
 live saved = storage.slot("bests", Bests())
 pub live best: Trial? = @saved.value.of(sea.habitat)
 
-pub data Grid { tried: Trial, outcome: Outcome }
+// A best that was loaded has no outcome.
+pub data Grid { tried: Trial, outcome: Outcome? }
 
 var grids = Map<Habitat, Grid>()
 pub live grid: Grid? = @grids.get(sea.habitat)
@@ -43,6 +44,12 @@ fn finish(tried: Trial) {
 }
 
 pub fn stop() { run_trial.stop() }
+
+pub fn load_best() {
+  tried = copy (@best else return)
+  workshop.restore(tried.design)
+  @grids[sea.habitat] = Grid { tried, outcome: none }
+}
 
 task call_off_on_leaving {
   restart on sea.habitat, sea.current_dive is none

@@ -1,6 +1,6 @@
 import json
 import test_tabs { BrowserTab, css, wait }
-import ../player { average_of, go_to, open_example, open_game, run_trial }
+import ../player { average_of, go_to, inputs_of, open_example, open_game, run_trial }
 import ../rules/lessons
 import ../rules/samples { dunes_with_radius, trial_of }
 
@@ -106,4 +106,32 @@ test "a tab that missed another's best doesn't save a worse one over it" {
   wait(100ms)
   expect tab.has_text(css(".fate"), "It didn't beat 52.9") and tab.is_visible("Best 52.9")
   expect tab.stored(:local, "bests") == json.encode(theirs)
+}
+
+test "Load best returns a design and its grid, and Undo or Bring back returns what it replaced" {
+  set_time_limit(120s)
+  tab = open_example("Dunes")
+  expect tab.is_disabled("Load best")
+
+  // This leaves another design on the shelf, and then the best one.
+  for step in ["Add Mix", "Show me"] { tab.click(step) }
+  tab.type("Blur Radius", "91")
+  run_trial(tab)
+  go_to(tab, "Red crust")
+  tab.click("Show me")
+  tab.type("Threshold Level", "40")
+  run_trial(tab)
+  tab.reload()
+  go_to(tab, "Dunes")
+  for way_back in ["Undo", "Bring back"] {
+    for _ in 0..2 { tab.click("Load best") }
+    expect inputs_of(tab, "Blur") == ["In Darkness", "Radius 91"]
+    expect average_of(tab) == "52.9" and not tab.is_visible("Out of date")
+    tab.click(way_back)
+    expect inputs_of(tab, "Threshold") == ["In Mottle", "Level 40"]
+      and tab.is_visible("Out of date")
+  }
+
+  go_to(tab, "Red crust")
+  expect tab.is_visible("Best 63.1")
 }

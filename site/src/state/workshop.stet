@@ -61,6 +61,14 @@ pub fn start_over(next: Design) {
   adopt(next)
 }
 
+// This is for a design of the player's own, which may be on the shelf already.
+pub fn restore(next: Design) {
+  outgoing = copy @design
+  if next.is_like(outgoing) { return }
+  if not lessons.is_ready_made(outgoing) { @replaced.change(it => it.put_behind(outgoing, next)) }
+  adopt(next)
+}
+
 pub fn bring_back() {
   earlier = copy (@replaced.value.before(@design) else return)
 

@@ -69,10 +69,12 @@ view Reading(tried: Trial, rival: Trial?, station: Station, ...button) {
     ...
   >
     <b>"{reading.strength}% "</b>
-    if rival is some(best) {
-      <span class="difference">"{signed(bests.difference(tried, best, station))} "</span>
-    }
-    <small>{reading.sign.clue.name}</small>
+    <small>
+      {reading.sign.clue.name}
+      if rival is some(best) {
+        <b class="difference">" {signed(bests.difference(tried, best, station))}"</b>
+      }
+    </small>
   </button>
 }
 

@@ -47,7 +47,7 @@ pub view Toolbar() {
       </button>
       <button
         class="small ghost"
-        data-tip="Brings back wiring of yours that Show me or Clear replaced. Press again for older ones."
+        data-tip="Brings back wiring of yours that Show me, Clear or Load best replaced. Press again for older ones."
         disabled={not workshop.can_bring_back}
         on.click={workshop.bring_back()}
       >

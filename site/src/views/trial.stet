@@ -11,20 +11,29 @@ pub view TrialPanel() {
     <div class="controls">
       // Stop is kept away from the other buttons, so that a double or a late click can't press two.
       if trials.is_running { <Progress/> } else { <Standing/> }
-      <button class="small run" aria-disabled={trials.is_running} on.click={trials.run_trial()}>
-        <Icon name={icons.flask_conical}/>"Run trial"
-      </button>
+      <div class="buttons">
+        <button class="small" disabled={trials.best is none} on.click={trials.load_best()}>
+          <Icon name={icons.trophy}/>"Load best"
+        </button>
+        <button class="small run" aria-disabled={trials.is_running} on.click={trials.run_trial()}>
+          <Icon name={icons.flask_conical}/>"Run trial"
+        </button>
+      </div>
     </div>
     if trials.grid is some(grid) {
       <div class="results" class.stale={trials.is_out_of_date}>
         <Bands tried={grid.tried}/>
-        <ReadingGrid tried={grid.tried} rival={grid.outcome.rival}/>
+        <ReadingGrid tried={grid.tried} rival={grid.outcome?.rival}/>
       </div>
     }
     <div class="summary" role="status">
       if trials.grid is some(grid) {
         <Worst tried={grid.tried}/>
-        <Comparison tried={grid.tried} outcome={grid.outcome}/>
+        if grid.outcome is some(outcome) {
+          <Comparison tried={grid.tried} outcome={outcome}/>
+        } else {
+          <p class="comparison">"This is the best trial that you loaded."</p>
+        }
       }
     </div>
   </section>

@@ -1,5 +1,5 @@
 import test_tabs { css }
-import ../player { average_of, open_example, run_trial }
+import ../player { average_of, go_to, open_example, open_game, reading_at, run_trial }
 import ../rules/lessons
 import ../rules/samples { trial_of }
 
@@ -54,4 +54,27 @@ test "each trial says how it did against the best, and the best how it stands ag
       expect differences[0] == "+22" and differences.count(it => it.starts_with("−")) == 14
     }
   }
+}
+
+test "at 1366 by 768 the seabed, the readings and the knobs are all in view, and stay put" {
+  set_time_limit(120s)
+  tab = open_game()
+  tab.resize(1366, 768)
+  board = tab.bounding_box(css(".board"))
+
+  // The Sand flats have the longest advice, and the last trial has a best to compare with.
+  for habitat in ["Sand flats", "The reef", "Sand flats"] {
+    go_to(tab, habitat)
+    run_trial(tab)
+    expect tab.bounding_box(css(".board")) == board
+    tab.click("Show me")
+    tab.click(reading_at(8, 4))
+    expect tab.bounding_box(css(".board")) == board
+    for box in tab.bounding_boxes(css("#seabed, .cell, .meters, .finding, .board input, .run")) {
+      expect box.y >= 0.0 and box.y + box.height <= 768.0
+    }
+  }
+
+  tab.resize(390, 800)
+  expect not tab.overflows_horizontally(css("html"))
 }
