@@ -1,4 +1,4 @@
-// Paints the replay's explanation: the part that the shark named, and a closer look at its clue.
+// Paints the explanation of a verdict: the part that it names, and a closer look at its clue.
 import browser
 import math { tau }
 import ../rules/body { Part, Place }
@@ -7,12 +7,15 @@ import ../rules/dive { ring_radius }
 import ../rules/picture { Picture, Point, height, width }
 import ../rules/shark { Verdict }
 import ../rules/silhouette { Crossing, Region }
-import ./hunter
 import ./scene { sharpness }
 
 const lens_radius = 54.0
 const lens_y = 168.0
+const lens_distance = 148
 const lens_power = 2.0
+
+// How far the lens's longest label reaches on each side of its middle.
+const label_reach = 80
 
 // These match the meters' colors in style.css.
 table color_of(clue: Clue) -> Str {
@@ -29,23 +32,79 @@ table focus_of(part: Part) -> Point {
   :left_arms  => Point { x: -40, y: 4 }
 }
 
-// Darkens everything but the place that the shark is looking at.
-pub fn paint_spotlight(pen: CanvasRenderingContext2D, place: Place, strength: F64) {
+// Darkens everything but the octopus's place and the shark's spot, which may be the same.
+pub fn paint_spotlight(pen: CanvasRenderingContext2D, place: Place, spot: Place, strength: F64) {
+  pen.save()
+  clip_out(pen, place)
+  clip_out(pen, spot)
   pen.fill_style = "rgb(3 20 27 / {0.66 * strength})"
+  pen.fill_rect(0, 0, width, height)
+  pen.restore()
+}
+
+// Keeps what follows out of the spotlight at a place.
+pub fn clip_out(pen: CanvasRenderingContext2D, place: Place) {
   pen.begin_path()
   pen.rect(0, 0, width, height)
   pen.arc(place.x, place.y, ring_radius, 0, tau)
-  pen.fill(:evenodd)
+  pen.clip(:evenodd)
 }
 
-pub fn paint_clue(pen: CanvasRenderingContext2D, judged: Picture, verdict: Verdict, strength: F64) {
-  (place, finding) = (verdict.place, verdict.strongest)
-  (clue, region) = (finding.sign.clue, silhouette.regions[Int(finding.part)])
-  lens_x = F64(place.x) - 148.0 * hunter.heading_to(place)
+// Keeps what follows in it.
+pub fn clip_to(pen: CanvasRenderingContext2D, place: Place) {
+  pen.begin_path()
+  pen.arc(place.x, place.y, ring_radius, 0, tau)
+  pen.clip()
+}
+
+// Names the shark's ring, on the side that's away from the octopus, so that it isn't taken for one
+// of the marks.
+pub fn label_ring(pen: CanvasRenderingContext2D, spot: Place, place: Place, strength: F64) {
+  y = if spot.y <= place.y {
+    max(spot.y - ring_radius - 5, 11)
+  } else {
+    min(spot.y + ring_radius + 13, height - 4)
+  }
+
+  begin_labels(pen, strength)
+  pen.fill_style = "#ffffff"
+  pen.shadow_color = "#04161d"
+  pen.shadow_blur = 4
+  pen.fill_text("The shark looked here", spot.x, y)
+  pen.restore()
+}
+
+// The caller restores the pen.
+fn begin_labels(pen: CanvasRenderingContext2D, strength: F64) {
   pen.save()
   pen.global_alpha = strength
   pen.text_align = :center
   pen.font = "600 11px system-ui, sans-serif"
+}
+
+// The lens goes beside the octopus, on the roomier side unless the shark's spot is there.
+fn lens_x_for(place: Place, spot: Place) -> Int {
+  // It's on the canvas, and clear of both spotlights.
+  claim 80 <= result <= width - 80
+  claim (result - place.x).abs() >= 148 and (result - spot.x).abs() >= 148
+
+  step = if place.x > width / 2 { -lens_distance } else { lens_distance }
+  if (place.x + step - spot.x).abs() >= lens_distance { return place.x + step }
+  if label_reach <= place.x - step <= width - label_reach { place.x - step } else { spot.x + step }
+}
+
+// `spot` is where the shark looked, or the verdict's own place if there's no shark.
+pub fn paint_clue(
+  pen: CanvasRenderingContext2D,
+  judged: Picture,
+  verdict: Verdict,
+  spot: Place,
+  strength: F64,
+) {
+  (place, finding) = (verdict.place, verdict.strongest)
+  (clue, region) = (finding.sign.clue, silhouette.regions[Int(finding.part)])
+  lens_x = F64(lens_x_for(place, spot))
+  begin_labels(pen, strength)
 
   // The lens copies from the canvas, so it goes before the marks.
   pen.save()

@@ -10,7 +10,7 @@ const lane = 50.0
 const length = 200.0
 
 // The shark comes from the roomier side. This is 1 if it swims to the right, and otherwise -1.
-pub fn heading_to(place: Place) -> F64 {
+fn heading_to(place: Place) -> F64 {
   if place.x > width / 2 { 1.0 } else { -1.0 }
 }
 

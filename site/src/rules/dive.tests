@@ -2,9 +2,9 @@ import ./clues { Clue }
 import ./design { pigment_socket, sense_id }
 import ./grounds { flat, middle }
 import ./lessons { worked_example }
+import ./samples { unslanted_reef }
 import ./seabed { Habitat }
 import ./tint { Tint }
-import ./wiring { Socket }
 
 expect [0, 59, 60, 79, 80, 99, 100].map(n => stars_for(n)) == [3, 3, 2, 2, 1, 1, 1]
 
@@ -118,19 +118,9 @@ test "a poor skin is spotted for just what practice shows" {
   expect verdict.strongest.sentence() == sentence and verdict == practice[last]
 }
 
-// The reef example with its Stripes' Slant unplugged, which only shows on ripples.
-fn unslanted() -> Design {
-  var design = worked_example(:reef)
-  for id, block in worked_example(:reef).blocks {
-    if block.kind == :stripes { design.disconnect(Socket { node: id, input: 1 }) }
-  }
-
-  design
-}
-
 test "a skin that practice condemns gets only the star for crossing, though the shark missed it" {
   set_time_limit(120s)
-  (dive, practice) = try_design(unslanted(), :reef, 20)
+  (dive, practice) = try_design(unslanted_reef(), :reef, 20)
   expect practice.map(verdict => verdict.strongest.strength) == [54, 227, 58, 51]
   expect dive.passes.map(pass => pass.is_found()) == [true, false, true, true]
   expect dive.stars() == 1 and dive.closest_call() == 1
@@ -143,7 +133,7 @@ test "a skin that practice condemns gets only the star for crossing, though the 
 
 test "an Unseen pass doesn't end a dive, and the replay opens on the strike that does" {
   set_time_limit(120s)
-  (dive, practice) = try_design(unslanted(), :reef, 22)
+  (dive, practice) = try_design(unslanted_reef(), :reef, 22)
   expect practice[..3].map(verdict => verdict.strongest.strength) == [230, 47, 117]
   expect dive.passes.map(pass => pass.is_found()) == [false, true, true]
   expect dive.stars() == 0 and dive.closest_call() == 2

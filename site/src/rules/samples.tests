@@ -31,6 +31,7 @@ pub fn crust_with_level(level: Percent) -> Design {
   design
 }
 
+// The reef example with its Stripes' Slant unplugged, which only shows on ripples.
 pub fn unslanted_reef() -> Design {
   var design = lessons.worked_example(:reef)
   design.disconnect(second_input(design, "Stripes"))

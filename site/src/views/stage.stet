@@ -54,22 +54,38 @@ fn paint(pen: CanvasRenderingContext2D) {
   }
 
   if sea.examined is not none {
-    highlight.paint_spotlight(pen, sea.place, 1.0)
-    highlight.paint_clue(pen, sea.scene, sea.forecast, 1.0)
+    highlight.paint_spotlight(pen, sea.place, sea.place, 1.0)
+    highlight.paint_clue(pen, sea.scene, sea.forecast, sea.place, 1.0)
   }
 
   paint_sensors(pen, sea.place)
 }
 
 fn paint_pass(pen: CanvasRenderingContext2D, pass: Pass, progress: F64) {
+  spot = pass.verdict.place
   emphasis = if sea.phase == :diving { 0.0 } else { hunter.attention(progress) }
-  if emphasis > 0.0 { highlight.paint_spotlight(pen, pass.verdict.place, emphasis) }
-  if emphasis > 0.0 and pass.is_found() {
-    highlight.paint_clue(pen, sea.scene, pass.verdict, emphasis)
+  if emphasis > 0.0 {
+    highlight.paint_spotlight(pen, pass.place, spot, emphasis)
+    highlight.paint_clue(pen, sea.scene, pass.forecast, spot, emphasis)
   }
 
   // Where the shark has missed the octopus, the player may have too.
   if not pass.is_found() { paint_sensors(pen, pass.place) }
-  hunter.paint_gaze(pen, pass.verdict.place, progress)
+  hunter.paint_gaze(pen, spot, progress)
+  if pass.is_found() or emphasis == 0.0 { return hunter.paint_pass(pen, pass, progress) }
+  paint_faded_shark(pen, pass, progress, emphasis)
+  highlight.label_ring(pen, spot, pass.place, emphasis)
+}
+
+// A shark that's looking elsewhere may be right above the octopus, so it fades in the spotlight.
+fn paint_faded_shark(pen: CanvasRenderingContext2D, pass: Pass, progress: F64, emphasis: F64) {
+  pen.save()
+  highlight.clip_out(pen, pass.place)
   hunter.paint_pass(pen, pass, progress)
+  pen.restore()
+  pen.save()
+  highlight.clip_to(pen, pass.place)
+  pen.global_alpha = 1.0 - emphasis
+  hunter.paint_pass(pen, pass, progress)
+  pen.restore()
 }

@@ -1,12 +1,14 @@
 import test_tabs { BrowserTab, css }
 import ../player {
-  dive_seeds, dive_to_the_end, go_to, is_about, meters_of, open_game, parts_marked_at, seabed_color,
-  shows,
+  dive_seeds, dive_to_the_end, go_to, is_about, marks, meters_of, open_example, open_game,
+  parts_marked_at, seabed_color, shows,
 }
 import ../rules/body { Part, Place }
 import ../rules/clues { Clue }
 import ../rules/dive { Dive }
 import ../rules/lessons
+import ../rules/picture
+import ../rules/samples { unslanted_reef }
 import ../rules/seabed
 
 with test_tabs
@@ -104,6 +106,39 @@ test "the replay's spotlight moves to the pass that's picked" {
   tab.click(css(".pass", showing: "Pass 3"))
   expect seabed_color(tab, 96, 128).0 < first.0 / 2
   expect seabed_color(tab, 480, 128).0 > third.0 / 2
+}
+
+// The reef example, less the wire to its Stripes' Slant. The shark misses it on passes 1, 2 and 4.
+fn replay_unslanted_reef() -> (BrowserTab, Dive) {
+  tab = open_example("The reef")
+  tab.click("To Stripes Slant")
+  tab.click("New ground")
+  dive_to_the_end(tab)
+  (tab, Dive(unslanted_reef(), seabed.generate(:reef, dive_seeds[1]), dive_seeds[1]))
+}
+
+// How many points round the shark's dashed ring are nearly white, if it's at this spot.
+fn dashes_round(tab: BrowserTab, spot: Place) -> Int {
+  scale = tab.bounding_box("The seabed").width / 768.0
+  List.filled_by(12, i => F64(i)).count(angle => {
+    (x, y) = (F64(spot.x) + 74.0 * angle.cos(), F64(spot.y) + 74.0 * angle.sin())
+    tab.color_at("The seabed", x * scale, y * scale).b > 240
+  })
+}
+
+test "an Unseen pass lights the octopus and marks practice's clue, and the ring stays put" {
+  set_time_limit(120s)
+  (tab, replayed) = replay_unslanted_reef()
+  for leg in [3, 0, 1] {
+    pass = replayed.passes[leg]
+    tab.click(css(".pass", showing: "Pass {leg + 1}"))
+    expect not pass.is_found() and marks(tab, pass.forecast)
+
+    // Outside a spotlight, the ground is under half as bright.
+    (x, y) = (pass.place.x, pass.place.y + 66)
+    expect 4 * seabed_color(tab, x, y).1 > 3 * Int(picture.green(pass.scene.at(x, y)))
+    expect dashes_round(tab, pass.verdict.place) >= 4 and dashes_round(tab, pass.place) <= 2
+  }
 }
 
 test "the six squares are drawn round the patches that are sensed" {
