@@ -1,7 +1,7 @@
 import test_tabs { BrowserTab, css, wait }
 import ../player {
   dive_to_the_end, go_to, is_about, marks, meters_of, open_example, open_game, reading_at,
-  run_trial, seabed_color,
+  run_trial, seabed_color, shows,
 }
 import ../rules/design { Design }
 import ../rules/dive { Practice, practice_at, resting_place }
@@ -22,6 +22,10 @@ fn expect_named_and_marked(tab: BrowserTab, practice: Practice) {
     css(".finding"),
     "Strongest clue: {finding.sign.clue.name}. {finding.sentence()}",
   )
+
+  tab.click("Hide marks")
+  expect not marks(tab, verdict) and shows(tab, practice.scene, verdict.place)
+  tab.click("Show marks")
 }
 
 test "a chosen reading opens practice there, and its clue and marks follow the design" {
@@ -74,9 +78,9 @@ test "the arrow keys go between readings, Enter chooses one, and Tab leaves the 
   run_trial(tab)
   for key in ["tab", "up", "end", "right", "left", "down", "down", "enter"] { tab.press(key) }
   expect tab.is_focused(reading_at(7, 3))
-  expect_named_and_marked(tab, practice_on(:dunes, lessons.worked_example(:dunes), 7, 3))
   tab.press("tab")
   expect tab.is_focused("Add Blur")
+  expect_named_and_marked(tab, practice_on(:dunes, lessons.worked_example(:dunes), 7, 3))
 }
 
 // Both runs draw the same random numbers, so a look that set the seeds back would part them.

@@ -27,6 +27,7 @@ canvas { display: block; width: 100%; height: auto; border-radius: 12px; cursor:
 
 /* At the bottom, this would cover the lens's label. */
 .marks { position: absolute; z-index: 1; inset: 6px 8px auto auto; display: flex; gap: 6px; align-items: center; font-size: 12px; pointer-events: none; }
+.marks button { min-height: 24px; padding: 0 8px; font-size: 12px; pointer-events: auto; }
 .marks p { margin: 0; padding: 2px 10px; border-radius: 1rem; background: rgb(4 24 31 / 0.75); }
 
 @media (max-width: 1000px) and (min-height: 600px) {

@@ -1,5 +1,6 @@
 // The canvas that shows the seabed.
 import browser
+import icons { Icon }
 import ../drawing/highlight
 import ../drawing/hunter
 import ../drawing/scene { paint_picture, paint_sensors, sharpness }
@@ -9,9 +10,12 @@ import ../rules/trial { place_number, seabed_of }
 import ../state/keys
 import ../state/sea
 
+// The marks cover the skin that they point at. One choice serves the replay and practice.
+var shows_marks = true
+
 pub view Stage() {
   task repaint {
-    restart on sea.skin_sources, sea.pose, sea.frame, sea.phase, sea.examined
+    restart on sea.skin_sources, sea.pose, sea.frame, sea.phase, sea.examined, @shows_marks
 
     await next_draw()
     canvas = document.element("canvas#seabed")
@@ -32,11 +36,24 @@ pub view Stage() {
     if sea.examined is some(station) {
       <div class="marks">
         <p>"Seabed {seabed_of(station)}, place {place_number(station)}"</p>
+        <MarksButton/>
       </div>
     } else if sea.current_dive is none {
       <p class="caption">"Click to move the octopus. It senses only the six squares."</p>
+    } else if sea.phase != :diving {
+      <div class="marks"><MarksButton/></div>
     }
   </div>
+}
+
+view MarksButton() {
+  <button class="small" on.click={@shows_marks = not @shows_marks}>
+    if @shows_marks {
+      <Icon name={icons.eye_off}/>"Hide marks"
+    } else {
+      <Icon name={icons.eye}/>"Show marks"
+    }
+  </button>
 }
 
 fn send_to_pointer(event: PointerEvent) {
@@ -55,7 +72,7 @@ fn paint(pen: CanvasRenderingContext2D) {
 
   if sea.examined is not none {
     highlight.paint_spotlight(pen, sea.place, sea.place, 1.0)
-    highlight.paint_clue(pen, sea.scene, sea.forecast, sea.place, 1.0)
+    if @shows_marks { highlight.paint_clue(pen, sea.scene, sea.forecast, sea.place, 1.0) }
   }
 
   paint_sensors(pen, sea.place)
@@ -66,7 +83,7 @@ fn paint_pass(pen: CanvasRenderingContext2D, pass: Pass, progress: F64) {
   emphasis = if sea.phase == :diving { 0.0 } else { hunter.attention(progress) }
   if emphasis > 0.0 {
     highlight.paint_spotlight(pen, pass.place, spot, emphasis)
-    highlight.paint_clue(pen, sea.scene, pass.forecast, spot, emphasis)
+    if @shows_marks { highlight.paint_clue(pen, sea.scene, pass.forecast, spot, emphasis) }
   }
 
   // Where the shark has missed the octopus, the player may have too.

@@ -141,6 +141,20 @@ test "an Unseen pass lights the octopus and marks practice's clue, and the ring 
   }
 }
 
+test "hiding the replay's marks shows the bare skin, and leaves the ring" {
+  set_time_limit(120s)
+  (tab, replayed) = replay_unslanted_reef()
+  tab.click("Hide marks")
+  for leg, pass in replayed.passes {
+    tab.click(css(".pass", showing: "Pass {leg + 1}"))
+    expect not marks(tab, pass.forecast) and shows(tab, pass.scene, pass.place)
+    expect dashes_round(tab, pass.verdict.place) >= 4
+  }
+
+  tab.click("Show marks")
+  expect marks(tab, replayed.passes[3].forecast)
+}
+
 test "the six squares are drawn round the patches that are sensed" {
   set_time_limit(120s)
   tab = open_game()
