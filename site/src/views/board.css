@@ -10,8 +10,6 @@
 svg { position: absolute; max-width: none; pointer-events: none; }
 .loose { z-index: 2; stroke-dasharray: 1 7; }
 .how { position: absolute; inset: 7px 0 auto; max-width: none; margin: 0; color: var(--muted-foreground); font-size: 13px; text-align: center; pointer-events: none; }
-.cable { fill: none; stroke-width: 3; stroke-linecap: round; opacity: 0.85; transition: opacity 0.15s; }
-svg:has(.traced) g:not(.traced) .cable { opacity: 0.25; }
 
 .sideways { margin: 0 12px; color: var(--muted-foreground); font-size: 12px; }
 

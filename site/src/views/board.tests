@@ -1,5 +1,5 @@
 import test_tabs { BrowserTab, css }
-import ../player { inputs_of, lay_wire, open_game }
+import ../player { inputs_of, lay_wire, open_example, open_game }
 
 with test_tabs
 
@@ -34,6 +34,16 @@ test "a wire is drawn from the middle of one plug to the middle of the other" {
 
   path = tab.attribute(css(".cable"), "d") else ""
   expect path.starts_with("M {ends[0]} ") and path.ends_with(" {ends[1]}")
+}
+
+test "each of the reef's sources has a color of its own, for its wires and their plugs" {
+  set_time_limit(120s)
+  tab = open_example("The reef")
+  colors = List.filled_by(24, i => tab.attribute(css("g:nth-of-type({i + 1}) > .cable"), "stroke"))
+  expect tab.count(css(".cable")) == 24 and Set.of(colors).size == 19
+  for plug in ["From Redness", "To Blur In", "To Mix 4 A"] {
+    expect (tab.attribute(plug, "style") else "").contains("color: rgb(242, 105, 92)")
+  }
 }
 
 test "wires are laid and unplugged by clicks, or by the keyboard" {

@@ -23,7 +23,7 @@
   transition: scale 0.1s, box-shadow 0.1s;
 }
 
-.wired::before { background: #bfe9e6; }
+.wired::before { border-color: currentcolor; background: currentcolor; }
 .inviting::before { border-color: var(--gold); box-shadow: 0 0 8px var(--gold); }
 .plug:hover::before { scale: 1.25; }
 .plug.landing::before, .plug[aria-pressed="true"]::before { scale: 1.35; background: var(--gold); }

@@ -1,19 +1,23 @@
 // The round button at which a wire begins or ends.
 import ../rules/design { Design }
 import ../rules/layout { Area, Plug }
+import ../rules/wiring { NodeId }
 import ../state/hand
+import ./wire
 
 // `area` is that of the node that it's drawn in.
 pub view PlugButton(design: Design, plug: Plug, area: Area) {
   spot = layout.spot_of(design, plug) else return
+  source = source_at(design, plug)
 
   <button
     class="plain plug"
-    class.wired={is_wired(design, plug)}
+    class.wired={source is not none}
     class.inviting={hand.accepts(plug)}
     class.landing={hand.landing == plug}
     aria-label={label_of(design, plug)}
     aria-pressed={hand.loose_wire?.anchor == plug}
+    style.color={source.map(id => wire.color_of(id))}
     style.left="{spot.x - area.x}px"
     style.top="{spot.y - area.y}px"
     on.pointerdown={hand.press_plug(plug, event)}
@@ -22,10 +26,11 @@ pub view PlugButton(design: Design, plug: Plug, area: Area) {
   ></button>
 }
 
-fn is_wired(design: Design, plug: Plug) -> Bool {
+// Where the wire at a plug comes from, if it has one.
+fn source_at(design: Design, plug: Plug) -> NodeId? {
   match plug {
-    :output(id) => design.wiring.wires.any((_, from) => from == id)
-    :input(socket) => design.source(socket) is not none
+    :output(id) => if design.wiring.wires.any((_, from) => from == id) { id } else { none }
+    :input(socket) => design.source(socket)
   }
 }
 

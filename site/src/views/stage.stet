@@ -72,7 +72,9 @@ fn paint(pen: CanvasRenderingContext2D) {
 
   if sea.examined is not none {
     highlight.paint_spotlight(pen, sea.place, sea.place, 1.0)
-    if @shows_marks { highlight.paint_clue(pen, sea.scene, sea.forecast, sea.place, 1.0) }
+    if @shows_marks {
+      highlight.paint_clue(pen, sea.scene, sea.forecast, sea.place, 1.0)
+    }
   }
 
   paint_sensors(pen, sea.place)
@@ -83,7 +85,9 @@ fn paint_pass(pen: CanvasRenderingContext2D, pass: Pass, progress: F64) {
   emphasis = if sea.phase == :diving { 0.0 } else { hunter.attention(progress) }
   if emphasis > 0.0 {
     highlight.paint_spotlight(pen, pass.place, spot, emphasis)
-    if @shows_marks { highlight.paint_clue(pen, sea.scene, pass.forecast, spot, emphasis) }
+    if @shows_marks {
+      highlight.paint_clue(pen, sea.scene, pass.forecast, spot, emphasis)
+    }
   }
 
   // Where the shark has missed the octopus, the player may have too.
