@@ -19,7 +19,10 @@ pub view Help() {
       </div>
       <div class="guide">
         <Story/>
-        <Glossary/>
+        <div>
+          <Trials/>
+          <Glossary/>
+        </div>
       </div>
     </dialog.Dialog>
   }
@@ -52,9 +55,33 @@ view Story() {
     </p>
     <h3>"Keys"</h3>
     <p>
-      "Tab to the seabed or to a block's name, and the arrow keys move the octopus or the block. Hold Shift for small steps."
+      "Tab to the seabed or to a block's name, and the arrow keys move the octopus or the block. Hold Shift for small steps. "
+      "In a trial's grid, they go between the readings, and Enter chooses one."
     </p>
     <shortcuts.Sheet commands={keys.commands}/>
+  </div>
+}
+
+view Trials() {
+  <div>
+    <h3>"Run a trial"</h3>
+    <p>
+      "One dive can be lucky. Run trial tries your design on the habitat's seabeds 1 to 8, at a dive's "
+      "four resting places on each. A reading is practice's strongest clue there, so lower is better. "
+      "Trials earn no stars, and dives never use their seabeds. Diving, or changing the design or the "
+      "habitat, calls a trial off. Moving a block doesn't."
+    </p>
+    <p>
+      "Choose a reading to practice at that place, with your strongest clue marked as you turn the knobs. "
+      "Hide marks shows the bare skin, there and in a replay."
+    </p>
+    <h3>"Beat your best"</h3>
+    <p>
+      "Each habitat keeps its best trial. Fewer readings at 100% or more wins, and then the lower total. "
+      "A tie keeps the old one. A reading's + or − is its difference from the best that it was up against. "
+      "Load best puts that design back on the board. Par is the worked example's trial, and no design "
+      "from Show me is kept as a best."
+    </p>
   </div>
 }
 
