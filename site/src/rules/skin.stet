@@ -116,6 +116,19 @@ pub proof fn order_never_shows(
   }
 }
 
+// So a dive or a trial holds for any design that works like the one that it began with.
+pub proof fn like_designs_look_alike(a: Design, b: Design, ground: Picture, place: Place) {
+  require a.works_like(b)
+
+  claim if Skin(a, ground, place) returns first {
+    if Skin(b, ground, place) returns second {
+      every pigment: Pigment { identical(first.layer(pigment), second.layer(pigment)) }
+    }
+  }
+
+  order_never_shows(a, b, a.twins_in(b), ground, place)
+}
+
 fn respond(design: Design, report: Report) -> Skin {
   claim is_settled(result, design, report)
 

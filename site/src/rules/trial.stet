@@ -36,6 +36,20 @@ spec fn true_reading(design: Design, habitat: Habitat, seed: Int, stretch: Int) 
   ).verdict.strongest
 }
 
+// A design that's tried again gives the same readings, and each is what practice shows to a player
+// who goes to look at its station.
+pub proof fn readings_bear_out(first: Trial, again: Trial, station: Station) {
+  require are_true(first.readings, first.design, first.habitat)
+  require are_true(again.readings, first.design, first.habitat)
+
+  claim again.readings == first.readings
+  claim if seabed.generate(first.habitat, seabed_of(station)) returns ground {
+    if practice_at(first.design, ground, place_of(station)) returns practice {
+      first.readings[station] == practice.verdict.strongest
+    }
+  }
+}
+
 // A trial that's under way. It goes a seabed at a time, so that it can show its progress.
 pub type Run { pub readonly habitat: Habitat, pub readonly design: Design, readings: List<Finding> }
   claim @readings.size <= reading_count and @readings.size % stretch_count == 0
@@ -123,6 +137,8 @@ pub fn Trial.worst(self) -> Station {
 pub data Score { strikes: Int, total: Int }
 
 pub fn Trial.score(self) -> Score {
+  claim result.strikes == @readings.count(it => it.strength >= 100)
+
   Score { strikes: @count_in(:struck), total: @readings.sum(reading => Int(reading.strength)) }
 }
 
