@@ -123,6 +123,25 @@ The proofs are about calls that return. That nothing panics is only tested.
   marks lie on the named part, that a narrow escape is a miss inside the ring, and that a change to
   the design closes the replay.
 
+**Every reading of a trial is what practice shows for the tried design at that place.**
+- Proved, for every design and habitat: a trial that's run has 32 readings, and each is practice's
+  strongest clue at its resting place on its seabed. The bands are counted at 60%, 80% and 100%, the
+  worst is the earliest of the highest, and the average is the nearest tenth of the total over 32,
+  with a half going up. Designs that count as the same put the same pigments on the skin, anywhere.
+- Only tested: that the page tries the design that's on the board, calls a trial off when it should,
+  and shows those readings, their total and their differences. So is which designs count as the same,
+  that choosing a reading goes to its place, and that new seabeds are never a trial's.
+
+**A habitat's best never gets worse, and its design, tried again, gives exactly its 32 readings.**
+- Proved: a best is never lost, and is only replaced by a trial with fewer readings at 100% or more,
+  or as many and a lower total. A trial becomes the best exactly when it's the first or does that,
+  unless it's taken for an example's. It's kept whole, with its design, and no other habitat's best
+  changes. Two trials of one design in one habitat have the same readings.
+- Only tested: recognizing the examples, that par is their trial, and that the best is saved, read
+  back and shared between tabs. A saved best isn't tried again as it's read, so one that was edited
+  by hand is believed. Browsers don't lock their storage, so if two tabs finish trials within a few
+  milliseconds of each other, one result can be lost.
+
 **A wire that would close a loop is refused, leaving the design unchanged.**
 - Proved: no design has a loop. A wire from an output to an input, whether it's new or moved, is
   refused exactly when it would close one. The design is then as it was, with a moved wire still in
@@ -135,26 +154,31 @@ The proofs are about calls that return. That nothing panics is only tested.
   board, the saved design, Undo and Redo as they were.
 
 It's also proved that removing a block changes no other block, and no knob or wire but its own.
-Putting a design on the shelf that Bring back reads loses none that was there.
+Putting a design on the shelf that Bring back reads loses none that was there, and the one that Load
+best puts there is the next to come off it. The lens is centered at least 148 pixels from the
+octopus and from the shark's spot, so it's clear of the ring.
 
-The seabeds, the gestures, saving and all that's drawn are only tested. So is the balance: each
+The seabeds, the gestures, saving and the rest of what's drawn are only tested, including that no
+wire of an example goes through a block or along another source's wire. So is the balance: each
 worked example gets across at least seven of eight test seabeds, and the design from the habitat
-before gets across none. An example can still lose on an unlucky seabed: of seabeds 1 to 200, the Red
-crust example loses 13, the reef's 12, and the others at most 2.
+before gets across none. An example can still lose on an unlucky seabed: of seabeds 1 to 200, the
+Red crust example loses 13, the reef's 12, and the others at most 2.
 
 ## The code
 
 | In site/src/ | |
 |-|-|
 | rules/ | Plain functions and their claims. Start with wiring, sensors, skin and shark. |
-| state/ | The design, the dive, the stars, and what the pointer is holding. |
+| state/ | The design, the dive, the stars, the trials, and what the pointer is holding. |
 | views/ | The markup, with its styles. |
 | drawing/ | What's painted on the canvases. |
 
 Check it with `stet prove --thorough` and `stet test --thorough --scripts`. The page's tests need
 Chromium.
 
-The page uses Stet's look, icons, tabs, dialog, toasts, tooltips, shortcuts and extra/undo. It leaves
-out extra/sortable, since blocks are placed freely and have no order, and extra/zoomable, which pans
-by the same drag that lays a wire. It leaves out extra/panes, since the seabed and the board have
-fixed shapes, and menus, since all eight blocks fit in a row of buttons.
+The page uses Stet's look, icons, tabs, dialog, toasts, tooltips, shortcuts, extra/undo and
+extra/data_table. The readings move by that table's rules for keys, but it leaves out its `grid`,
+which selects blocks of cells and opens a whole row, where here one click opens one reading. It
+leaves out extra/sortable, since blocks are placed freely and have no order, and extra/zoomable,
+which pans by the same drag that lays a wire. It leaves out extra/panes, since the seabed and the
+board have fixed shapes, and menus, since all eight blocks fit in a row of buttons.
