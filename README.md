@@ -15,6 +15,14 @@ It's written in Stet, whose pages are experimental. It has only been tried in Ch
   blocks, and **Show me** loads a worked example. Drag a block by its name, or Tab to that and use
   the arrow keys, with Shift for single pixels. Wires go round the blocks, in their source's color.
   One that finds no way round is drawn over them.
+- **Slip a block in.** Take a new wire from a block's output, and hold Shift as you put it down on an
+  input that has a wire. The block then feeds that input, and whatever fed it goes to the block's
+  first input (In, Size, Base or A), in place of any wire there. A knob there keeps its setting. It's
+  one step to undo. A slip is refused whole if the finished wiring would have a loop, as it would if
+  the block already fed that input, directly or through other blocks. A loop through the wire that
+  the first input loses doesn't count, so a block can be slipped in ahead of the one that feeds it.
+  Shift makes no difference to a wire from a sense, one that's started at an input or pulled out of
+  one, or one that's put down on an input with no wire.
 - **Go back.** One drag of a knob is one step, and whatever leaves the board as it was leaves no
   step. Undo lasts until the page is reloaded, or another tab changes the design. Wiring of your own
   that **Show me**, **Clear** or **Load best** replaced is kept for good, and **Bring back** goes
