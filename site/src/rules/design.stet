@@ -189,4 +189,16 @@ pub fn Design.lay_wire(edit self, from: NodeId, to: Socket, moved_from: Socket?)
   if moved_from is some(socket) and socket != to { @disconnect(socket) }
 }
 
+// Puts a block into the wire that ends at `into`, so that the wire's source feeds the block's first
+// input, and the block feeds `into`.
+pub fn Design.slip(edit self, block: NodeId, into: Socket) {
+  feeder = @source(into) else fail Refusal.missing_end
+
+  // The first input goes first, since the wire that it loses could make the other look like a loop.
+  var slipped = copy self
+  slipped.connect(feeder, Socket { node: block, input: 0 })
+  slipped.connect(block, into)
+  self = slipped
+}
+
 pub fn Design.disconnect(edit self, socket: Socket) { @wiring.disconnect(socket) }

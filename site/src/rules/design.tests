@@ -1,3 +1,7 @@
+import ./lessons
+import ./seabed { Habitat }
+import ./wiring { Wires }
+
 const corner = Position { x: 0, y: 0 }
 
 fn added(edit design: Design, kind: BlockKind) -> NodeId {
@@ -117,4 +121,62 @@ test "a design works like another wherever its blocks are, and whatever is under
   }
 
   expect not other.works_like(plain) and not plain.works_like(other)
+}
+
+test "a block of any kind is slipped in by its first input, whose knob is kept" {
+  var design = Design()
+  block = added(edit design, BlockKind.all[each(0..BlockKind.all.size)])
+  (first, red) = (Socket { node: block, input: 0 }, pigment_socket(:red))
+  design.set_knob(first, 20)
+  design.connect(sense_id(:redness), red)
+  design.slip(block, red)
+  expect design.source(red) == block and design.source(first) == sense_id(:redness)
+  expect design.knob(first) == 20 and design.wiring.wires.size == 2
+}
+
+test "a block can be slipped in ahead of the one that feeds it" {
+  var design = chain([:blur, :invert])
+  (blur_in, invert_in) = (Socket { node: 10, input: 0 }, Socket { node: 11, input: 0 })
+  expect design.connect(11, blur_in) fails Refusal.would_loop
+  design.slip(11, blur_in)
+  expect design.source(invert_in) == sense_id(:darkness) and design.source(blur_in) == 11
+  expect design.source(pigment_socket(:brown)) == 11
+}
+
+test "a slip needs a block, and a wire to put it into" {
+  var design = chain([:blur, :invert])
+  expect design.slip(10, pigment_socket(:red)) fails Refusal.missing_end
+  expect design.slip(sense_id(:grain), pigment_socket(:brown)) fails Refusal.missing_end
+  expect design.slip(12, pigment_socket(:brown)) fails Refusal.missing_end
+  expect design == chain([:blur, :invert])
+}
+
+// A slow model. It drops the wires whose sources nothing feeds, until only loops can be left.
+fn has_loop(wires: Wires) -> Bool {
+  var left = copy wires
+  for _ in 0..node_count {
+    fed = left.keys().map(socket => socket.node)
+    left.retain((_, from) => fed.has(from))
+  }
+
+  left.size > 0
+}
+
+test "every slip in every example changes its two wires, or nothing if they would make a loop" {
+  example = lessons.worked_example(Habitat.all[each(0..Habitat.all.size)])
+  for block in example.blocks.keys() {
+    for into, feeder in example.wiring.wires {
+      var design = copy example, wanted = copy example.wiring.wires
+      wanted[Socket { node: block, input: 0 }] = feeder
+      wanted[into] = block
+      if has_loop(wanted) {
+        expect design.slip(block, into) fails Refusal.would_loop
+        expect design == example
+      } else {
+        design.slip(block, into)
+        expect design.wiring.wires == wanted
+        expect design.blocks == example.blocks and design.knobs == example.knobs
+      }
+    }
+  }
 }
