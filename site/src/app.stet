@@ -18,8 +18,8 @@ import ./views/stars { StarRow }
 import ./views/toolbar { Toolbar }
 import ./views/trial { TrialPanel }
 
-// If a wire is refused, nothing is saved and there's nothing to undo.
-claim before workshop.adopt_wire(_) { Design.lay_wire returned _ }
+// If a wire or a slip is refused, nothing is saved and there's nothing to undo.
+claim before workshop.adopt_wire(_) { Design.lay_wire returned _ or Design.slip returned _ }
 
 view Page() {
   <main class="dark" on.keydown={keys.press(event)}>

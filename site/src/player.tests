@@ -31,6 +31,18 @@ pub fn dive_to_the_end(tab: BrowserTab) {
 
 pub fn lay_wire(tab: BrowserTab, from: Str, to: Str) { tab.drag("From {from}", "To {to}") }
 
+// Shift is only held for the moment when the wire is put down.
+pub fn shift_drag(tab: BrowserTab, start: Str, end: Str) {
+  tab.hover(start)
+  tab.pointer_down()
+  tab.hover(end)
+  tab.key_down("shift")
+  tab.pointer_up()
+  tab.key_up("shift")
+}
+
+pub fn slip_in(tab: BrowserTab, block: Str, into: Str) { shift_drag(tab, "From {block}", "To {into}") }
+
 // Each input of a node as it reads on the board, such as "Radius 50" or "In Darkness".
 pub fn inputs_of(tab: BrowserTab, node: Str) -> List<Text> {
   tab.texts(css(".node[aria-label='{node}'] .socket"))

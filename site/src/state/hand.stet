@@ -23,6 +23,12 @@ var ignores_click = false
 
 pub live loose_wire: LooseWire? = if @held is some(:wire(wire)) { wire } else { none }
 
+// Only a new wire from a block's output can slip that block into another wire.
+pub live can_slip = @loose_wire is some(wire)
+  and wire.pulled_from is none
+  and wire.anchor is :output(id)
+  and workshop.design.blocks.has(id)
+
 // Only a dragged wire jumps to a plug. One that was picked up by a click needs a click on the plug.
 pub live landing: Plug? = if @press is none { none } else { landing_of(@loose_wire) }
 
@@ -112,7 +118,7 @@ pub fn release_pointer(event: PointerEvent) {
   }
 
   if @loose_wire is some(wire) and @landing is some(plug) {
-    plug_in(wire, plug)
+    plug_in(wire, plug, with_shift: event.shift)
   } else {
     workshop.adopt(@shown)
   }
@@ -126,9 +132,13 @@ pub fn cancel_pointer(event: PointerEvent) {
   if @press?.pointer == event.id { let_go() }
 }
 
-fn plug_in(wire: LooseWire, plug: Plug) {
+fn plug_in(wire: LooseWire, plug: Plug, with_shift: Bool) {
   (from, to) = layout.wire_between(wire.anchor, plug) else return
-  workshop.connect(from, to, moved_from: wire.pulled_from)
+  if with_shift and @can_slip and workshop.design.source(to) is not none {
+    workshop.slip(from, to)
+  } else {
+    workshop.connect(from, to, moved_from: wire.pulled_from)
+  }
 }
 
 // Without dragging, one click picks up a wire and a second puts it down. A click on an input that
@@ -137,7 +147,7 @@ pub fn click_plug(plug: Plug, event: PointerEvent) {
   is_by_key = event.click_count == 0
   if @ignores_click and not is_by_key { return }
   if @loose_wire is some(wire) and (wire.anchor == plug or accepts(plug)) {
-    plug_in(wire, plug)
+    plug_in(wire, plug, with_shift: event.shift)
     let_go()
   } else if @held is none
       and plug is :input(socket)

@@ -99,7 +99,18 @@ pub fn connect(from: NodeId, to: Socket, moved_from: Socket? = none) {
 
   var next = copy @design
   next.lay_wire(from, to, moved_from) catch refusal {
-    return toasts.show(explain(refusal, to), kind: :warning)
+    return toasts.show(explain(refusal, to.node), kind: :warning)
+  }
+
+  adopt_wire(next)
+}
+
+pub fn slip(block: NodeId, into: Socket) {
+  claim never uses adopt except [adopt_wire]
+
+  var next = copy @design
+  next.slip(block, into) catch refusal {
+    return toasts.show(explain(refusal, block), kind: :warning)
   }
 
   adopt_wire(next)
@@ -108,10 +119,11 @@ pub fn connect(from: NodeId, to: Socket, moved_from: Socket? = none) {
 // This has a name so that app.stet can claim when it's called.
 pub fn adopt_wire(next: Design) { adopt(next) }
 
-fn explain(refusal: Refusal, to: Socket) -> Text {
+// `looped` is a node that any loop would have gone through.
+fn explain(refusal: Refusal, looped: NodeId) -> Text {
   match refusal {
     :would_loop =>
-      "That wire would make {@design.title(to.node)} feed itself, so nothing was changed."
+      "That wire would make {@design.title(looped)} feed itself, so nothing was changed."
     :missing_end => "A wire has to go from an output to an input."
   }
 }

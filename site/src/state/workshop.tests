@@ -1,7 +1,7 @@
 import json
 import random
 import test_tabs { BrowserTab, becomes_true, css, role }
-import ../player { block_names, go_to, inputs_of, lay_wire, open_game }
+import ../player { block_names, go_to, inputs_of, lay_wire, open_game, slip_in }
 import ../rules/lessons
 
 with test_tabs
@@ -73,13 +73,14 @@ test "a tab that missed another's work doesn't save over it" {
 // Each way in which the page changes the design.
 const edits: List<Text> = [
   "Add Mix", "Remove Stripes", "To Brown Amount", "Undo", "Redo", "Clear", "Show me", "Bring back",
-  "knob", "wire", "pull", "move", "nudge",
+  "knob", "wire", "slip", "pull", "move", "nudge",
 ]
 
 fn make_edit(tab: BrowserTab, name: Str) {
   match name {
     "knob" => tab.type("Red Amount", "90")
     "wire" => lay_wire(tab, "Grain", "Stripes Size")
+    "slip" => slip_in(tab, "Stripes", "Yellow Amount")
     "pull" => tab.drag("To Brown Amount", "From Grain")
     "move" => tab.drag(css(".handle"), "To Yellow Amount")
     "nudge" => tab.press_in("Move Stripes", "left")
