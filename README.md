@@ -22,7 +22,8 @@ It's written in Stet, whose pages are experimental. It has only been tried in Ch
   the block already fed that input, directly or through other blocks. A loop through the wire that
   the first input loses doesn't count, so a block can be slipped in ahead of the one that feeds it.
   Shift makes no difference to a wire from a sense, one that's started at an input or pulled out of
-  one, or one that's put down on an input with no wire.
+  one, or one that's put down on an input with no wire. A hint shows above the board while you hold a
+  new wire from a block.
 - **Go back.** One drag of a knob is one step, and whatever leaves the board as it was leaves no
   step. Undo lasts until the page is reloaded, or another tab changes the design. Wiring of your own
   that **Show me**, **Clear** or **Load best** replaced is kept for good, and **Bring back** goes

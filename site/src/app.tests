@@ -86,11 +86,12 @@ test "Show me fills the board for the reef, and Undo brings back the player's ow
   expect block_names(tab) == ["Stripes"] and tab.is_enabled("Add Blur")
 }
 
-test "the help explains every sense and block, the stars and trials, and Escape closes it" {
+test "the help explains every sense and block, slips, stars and trials, and Escape closes it" {
   set_time_limit(120s)
   tab = open_game()
   tab.click("How to play")
   expect tab.count(css(".terms dt")) == 15
+  expect tab.has_text(role(:dialog), "To slip a block into a wire")
   expect tab.has_text(role(:dialog), "whether or not the shark looked there")
   expect tab.has_text(role(:dialog), "Fewer readings at 100% or more wins")
   tab.press("escape")

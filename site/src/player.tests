@@ -41,7 +41,9 @@ pub fn shift_drag(tab: BrowserTab, start: Str, end: Str) {
   tab.key_up("shift")
 }
 
-pub fn slip_in(tab: BrowserTab, block: Str, into: Str) { shift_drag(tab, "From {block}", "To {into}") }
+pub fn slip_in(tab: BrowserTab, block: Str, into: Str) {
+  shift_drag(tab, "From {block}", "To {into}")
+}
 
 // Each input of a node as it reads on the board, such as "Radius 50" or "In Darkness".
 pub fn inputs_of(tab: BrowserTab, node: Str) -> List<Text> {

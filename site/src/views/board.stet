@@ -12,39 +12,44 @@ pub view Board() {
   <p class="sideways">
     "The board scrolls sideways. Tap one dot, and then the other, to lay a wire."
   </p>
-  <div class="scroller">
-    <div
-      class="board"
-      role="group"
-      aria-label="Wiring board"
-      tabindex="-1"
-      style.width="{board_width}px"
-      style.height="{board_height}px"
-      on.pointermove={hand.move_pointer(event)}
-      on.pointerup={
-        hand.release_pointer(event)
-        if event.target_is_self { hand.let_go() }
-      }
-      on.pointercancel={hand.cancel_pointer(event)}
-    >
-      if hand.shown.blocks.size < 2 {
-        <p class="how">
-          "Drag from one dot to another to lay a wire. Click a wire's right end to unplug it."
-        </p>
-      }
-      for id in 0..node_count {
-        <NodeCard
-          design={hand.shown}
-          id={id}
-          on.pointerover={@traced = id}
-          on.pointerout={if @traced == id { @traced = none }}
-          on.focusin={@traced = id}
-          on.focusout={if @traced == id { @traced = none }}
-        />
-      }
-      // A wire that finds no way round a block goes over it, so that it never vanishes.
-      <svg width={board_width} height={board_height}><Wires traced={@traced}/></svg>
-      <svg class="loose" width={board_width} height={board_height}><HeldWire/></svg>
+  <div class="bench">
+    <div class="hint" role="status">
+      if hand.can_slip { <p>"Hold Shift on a wired input to slip this block in."</p> }
+    </div>
+    <div class="scroller">
+      <div
+        class="board"
+        role="group"
+        aria-label="Wiring board"
+        tabindex="-1"
+        style.width="{board_width}px"
+        style.height="{board_height}px"
+        on.pointermove={hand.move_pointer(event)}
+        on.pointerup={
+          hand.release_pointer(event)
+          if event.target_is_self { hand.let_go() }
+        }
+        on.pointercancel={hand.cancel_pointer(event)}
+      >
+        if hand.shown.blocks.size < 2 and not hand.can_slip {
+          <p class="how">
+            "Drag from one dot to another to lay a wire. Click a wire's right end to unplug it."
+          </p>
+        }
+        for id in 0..node_count {
+          <NodeCard
+            design={hand.shown}
+            id={id}
+            on.pointerover={@traced = id}
+            on.pointerout={if @traced == id { @traced = none }}
+            on.focusin={@traced = id}
+            on.focusout={if @traced == id { @traced = none }}
+          />
+        }
+        // A wire that finds no way round a block goes over it, so that it never vanishes.
+        <svg width={board_width} height={board_height}><Wires traced={@traced}/></svg>
+        <svg class="loose" width={board_width} height={board_height}><HeldWire/></svg>
+      </div>
     </div>
   </div>
 }

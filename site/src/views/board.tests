@@ -202,3 +202,44 @@ test "tabbing to a node picks out its wires" {
   tab.focus("Clear")
   expect tab.count(css(".traced .cable")) == 0
 }
+
+const hint = "Hold Shift on a wired input to slip this block in."
+
+test "the hint about Shift shows only while a new wire from a block is held" {
+  set_time_limit(120s)
+  tab = open_example("Dunes")
+  tab.click("Add Invert")
+  saved = tab.stored(:local, "design")
+  tab.click("From Invert")
+  expect tab.is_visible(hint)
+  tab.press("escape")
+  expect not tab.is_visible(hint) and inputs_of(tab, "Invert") == ["In 50"]
+  for plug in ["From Invert", "From Contrast", "To Invert In", "To Brown Amount"] {
+    hold_wire(tab, plug, 300.0, 60.0)
+    expect tab.count(css(".loose .cable")) == 1
+    expect (plug, tab.is_visible(hint)) == (plug, plug == "From Invert")
+    tab.press("escape")
+    tab.pointer_up()
+  }
+
+  expect saved is not none and tab.stored(:local, "design") == saved
+  tab.click("From Invert")
+  tab.click("To Red Amount")
+  expect not tab.is_visible(hint)
+}
+
+test "the hint is in view, and neither moves the board nor covers an example's blocks" {
+  set_time_limit(120s)
+  tab = open_example("The reef")
+  for (width, height) in [(1366, 768), (390, 1600)] {
+    tab.resize(width, height)
+    tab.focus("From Spots")
+    cards = tab.bounding_boxes(css(".node"))
+    tab.press("enter")
+    box = tab.bounding_box(css(".hint p"))
+    expect box.x >= 0.0 and box.x + box.width <= F64(width)
+    expect box.y >= 0.0 and box.y + box.height <= F64(height)
+    expect tab.bounding_boxes(css(".node")) == cards and not cards.any(card => card.overlaps(box))
+    tab.press("escape")
+  }
+}

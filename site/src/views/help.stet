@@ -36,6 +36,11 @@ view Story() {
       "Run its senses through blocks to its three pigments. Drag between two dots, or click one "
       "and then the other. An input with no wire has a knob. A wire that would close a loop is refused."
     </p>
+    <p>
+      "To slip a block into a wire, take a new wire from the block's output, and hold Shift as you "
+      "put it down on that wire's input, by a drag, a click or Enter. The block then feeds that input, "
+      "and whatever fed it goes to the block's first input, in place of any wire there. One Undo takes it back."
+    </p>
     <h3>"Face the shark"</h3>
     <p>
       "Every dive crosses a new seabed, and the shark passes four times. It gets only the picture. "
