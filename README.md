@@ -155,12 +155,20 @@ The proofs are about calls that return. That nothing panics is only tested.
 - Proved: no design has a loop. A wire from an output to an input, whether it's new or moved, is
   refused exactly when it would close one. The design is then as it was, with a moved wire still in
   its old socket. A wire that's accepted leaves its old socket and takes the new one, and changes no
-  other wire, knob or block. The page only adopts the result if the wire was accepted, which is
-  proved by Stet's experimental model of pages.
+  other wire, knob or block. (A slip lays two, and has its own rule below.) The page only adopts the
+  result if the wire was accepted, which is proved by Stet's experimental model of pages.
 - Checked at run time: a saved design is checked for loops each time that it's read. One that was
   edited by hand can still have a wire at a plug that doesn't exist.
 - Only tested: that a drag or a click asks for the right wire, and that a refused one leaves the
   board, the saved design, Undo and Redo as they were.
+
+**A slip changes no wire but those at its two inputs, and no knob or block.**
+- Proved, for every design: after a slip the block feeds the input, the input's old source feeds the
+  block's first input, and every other wire, knob and block is as it was. A slip of a block into a
+  wire between two real plugs is refused exactly when those wires would have a loop. The design is
+  then as it was. As with a wire, the page only adopts the result of one that was accepted.
+- Only tested: which gestures ask for a slip, that one Undo returns exactly the design from before it
+  and Redo the one after, that it's saved, its effect on dives, replays and trials, and the hint.
 
 It's also proved that removing a block changes no other block, and no knob or wire but its own.
 Putting a design on the shelf that Bring back reads loses none that was there, and the one that Load

@@ -189,14 +189,54 @@ pub fn Design.lay_wire(edit self, from: NodeId, to: Socket, moved_from: Socket?)
   if moved_from is some(socket) and socket != to { @disconnect(socket) }
 }
 
+// Whether `after` differs from `before` by just the two wires that a slip asks for.
+spec fn is_slipped(before: Wiring, after: Wiring, block: NodeId, into: Socket) -> Bool {
+  first = Socket { node: block, input: 0 }
+  after.wires.get(into) == block
+    and after.wires.get(first) == before.wires.get(into)
+    and every other: Socket {
+      other == into or other == first or after.wires.get(other) == before.wires.get(other)
+    }
+}
+
 // Puts a block into the wire that ends at `into`, so that the wire's source feeds the block's first
 // input, and the block feeds `into`.
 pub fn Design.slip(edit self, block: NodeId, into: Socket) {
+  claim if fails {
+    identical(self, old self)
+  } else {
+    is_slipped(old @wiring, @wiring, block, into)
+  }
+
+  claim identical(self, Design { ..old self, wiring: @wiring })
+
+  // No Wiring has a loop, so this says that a slip is only refused if its result would have one.
+  spec is_on_board =
+    (old @blocks).has(block) and (old self).source(into) is some(from) and old @has_ends(from, into)
+  claim every wanted: Wiring {
+    if is_on_board and is_slipped(old @wiring, wanted, block, into) { succeeds }
+  }
+
   feeder = @source(into) else fail Refusal.missing_end
+  first = Socket { node: block, input: 0 }
 
   // The first input goes first, since the wire that it loses could make the other look like a loop.
   var slipped = copy self
-  slipped.connect(feeder, Socket { node: block, input: 0 })
+  prove every wanted: Wiring {
+    if is_slipped(@wiring, wanted, block, into) { not leads_to(@wiring.wires, block, feeder) }
+  } by {
+    wiring.wanted_wire_closes_no_loop(@wiring, wanted, feeder, first)
+  }
+
+  slipped.connect(feeder, first)
+  prove every wanted: Wiring {
+    if is_slipped(@wiring, wanted, block, into) {
+      not leads_to(slipped.wiring.wires, into.node, block)
+    }
+  } by {
+    wiring.wanted_wire_closes_no_loop(slipped.wiring, wanted, block, into)
+  }
+
   slipped.connect(block, into)
   self = slipped
 }

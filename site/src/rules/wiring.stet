@@ -187,3 +187,32 @@ pub proof fn own_wire_closes_no_loop(
     }
   }
 }
+
+// If a wire is part of some wiring, it closes no loop in one that differs only in the wires out of
+// its source and into its node.
+pub proof fn wanted_wire_closes_no_loop(present: Wiring, wanted: Wiring, from: NodeId, to: Socket) {
+  require wanted.wires.get(to) == from
+  require every other: Socket {
+    other.node == to.node
+      or present.wires.get(other) == from
+      or present.wires.get(other) == wanted.wires.get(other)
+  }
+
+  claim not leads_to(present.wires, to.node, from)
+
+  prove every route: Route { not is_path(present.wires, route.path, to.node, from) } by {
+    if is_path(present.wires, route.path, to.node, from) {
+      // A path passes through neither of its ends, so it uses none of the wires that differ.
+      prove every step in 0..route.path.size - 1 { route.path[step] != from } by {
+        never_loops(present, route.path[step..], from)
+      }
+
+      prove every step in 1..route.path.size { route.path[step] != to.node } by {
+        never_loops(present, route.path[..step + 1], to.node)
+      }
+
+      prove is_path(wanted.wires, route.path, to.node, from)
+      never_loops(wanted, route.path + [to.node], to.node)
+    }
+  }
+}
