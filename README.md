@@ -72,7 +72,10 @@ killed can lose the last minute of changes.
 
 ## The rules that it keeps
 
-The proofs are about calls that return. That nothing panics is only tested.
+The proofs cover the game's rules, and hardly any of the page round them. So throughout, it's only
+tested that the page gives a rule the current design, seabed and place, and then shows and saves its
+answer. It's also only tested that nothing crashes or hangs, and that a dive's four resting places are
+spread across the seabed.
 
 **The skin uses only what its sensors report, never the ground beneath it.**
 - Proved, for every design: if the six 28 by 28 patches round two places look the same, on one seabed
@@ -89,8 +92,8 @@ The proofs are about calls that return. That nothing panics is only tested.
 - Only tested: that each block does what it says, and how a knob or a reading becomes a signal.
 
 **The shark decides from the picture alone, and names its strongest clue.**
-- `shark.look` is a pure function whose only argument is a grid of colors. It knows the shape of a
-  resting octopus, but isn't told where one is, so it can be fooled by a rock or a decoy.
+- The shark is given a grid of colors, and can reach nothing else. It knows the shape of a resting
+  octopus, but isn't told where one is, so it can be fooled by a rock or a decoy.
 - Proved: at the spot it chose, it has a finding on the edge, shade and texture of every part. The
   clue that it names is one of those, and none is stronger. It strikes exactly when one reaches 100%.
   Every pass of a dive keeps the verdict that the shark gave from the picture, wherever it
@@ -108,13 +111,11 @@ The proofs are about calls that return. That nothing panics is only tested.
   skin on a pass. It may then get across, but its stars still go by practice.
 
 **A dive never holds more against the octopus than practice shows at the same place.**
-- The practice meters always come from `practice_at`, whether or not the octopus has settled. Once it
-  has, the picture on show comes from that same call.
-- Proved, for every design and seabed: practice's verdict is the shark's, of that picture at that
-  place. Every pass keeps that verdict, and is scored at exactly its strongest clue. Where the shark
-  chose the very place, its own verdict is that one too. A look anywhere else never ends the dive.
-- Only tested: that the page gives `practice_at` the current design, seabed and place, and that the
-  two panels show those verdicts.
+- Proved, for every design and seabed: practice's verdict is what the shark would say if it looked
+  right at the resting octopus. Every pass is scored at exactly that verdict's strongest clue. Where
+  the shark chose the very place, its own verdict is the same. A look anywhere else never ends the dive.
+- Only tested: that the meters show that verdict, and that the picture on show, once the octopus has
+  settled, is the one that was judged.
 
 **A second or third star is earned exactly when the octopus gets across and practice bears it out.**
 - Proved, for every design and seabed: a dive earns at least two stars exactly when the octopus isn't
@@ -126,7 +127,7 @@ The proofs are about calls that return. That nothing panics is only tested.
 
 **The replay shows the picture that the shark judged.**
 - Proved: each pass keeps the picture that its verdict came from, which is practice's picture at that
-  place. `playback.scene_at` gives that picture, pixel for pixel, for as long as the shark is in view.
+  place. The replay uses that picture, pixel for pixel, for as long as the shark is in view.
   At each look the shark is in view, and the replay is on that pass.
 - Only tested: that the octopus is drawn in that picture, that the canvas is painted with it, that the
   marks lie on the named part, that a narrow escape is a miss inside the ring, and that a change to
@@ -135,17 +136,17 @@ The proofs are about calls that return. That nothing panics is only tested.
 **Every reading of a trial is what practice shows for the tried design at that place.**
 - Proved, for every design and habitat: a trial that's run has 32 readings, and each is practice's
   strongest clue at its resting place on its seabed. The bands are counted at 60%, 80% and 100%, the
-  worst is the earliest of the highest, and the average is the nearest tenth of the total over 32,
-  with a half going up. Designs that count as the same put the same pigments on the skin, anywhere.
-- Only tested: that the page tries the design that's on the board, calls a trial off when it should,
-  and shows those readings, their total and their differences. So is which designs count as the same,
-  that choosing a reading goes to its place, and that new seabeds are never a trial's.
+  worst is the earliest of the highest, and the average is rounded to the nearest tenth, with a half
+  going up. Designs that count as the same put the same pigments on the skin, anywhere.
+- Only tested: adding up the readings, on which both the average and the ranking of bests depend. So
+  are the differences from the best, calling a trial off, which designs count as the same, that
+  choosing a reading goes to its place, and that new seabeds are never a trial's.
 
 **A habitat's best never gets worse, and its design, tried again, gives exactly its 32 readings.**
-- Proved: a best is never lost, and is only replaced by a trial with fewer readings at 100% or more,
-  or as many and a lower total. A trial becomes the best exactly when it's the first or does that,
-  unless it's taken for an example's. It's kept whole, with its design, and no other habitat's best
-  changes. Two trials of one design in one habitat have the same readings.
+- Proved: a finished trial becomes the best exactly when it's the habitat's first or beats the old
+  best, unless its design is recognized as an example. To beat it takes fewer readings at 100% or more,
+  or as many and a lower total. Otherwise the old best stays. A best is kept whole, with its design,
+  and no other habitat's changes. Two trials of one design in one habitat have the same readings.
 - Only tested: recognizing the examples, that par is their trial, and that the best is saved, read
   back and shared between tabs. A saved best isn't tried again as it's read, so one that was edited
   by hand is believed. Browsers don't lock their storage, so if two tabs finish trials within a few
@@ -155,8 +156,9 @@ The proofs are about calls that return. That nothing panics is only tested.
 - Proved: no design has a loop. A wire from an output to an input, whether it's new or moved, is
   refused exactly when it would close one. The design is then as it was, with a moved wire still in
   its old socket. A wire that's accepted leaves its old socket and takes the new one, and changes no
-  other wire, knob or block. (A slip lays two, and has its own rule below.) The page only adopts the
-  result if the wire was accepted, which is proved by Stet's experimental model of pages.
+  other wire, knob or block. (A slip lays two, and has its own rule below.)
+- Proved, by Stet's experimental model of pages: the page doesn't keep a wire or a slip until it's
+  been accepted. That it then keeps the right design is only tested.
 - Checked at run time: a saved design is checked for loops each time that it's read. One that was
   edited by hand can still have a wire at a plug that doesn't exist.
 - Only tested: that a drag or a click asks for the right wire, and that a refused one leaves the
@@ -166,14 +168,18 @@ The proofs are about calls that return. That nothing panics is only tested.
 - Proved, for every design: after a slip the block feeds the input, the input's old source feeds the
   block's first input, and every other wire, knob and block is as it was. A slip of a block into a
   wire between two real plugs is refused exactly when those wires would have a loop. The design is
-  then as it was. As with a wire, the page only adopts the result of one that was accepted.
+  then as it was.
 - Only tested: which gestures ask for a slip, that one Undo returns exactly the design from before it
   and Redo the one after, that it's saved, its effect on dives, replays and trials, and the hint.
 
-It's also proved that removing a block changes no other block, and no knob or wire but its own.
-Putting a design on the shelf that Bring back reads loses none that was there, and the one that Load
-best puts there is the next to come off it. The lens is centered at least 148 pixels from the
-octopus and from the shark's spot, so it's clear of the ring.
+**Wiring of your own that Show me, Clear or Load best replaced can be brought back.**
+- Proved: adding a design to Bring back's list drops none that was on it. One that Load best adds is
+  the next to come back.
+- Only tested: that those buttons add your wiring to the list, and that Bring back reaches all of it,
+  newest first. REVIEWS.md has a case where full storage loses it, and one where the order is wrong.
+
+It's also proved that removing a block changes no other block, and no knob or wire but its own, and
+that the lens that shows a clue close up is placed clear of the octopus and of the shark's ring.
 
 The seabeds, the gestures, saving and the rest of what's drawn are only tested, including that no
 wire of an example goes through a block or along another source's wire. So is the balance: each
