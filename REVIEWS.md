@@ -62,3 +62,63 @@ The README's other gaps did no harm that I saw. The shark stopped the six poor s
 dives. Just one of all the dives got across with a clue of 100% or more: the reef's example on seabed
 127, at 110%. A hand-edited wire at a plug that doesn't exist didn't stop the page or a trial. Two
 tabs that started trials together kept both bests, eight times out of eight.
+
+## 2027-01-08, of 9e01333
+
+This second review looked where the first didn't. I found three small bugs, all in drags on the board.
+One Undo takes back each of them, and none loses saved work. The code hasn't changed since the first
+review, so its four bugs still stand.
+
+### What I tried
+
+All but the last two of these used the built site, in Chromium.
+
+- Blocks that overlap, wires let go outside the board, and scrolling or a trial's end in the middle of
+  a drag, in windows from 390 to 1,920 pixels wide. Swipes on a touch screen.
+- Double clicks where one panel replaces another, a held Enter, the shortcuts after the focused button
+  has gone and while How to play is open, the replay's scrubber, and Practice here against its pass.
+- A design saved by the first version that saved any (fe62586), storage that the browser blocks, and a
+  trial while the site is unreachable. Leaving the page and coming Back, during a trial and after
+  another tab's work.
+- 600 dives of the examples on seeds of up to 50 million, since a player's dives use seeds far above
+  200. They lost 12. About 2,000 more dives used examples with up to three inputs changed.
+- 600 random full boards, with overlapping blocks and knobs at 0 and 100, at the seabed's corners.
+  Nothing panicked, every wire had a route, and every signal stayed in range.
+
+### Bugs, worst first
+
+1. **A wire that's dragged onto a block can go into another block beneath it, and replace that one's
+   wire.** Two clicks pick the right block.
+   - Input: press Clear, and add a Blur and a Threshold. Wire Darkness to the Blur's In. Drag the Blur
+     into the board's bottom right corner, and then the Threshold, which covers it. Drag a wire from
+     Redness right onto the Threshold's In dot.
+   - Right: the Threshold reads "In Redness", since that's the dot that the wire was put on. The Blur
+     keeps "In Darkness".
+   - Seen: the Threshold still reads "In 50", though the wire is drawn to its dot. The hidden Blur reads
+     "In Redness", and has lost its wire from Darkness.
+   - A partial overlap does it too. With an Invert over the Blur and 40 pixels to its left, a wire
+     that's let go on the Invert's preview goes into the Blur. Without the overlap it goes into the Invert.
+2. **In a narrow window, a wire that's let go on the seabed goes into a block that's out of sight.**
+   - Input: in a window of 960 by 620, choose The reef and Show me, and scroll to the bottom. The seabed
+     now covers the board's top row. Pull the wire out of the Overlay's Depth, and let it go on the
+     seabed, just right of its middle and about 55 pixels above its bottom edge.
+   - Right: the wire is unplugged and nothing else changes, as at 1366 by 768.
+   - Seen: the Blur behind the seabed changes from "In Redness" to "In Contrast", with no notice. The
+     octopus turns red on the pebbles, and nothing in view says why.
+3. **A dragged block parts from the pointer if the board moves, and is put down in the wrong place.**
+   - Input: in a window of 820 by 1180, add a Blur, press Run trial, and be dragging the Blur when the
+     trial ends. The README allows that: "moving a block changes nothing". Or, at 1280 by 600, turn the
+     wheel to scroll down while dragging a block.
+   - Right: the block's name stays under the pointer, as in any other drag.
+   - Seen: the grid pushes the board down, and the Blur goes on 189 pixels below the pointer. After the
+     wheel, the block is put down 120 pixels above it. Scrolling the board sideways does the same.
+
+### For the owner to decide
+
+- **On the reef, the shark often overlooks stripes that run the wrong way.** Take the reef's example,
+  unplug the Stripes' Slant, and set it to 66. Of 40 dives (seeds 9 + 499,979 × n, for n from 1 to 40),
+  13 got across with a clue of 100% or more, up to 233%. Slants of 31, 43 and 64 did much the same. The
+  README allows it, and it earns just one star. Is one dive in three too often?
+- **On a touch screen, a swipe to scroll also acts on whatever it starts on.** At 390 by 844, one that
+  started on the Stripes' Size turned it from 24 to 88, which was saved. One that starts on the seabed
+  moves the octopus and drops the chosen reading, as does a right click there. Should they only scroll?
