@@ -135,3 +135,34 @@ test "Load best returns a design and its grid, and Undo or Bring back returns wh
   go_to(tab, "Red crust")
   expect tab.is_visible("Best 63.1")
 }
+
+fn red_of(tab: BrowserTab) -> Text { inputs_of(tab, "Red")[0] }
+
+// What Red reads after each press.
+fn bring_back(tab: BrowserTab, presses: Int) -> List<Text> {
+  var found = List<Text>()
+  for _ in 0..presses {
+    tab.click("Bring back")
+    found.push(red_of(tab))
+  }
+
+  found
+}
+
+test "after Load best, Bring back starts with the newest wiring, and then reaches the rest" {
+  set_time_limit(120s)
+  (button, reloads) = each(("Show me", false), ("Clear", false), ("Show me", true))
+  tab = open_game()
+  tab.type("Red Amount", "11")
+  tab.click("Clear")
+  tab.type("Red Amount", "22")
+  run_trial(tab)
+  tab.click("Clear")
+  tab.type("Red Amount", "33")
+  tab.click(button)
+  tab.click("Load best")
+  if reloads { tab.reload() }
+  expect red_of(tab) == "Amount 22"
+  found = bring_back(tab, 3)
+  expect found[0] == "Amount 33" and found[1..].sorted() == ["Amount 11", "Amount 22"]
+}
