@@ -61,7 +61,8 @@ It's written in Stet, whose pages are experimental. It has only been tried in Ch
   wins, and then the lower total. A tie keeps the old one. A finished trial shows its differences from
   the best that was saved when it ended, by any tab. Par is the worked example's trial. No habitat's
   example is ever kept as a best, in any habitat, even if you wired it yourself. **Load best** is one
-  step to undo, and **Bring back** next returns any wiring of yours that it replaced.
+  step to undo. **Bring back** then starts with your most recently replaced wiring, other than the one
+  on the board, and comes round to that one last.
 
 For dives, replays and trials, a design is its blocks, by name, with their wires and the knobs that
 show. So moving a block changes nothing, and nor does a knob's setting once a wire covers it.
@@ -173,10 +174,10 @@ spread across the seabed.
   and Redo the one after, that it's saved, its effect on dives, replays and trials, and the hint.
 
 **Wiring of your own that Show me, Clear or Load best replaced can be brought back.**
-- Proved: adding a design to Bring back's list drops none that was on it. One that Load best adds is
-  the next to come back.
-- Only tested: that those buttons add your wiring to the list, and that Bring back reaches all of it,
-  newest first. REVIEWS.md has a case where full storage loses it, and one where the order is wrong.
+- Proved: adding a design to Bring back's list drops none that was on it. Once a best is marked as
+  loaded, the next to come back is the last one on the list that differs from it.
+- Only tested: that those buttons add your wiring to the list, that Load best marks it, and that Bring
+  back reaches all of it, newest first. REVIEWS.md has a case where full storage loses it.
 
 It's also proved that removing a block changes no other block, and no knob or wire but its own, and
 that the lens that shows a clue close up is placed clear of the octopus and of the shark's ring.

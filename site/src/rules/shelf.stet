@@ -2,8 +2,9 @@
 import json { Json }
 import ./design { Design }
 
-// The one that was put here last is at the end.
-pub type Shelf { designs: List<Design> }
+// The one that was put here last is at the end. `loaded` is the index of the one that Load best has
+// since put on the board, which doesn't make it any newer.
+pub type Shelf { designs: List<Design>, loaded: Int? = none }
 
 pub Shelf is Json
 
@@ -17,21 +18,27 @@ pub fn Shelf.put(edit self, design: Design) {
 
   @designs.retain(kept => kept != design)
   @designs.push(design)
+  @loaded = none
 }
 
-// Puts away a design that `incoming` replaces, so that it's the next to be brought back, even if
-// `incoming` is on the shelf too.
-pub fn Shelf.put_behind(edit self, outgoing: Design, incoming: Design) {
-  claim if outgoing != incoming { @before(incoming) == outgoing }
-  claim every kept in old @designs { @designs.has(kept) }
+// Has Bring back start from the newest design, wherever on the shelf `best` is.
+pub fn Shelf.mark_loaded(edit self, best: Design) {
+  claim @designs == old @designs
+  claim @before(best) == @designs.last_where(kept => not kept.is_like(best))
 
-  @put(outgoing)
-  if @has(incoming) { @put(incoming) }
+  @loaded = @designs.find(best)
 }
 
-// The design to bring back in place of `current`. Asking again of each answer goes round them all.
+// The design to bring back in place of `current`. Asking again of each answer goes round them all,
+// from the newest to the oldest, except that the one that was loaded comes last.
 pub fn Shelf.before(self, current: Design) -> Design? {
-  at = @designs.find(current) else 0
-  earlier = if at == 0 { try @designs.last() } else { @designs[at - 1] }
-  if earlier == current { none } else { earlier }
+  if @designs.find(current) is some(at) and at != @loaded {
+    for earlier in reverse 0..at {
+      if earlier != @loaded { return @designs[earlier] }
+    }
+
+    if @loaded is some(last) and @designs.get(last) is some(best) { return best }
+  }
+
+  @designs.last_where(kept => not kept.is_like(current))
 }

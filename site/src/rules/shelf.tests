@@ -1,3 +1,4 @@
+import json
 import ./design { pigment_socket }
 import ./nodes { Percent }
 
@@ -10,9 +11,11 @@ fn with_red(setting: Percent) -> Design {
 test "going back from any design reaches every other that was put on the shelf" (
   settings: List<Percent>,
   start: Percent,
+  loaded: Percent?,
 ) {
   var shelf = Shelf(), current = with_red(start), reached = Set.of([start])
   for setting in settings { shelf.put(with_red(setting)) }
+  if loaded is some(setting) { shelf.mark_loaded(with_red(setting)) }
   for _ in settings {
     current = shelf.before(current) else break
     reached.add(current.knob(pigment_socket(:red)))
@@ -34,6 +37,29 @@ test "a design that's replaced comes back next, wherever either of the two was o
   (outgoing, incoming) = (with_red(each(1, 2, 3, 4)), with_red(each(1, 2, 3, 5)))
   var shelf = Shelf()
   for setting in [1, 2, 3] { shelf.put(with_red(setting)) }
-  shelf.put_behind(outgoing, incoming)
+  shelf.put(outgoing)
+  shelf.mark_loaded(incoming)
   expect outgoing == incoming or shelf.before(incoming) == outgoing
+}
+
+test "a best that's loaded comes round last, and is no newer for having been loaded" {
+  var shelf = Shelf()
+  for setting in [1, 2, 3, 4] { shelf.put(with_red(setting)) }
+  shelf.mark_loaded(with_red(3))
+  expect [3, 4, 2, 1].map(it => shelf.before(with_red(it)))
+    == [4, 2, 1, 3].map(it => some(with_red(it)))
+  expect shelf.before(with_red(9)) == with_red(4)
+}
+
+test "a design that only looks like the one on the board isn't the first to come back" {
+  var shelf = Shelf(), twin = with_red(2)
+  for setting in [9, 0] { twin.set_knob(pigment_socket(:brown), setting) }
+  for kept in [with_red(1), twin] { shelf.put(kept) }
+  shelf.mark_loaded(with_red(2))
+  expect twin != with_red(2) and shelf.before(with_red(2)) == with_red(1)
+}
+
+test "a shelf that was saved with only its designs still opens" {
+  shelf = json.decode<Shelf>("\{\"designs\":{json.encode([with_red(1), with_red(2)])}\}")
+  expect shelf.before(Design()) == with_red(2) and shelf.before(with_red(2)) == with_red(1)
 }

@@ -62,11 +62,10 @@ pub fn start_over(next: Design) {
 }
 
 // This is for a design of the player's own, which may be on the shelf already.
-pub fn restore(next: Design) {
-  outgoing = copy @design
-  if next.is_like(outgoing) { return }
-  if not lessons.is_ready_made(outgoing) { @replaced.change(it => it.put_behind(outgoing, next)) }
-  adopt(next)
+pub fn restore(best: Design) {
+  if not best.is_like(@design) { start_over(best) }
+  loaded = copy @design
+  if @replaced.value.has(loaded) { @replaced.change(it => it.mark_loaded(loaded)) }
 }
 
 pub fn bring_back() {
