@@ -1,7 +1,7 @@
 import json
 import random
 import test_tabs { BrowserTab, becomes_true, css, role }
-import ../player { block_names, go_to, inputs_of, lay_wire, open_game, slip_in }
+import ../player { block_names, go_to, inputs_of, lay_wire, open_game, run_trial, slip_in }
 import ../rules/lessons
 
 with test_tabs
@@ -152,6 +152,64 @@ test "whatever follows, each wiring of the player's that was replaced can be bro
   }
 
   expect found == made.reversed() + ["Amount 44"]
+}
+
+const not_saved = "Your changes couldn't be saved on this device."
+
+// Chromium gives a site 5 MB of characters, for its keys and values together. Once the page has
+// saved, a little over 100 of those are taken by something that `stored_keys` doesn't list.
+const storage_size = 5 * 1024 * 1024 - 110
+
+// Fills the storage until about this many characters are free. Unlike with `set_storage_full`, a
+// save that takes no more room than that still works.
+fn leave_room(tab: BrowserTab, room: Int) {
+  tab.store(:local, "filler", "")
+  used = tab.stored_keys(:local).sum(key => key.size + (tab.stored(:local, key)?.size else 0))
+  tab.store(:local, "filler", "x".repeat(storage_size - used - room))
+}
+
+fn open_with_blur_and_mix() -> BrowserTab {
+  tab = open_game()
+  for step in ["Add Blur", "Add Mix"] { tab.click(step) }
+  tab
+}
+
+const with_blur_and_mix: List<Text> = ["Stripes", "Blur", "Mix"]
+
+test "saved wiring outlasts Clear and Show me when there's no room to keep a copy" {
+  set_time_limit(120s)
+  tab = open_with_blur_and_mix()
+  leave_room(tab, 100)
+  tab.click(each("Clear", "Show me"))
+  expect block_names(tab) == [] and tab.has_text(css("body"), not_saved)
+  tab.reload()
+  expect block_names(tab) == with_blur_and_mix
+}
+
+test "saved wiring that Load best replaced while saves failed outlasts the edits that follow" {
+  set_time_limit(120s)
+  tab = open_game()
+  run_trial(tab)
+  for step in ["Add Blur", "Add Mix"] { tab.click(step) }
+  tab.set_storage_full(true)
+  tab.click("Load best")
+  expect block_names(tab) == ["Stripes"]
+  tab.set_storage_full(false)
+  tab.click("Add Invert")
+  tab.reload()
+  expect block_names(tab) == ["Stripes", "Invert"] and tab.is_enabled("Bring back")
+  tab.click("Bring back")
+  expect block_names(tab) == with_blur_and_mix
+}
+
+test "Show me and Bring back work when nothing can be saved" {
+  set_time_limit(120s)
+  tab = open_with_blur_and_mix()
+  tab.set_storage_full(true)
+  tab.click("Show me")
+  expect inputs_of(tab, "Red") == ["Amount Redness"]
+  tab.click("Bring back")
+  expect block_names(tab) == with_blur_and_mix
 }
 
 // Takes hold of a knob, drags it to each setting in turn, and lets go.
