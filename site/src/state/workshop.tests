@@ -2,6 +2,7 @@ import json
 import random
 import test_tabs { BrowserTab, becomes_true, css, role }
 import ../player { block_names, go_to, inputs_of, lay_wire, open_game, run_trial, slip_in }
+import ../rules/design { pigment_socket }
 import ../rules/lessons
 
 with test_tabs
@@ -210,6 +211,67 @@ test "Show me and Bring back work when nothing can be saved" {
   expect inputs_of(tab, "Red") == ["Amount Redness"]
   tab.click("Bring back")
   expect block_names(tab) == with_blur_and_mix
+}
+
+// The settings of Red's knob in the designs that a reload would find, on the board or the shelf.
+fn stored_reds(tab: BrowserTab) -> List<Int> {
+  var designs = List<Design>()
+  if tab.stored(:local, "shelf") is some(text) { designs = json.decode<StoredShelf>(text).designs }
+
+  if tab.stored(:local, "design") is some(text) { designs.push(json.decode<Design>(text)) }
+  designs.map(it => Int(it.knob(pigment_socket(:red))))
+}
+
+data StoredShelf { designs: List<Design> }
+StoredShelf is json.Json
+
+type Room = plenty | little | nothing
+
+fn set_room(tab: BrowserTab, room: Room) {
+  tab.set_storage_full(false)
+  if room == :little { leave_room(tab, 100) } else { tab.store(:local, "filler", none) }
+  tab.set_storage_full(room == :nothing)
+}
+
+const replacing: List<Text> = ["Clear", "Show me", "Load best", "Bring back"]
+const afterward: List<Text> = replacing + ["Undo", "Redo", "Add Invert", "other tab", "reload"]
+
+test "no saved wiring leaves the storage once it's been replaced, whichever saves fail" {
+  set_time_limit(240s)
+  var rng = random.new(each(0..3)), buttons = copy replacing, owed = List<Int>()
+  rng.shuffle(edit buttons)
+  tab = open_game()
+  run_trial(tab)
+  for step in ["Add Spots", "Clear"] { tab.click(step) }
+  for round, button in buttons {
+    // Red's knob tells the player's designs apart.
+    set_room(tab, :plenty)
+    tab.click("Clear")
+    tab.type("Red Amount", "{round + 1}")
+    owed.push(round + 1)
+
+    for turn in 0..6 {
+      if turn == 0 or rng.chance(0.4) {
+        set_room(tab, Room.all[if turn == 0 { 1 + rng.below(2) } else { rng.below(3) }])
+      }
+
+      step = if turn == 0 { button } else { afterward[rng.below(afterward.size)] }
+      match step {
+        "reload" => tab.reload()
+        "other tab" => save_shelf_again(tab)
+        else => if tab.is_enabled(step) { tab.click(step) }
+      }
+
+      stored = stored_reds(tab)
+      expect (button, step, owed.filter(red => not stored.has(red))) == (button, step, [])
+    }
+  }
+}
+
+// Has the page hear of another tab's save to the shelf, which knows nothing of this tab's failures.
+fn save_shelf_again(tab: BrowserTab) {
+  text = tab.stored(:local, "shelf") else return
+  tab.store(:local, "shelf", if text.ends_with(" ") { text.trim() } else { text + " " })
 }
 
 // Takes hold of a knob, drags it to each setting in turn, and lets go.
