@@ -29,6 +29,10 @@ It's written in Stet, whose pages are experimental. It has only been tried in Ch
   that **Show me**, **Clear** or **Load best** replaced is kept for good, and **Bring back** goes
   through it, newest first. An edit in a tab that's out of date is dropped, and the newest design is
   shown.
+- **Full storage.** The buttons work even when nothing can be saved. If there's no room for a copy of
+  the wiring that they replace, the page says so, and saves no design over it, so a reload puts it back
+  on the board. Each edit tries again, and the first one to find room saves both. Wiring that another
+  tab put away meanwhile then comes last for **Bring back**.
 - **Practice.** Click the seabed, or use the arrow keys, to move the octopus. The meters say what
   the shark would think if it looked right at the place where the octopus comes to rest.
 - **Face the shark.** It passes four times, and strikes at a clue of 100%. Only a strike at the very
@@ -175,9 +179,11 @@ spread across the seabed.
 
 **Wiring of your own that Show me, Clear or Load best replaced can be brought back.**
 - Proved: adding a design to Bring back's list drops none that was on it. Once a best is marked as
-  loaded, the next to come back is the last one on the list that differs from it.
+  loaded, the next to come back is the last one on the list that differs from it. Joining the list
+  with another tab's drops no design from either.
 - Only tested: that those buttons add your wiring to the list, that Load best marks it, and that Bring
-  back reaches all of it, newest first. REVIEWS.md has a case where full storage loses it.
+  back reaches all of it, newest first. So is saving, including that wiring which was saved survives
+  being replaced, whichever saves fail.
 
 It's also proved that removing a block changes no other block, and no knob or wire but its own, and
 that the lens that shows a clue close up is placed clear of the octopus and of the shark's ring.

@@ -29,6 +29,16 @@ pub fn Shelf.mark_loaded(edit self, best: Design) {
   @loaded = @designs.find(best)
 }
 
+// Adds the designs that only `other` has, as the oldest.
+pub fn Shelf.take_in(edit self, other: Shelf) {
+  claim every kept in old @designs { @designs.has(kept) }
+  claim every kept in other.designs { @designs.has(kept) }
+
+  missing = other.designs.filter(kept => not @designs.has(kept))
+  @loaded = @loaded.map(at => at + missing.size)
+  @designs = missing + @designs
+}
+
 // The design to bring back in place of `current`. Asking again of each answer goes round them all,
 // from the newest to the oldest, except that the one that was loaded comes last.
 pub fn Shelf.before(self, current: Design) -> Design? {

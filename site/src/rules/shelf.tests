@@ -63,3 +63,13 @@ test "a shelf that was saved with only its designs still opens" {
   shelf = json.decode<Shelf>("\{\"designs\":{json.encode([with_red(1), with_red(2)])}\}")
   expect shelf.before(Design()) == with_red(2) and shelf.before(with_red(2)) == with_red(1)
 }
+
+test "taking in another shelf adds what's missing, and keeps the place of a best that's loaded" {
+  var ours = Shelf(), theirs = Shelf()
+  for setting in [1, 2, 3] { ours.put(with_red(setting)) }
+  for setting in [1, 4] { theirs.put(with_red(setting)) }
+  ours.mark_loaded(with_red(2))
+  ours.take_in(theirs)
+  expect [2, 3, 1, 4].map(it => ours.before(with_red(it)))
+    == [3, 1, 4, 2].map(it => some(with_red(it)))
+}

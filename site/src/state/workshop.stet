@@ -1,4 +1,5 @@
 // The design that the player is working on, which the browser keeps between visits.
+import json
 import storage
 import extra/undo
 import widgets/toasts
@@ -9,8 +10,11 @@ import ../rules/nodes { BlockKind, Percent }
 import ../rules/shelf { Shelf }
 import ../rules/wiring { NodeId, Socket }
 
-live saved = storage.slot("design", lessons.first_design(), on.outside_change: forget_history())
-pub live design = @saved.value
+live saved = storage.slot("design", lessons.first_design(), on.outside_change: give_way())
+
+// The design on the board, while saving it has to wait for the shelf.
+var waiting: Design? = none
+pub live design = @waiting else @saved.value
 var history = undo.History<Design>.new()
 
 // Undo's history ends with the tab, so a design that's replaced whole is also kept here.
@@ -35,19 +39,36 @@ pub fn adopt(next: Design) {
 // A tab that was frozen can miss another's saves. An edit of the old design is then dropped, and
 // not tried on the newest, where its ids may mean other blocks.
 fn save(next: Design) {
-  shown = copy @design
-  is_saved = @saved.change(newest => {
-    if newest != shown { return false }
-    newest = copy next
+  // Until the shelf is saved, the saved design may be the only copy of wiring that was replaced.
+  must_wait = not save_shelf()
+  @waiting = if must_wait { next } else { none }
+  known = copy @saved.value
+  is_up_to_date = @saved.change(newest => {
+    if newest != known { return false }
+    if not must_wait { newest = copy next }
     true
   })
 
-  if is_saved { return }
-  forget_history()
+  if is_up_to_date { return }
+  give_way()
   toasts.show(
     "The design was changed in another tab. This is the newest, so try again.",
     kind: :warning,
   )
+}
+
+// Tries again if the shelf's last save failed, and returns whether it's now saved.
+fn save_shelf() -> Bool {
+  if not @replaced.has_failed { return true }
+
+  // After a failure a slot doesn't hear other tabs, and `change` can't get past what they save.
+  var shelf = copy @replaced.value
+  if Storage.get(:local, "shelf") is some(text) and json.try_decode<Shelf>(text) is some(stored) {
+    shelf.take_in(stored)
+  }
+
+  @replaced.set(shelf)
+  not @replaced.has_failed
 }
 
 fn change(make_change: fn(edit Design)) {
@@ -153,8 +174,9 @@ pub fn step_forward() {
   if @history.redo(edit later) { save(later) }
 }
 
-// Otherwise Undo would erase what another tab has just done.
-fn forget_history() {
+// Shows another tab's design, and forgets the history, or Undo would erase what that tab has done.
+fn give_way() {
+  @waiting = none
   @history.clear()
   @turning = none
 }

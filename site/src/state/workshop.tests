@@ -213,6 +213,50 @@ test "Show me and Bring back work when nothing can be saved" {
   expect block_names(tab) == with_blur_and_mix
 }
 
+test "edits that couldn't be saved don't stop their wiring from being kept once there's room" {
+  set_time_limit(120s)
+  tab = open_with_blur_and_mix()
+  tab.set_storage_full(true)
+  for step in ["Add Spots", "Clear", "Add Invert"] { tab.click(step) }
+  tab.set_storage_full(false)
+  tab.click("Add Mottle")
+  expect not tab.has_text(css("body"), not_saved) and not tab.is_visible(changed_elsewhere)
+  tab.reload()
+  expect block_names(tab) == ["Invert", "Mottle"]
+  tab.click("Bring back")
+  expect block_names(tab) == with_blur_and_mix + ["Spots"]
+}
+
+test "saving goes on once there's room, and keeps what another tab has put away meanwhile" {
+  set_time_limit(120s)
+  tab = open_with_blur_and_mix()
+  tab.set_storage_full(true)
+  tab.click("Clear")
+  tab.set_storage_full(false)
+  other = open_game()
+  for step in ["Remove Mix", "Clear"] { other.click(step) }
+  tab.click("Bring back")
+  tab.click("Remove Blur")
+  other.reload()
+  for names in ["Stripes Mix", "Stripes Blur Mix", "Stripes Blur"] {
+    expect block_names(other).join(" ") == names
+    other.click("Bring back")
+  }
+}
+
+test "while saving has to wait, edits and Undo work, and another tab's work isn't missed" {
+  set_time_limit(120s)
+  tab = open_with_blur_and_mix()
+  tab.set_storage_full(true)
+  for step in ["Clear", "Add Invert", "Add Mottle", "Undo"] { tab.click(step) }
+  expect block_names(tab) == ["Invert"] and not tab.is_visible(changed_elsewhere)
+  tab.store(:local, "design", json.encode(lessons.worked_example(:dunes)), is_heard: false)
+  tab.click("Add Mix")
+  expect block_names(tab) == ["Blur"] and tab.is_visible(changed_elsewhere)
+  tab.click("Bring back")
+  expect block_names(tab) == with_blur_and_mix
+}
+
 // The settings of Red's knob in the designs that a reload would find, on the board or the shelf.
 fn stored_reds(tab: BrowserTab) -> List<Int> {
   var designs = List<Design>()
