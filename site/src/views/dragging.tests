@@ -1,6 +1,12 @@
 // Where dragged wires and blocks land, when blocks overlap or the board is covered or moves.
-import test_tabs { BrowserTab, css, role }
+import json
+import random
+import test_tabs { BoundingBox, BrowserTab, css, role }
 import ../player { inputs_of, lay_wire, open_game }
+import ../rules/design { Design, pigment_socket, sense_id }
+import ../rules/layout { Plug }
+import ../rules/nodes { BlockKind }
+import ../rules/wiring { NodeId, Socket, node_count }
 
 with test_tabs
 
@@ -55,4 +61,94 @@ test "a wire that's let go on bare board jumps to a dot that's near, and to no o
     drop_wire(tab, "From Redness", "To Blur In", 13.0 - distance, 13.0)
     expect inputs_of(tab, "Blur")[0] == reads
   }
+}
+
+// The cards and the dots as the browser has laid them out. Later ones are drawn over earlier ones,
+// and every dot over every card.
+data Drawn { cards: List<(NodeId, BoundingBox)>, dots: List<Dot> }
+data Dot { node: NodeId, plug: Plug, x: F64, y: F64 }
+
+fn drawn_of(tab: BrowserTab, design: Design) -> Drawn {
+  (cards, dots) = (tab.bounding_boxes(css(".node")), tab.bounding_boxes(css(".plug")))
+  var drawn = Drawn { cards: [], dots: [] }
+  for node in 0..node_count {
+    if design.node(node) is none { continue }
+    drawn.cards.push((node, cards[drawn.cards.size]))
+    for plug in layout.plugs_of(design, node) {
+      box = dots[drawn.dots.size]
+      drawn.dots.push(Dot { node, plug, x: box.x + 13.0, y: box.y + 13.0 })
+    }
+  }
+
+  drawn
+}
+
+fn covers(box: BoundingBox, x: F64, y: F64) -> Bool {
+  box.x <= x < box.x + box.width and box.y <= y < box.y + box.height
+}
+
+fn Dot.distance(self, x: F64, y: F64) -> F64 { (@x - x).hypot(@y - y) }
+fn Dot.takes(self, wants_input: Bool) -> Bool { (@plug is :input(_)) == wants_input }
+
+// The README's rules for a wire that's let go at this point of the window.
+fn Drawn.landing(self, wants_input: Bool, x: F64, y: F64) -> Plug? {
+  card = @cards.last_where(((_, box)) => covers(box, x, y))?.0
+  if @dots.last_where(it => it.distance(x, y) < 13.0) is some(dot) {
+    if dot.takes(wants_input) { return dot.plug }
+    if dot.node > try card { return none }
+  }
+
+  choices = @dots.filter(it => {
+    it.takes(wants_input) and if card is none { it.distance(x, y) <= 26.0 } else { card == it.node }
+  })
+
+  choices.min_by(it => it.distance(x, y))?.plug
+}
+
+// Lets wires go round about the dots of a design that has no wires, and checks where each lands.
+fn try_drops(tab: BrowserTab, design: Design, edit rng: random.Rng, count: Int) {
+  tab.store(:local, "design", json.encode(design))
+  (drawn, board) = (drawn_of(tab, design), tab.bounding_box(css(".board")))
+  targets = drawn.dots.filter(dot => design.blocks.has(dot.node))
+  for _ in 0..count {
+    (near, wants_input) = (targets[rng.below(targets.size)], rng.chance(0.7))
+    reach = if rng.chance(0.5) { 12 } else { 50 }
+    x = near.x + F64(rng.below(2 * reach) - reach)
+    y = near.y + F64(rng.below(2 * reach) - reach)
+    expected = drawn.landing(wants_input, x, y)
+
+    // This leaves out the points whose answer depends on rounding, or on a card's round corner.
+    around = [(-3.0, -3.0), (-3.0, 3.0), (3.0, -3.0), (3.0, 3.0)]
+    if around.any(((dx, dy)) => drawn.landing(wants_input, x + dx, y + dy) != expected) { continue }
+
+    start = if wants_input { "From Streaks" } else { "To Brown Amount" }
+    drop_wire(tab, start, css(".board"), x - board.x, y - board.y)
+    wires: List<(Socket, NodeId)> = match expected {
+      some(:input(socket)) => [(socket, sense_id(:streaks))]
+      some(:output(from)) => [(pigment_socket(:brown), from)]
+      none => []
+    }
+
+    laid = json.decode<Design>(tab.stored(:local, "design") else "").wiring.wires
+    expect (x, y, laid.map((to, from) => (to, from))) == (x, y, wires)
+    if expected is not none { tab.press("ctrl+z") }
+  }
+}
+
+// Five blocks that overlap, with their corners within 200 by 90 pixels.
+fn heap_of_blocks(edit rng: random.Rng) -> Design {
+  var design = Design()
+  for _ in 0..5 {
+    kind = BlockKind.all[rng.below(BlockKind.all.size)]
+    _ = design.add(kind, layout.position_near(300 + rng.below(200), 4 + rng.below(90)))
+  }
+
+  design
+}
+
+test "a wire goes to the dot or the block that shows where it's let go, however blocks are heaped" {
+  set_time_limit(240s)
+  var rng = random.new(each(0..2))
+  tab = open_game()
+  for _ in 0..3 { try_drops(tab, heap_of_blocks(edit rng), edit rng, 16) }
 }
