@@ -15,6 +15,11 @@ It's written in Stet, whose pages are experimental. It has only been tried in Ch
   blocks, and **Show me** loads a worked example. Drag a block by its name, or Tab to that and use
   the arrow keys, with Shift for single pixels. Wires go round the blocks, in their source's color.
   One that finds no way round is drawn over them.
+- **Let go.** A dragged wire that's let go on a dot that can take it goes where a click there would
+  put it. Every dot shows, even a covered block's, and reaches 13 pixels from its middle. Elsewhere on
+  a block, the wire goes to the block that's on top there, at its nearest dot that can take it. On bare
+  board it jumps to the nearest such dot within 26 pixels. It lands on nothing where a dot that can't
+  take it sticks out over the board or a lower block.
 - **Slip a block in.** Take a new wire from a block's output, and hold Shift as you put it down on an
   input that has a wire. The block then feeds that input, and whatever fed it goes to the block's
   first input (In, Size, Base or A), in place of any wire there. A knob there keeps its setting. It's
@@ -168,6 +173,12 @@ spread across the seabed.
   edited by hand can still have a wire at a plug that doesn't exist.
 - Only tested: that a drag or a click asks for the right wire, and that a refused one leaves the
   board, the saved design, Undo and Redo as they were.
+
+**A wire that's let go on a dot or a block goes to the one that shows there, or to none.**
+- Proved, for every design: given the top dot and the top block under the pointer, the wire goes into
+  that dot if it can take it. Otherwise it goes into that block or into nothing.
+- Only tested: finding that dot and block, that the wire does go into the block, at its nearest dot,
+  and the jump on bare board.
 
 **A slip changes no wire but those at its two inputs, and no knob or block.**
 - Proved, for every design: after a slip the block feeds the input, the input's old source feeds the

@@ -67,7 +67,7 @@ fn overlap(a: Position, b: Position) -> Int {
   max(block_width - (Int(a.x) - b.x).abs(), 0) * max(tallest_block - (Int(a.y) - b.y).abs(), 0)
 }
 
-// A wire that's let go within this many pixels of a plug jumps to it.
+// A wire that's let go on bare board within this many pixels of a plug jumps to it.
 const snap_distance = 26
 
 fn Spot.is_near(self, other: Spot) -> Bool {
@@ -75,10 +75,16 @@ fn Spot.is_near(self, other: Spot) -> Bool {
 }
 
 fn Spot.square_distance(self, other: Spot) -> Int { (@x - other.x).pow(2) + (@y - other.y).pow(2) }
-fn Area.has(self, spot: Spot) -> Bool { @x <= spot.x < @x + @width and @y <= spot.y < @y + @height }
 
 // Either end of a wire.
 pub type Plug = output(NodeId) | input(Socket)
+
+fn Plug.node(self) -> NodeId {
+  match self {
+    :output(id) => id
+    :input(socket) => socket.node
+  }
+}
 
 pub fn plugs_of(design: Design, id: NodeId) -> List<Plug> {
   node = design.node(id) else return []
@@ -102,15 +108,32 @@ pub fn wire_between(a: Plug, b: Plug) -> (NodeId, Socket)? {
   }
 }
 
-// The plug that a wire from `anchor` would go into if it were let go here. Anywhere on a node will
-// do for its nearest plug.
-pub fn landing(design: Design, anchor: Plug, at: Spot) -> Plug? {
+// The top dot and the top card at a point of the board. Cards are drawn in the order of their ids,
+// and every dot is drawn over them all.
+pub data Sight { dot: Plug? = none, card: NodeId? = none }
+
+// The plug that a wire from `anchor` would go into if it were let go here.
+pub fn landing(design: Design, anchor: Plug, at: Spot, seen: Sight) -> Plug? {
+  claim if seen.dot is some(dot) and wire_between(anchor, dot) is not none { result == dot }
+
+  // On a dot or a card, a wire goes to that very dot or card, or to nothing.
+  claim if result is some(plug) and seen != Sight {} {
+    seen.dot == plug or seen.card == plug.node()
+  }
+
+  if seen.dot is some(dot) {
+    if wire_between(anchor, dot) is not none { return dot }
+
+    // Where a dot sticks out of its own card, it hides the board and any lower card.
+    if dot.node() > try seen.card { return none }
+  }
+
   var candidates = List<(Plug, Int)>()
   for id in 0..node_count {
-    area = area_of(design, id) else continue
     for plug in plugs_of(design, id) {
       spot = spot_of(design, plug) else continue
-      if wire_between(anchor, plug) is not none and (area.has(at) or spot.is_near(at)) {
+      is_in_reach = if seen.card is some(card) { plug.node() == card } else { spot.is_near(at) }
+      if is_in_reach and wire_between(anchor, plug) is not none {
         candidates.push((plug, spot.square_distance(at)))
       }
     }

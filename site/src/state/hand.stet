@@ -1,12 +1,14 @@
 // What the player is holding on the board. The design doesn't change until it's put down, so a
 // gesture that's interrupted leaves nothing behind.
 import ../rules/design { Design, Position }
-import ../rules/layout { Plug, Spot }
+import ../rules/layout { Plug, Sight, Spot }
 import ../rules/wiring { NodeId, Socket }
+import ./sight
 import ./workshop
 
-// A wire with one end in `anchor`. `pulled_from` is the socket that its loose end came out of.
-pub data LooseWire { anchor: Plug, pulled_from: Socket? = none, end: Spot? = none }
+// A wire with one end in `anchor`. `pulled_from` is the socket that its loose end came out of, and
+// `seen` is what shows at that end.
+pub data LooseWire { anchor: Plug, pulled_from: Socket? = none, end: Spot? = none, seen: Sight? = none }
 
 pub type Held = wire(LooseWire) | block(id: NodeId, position: Position)
 
@@ -37,7 +39,7 @@ pub live shown = with_held(workshop.design, @held)
 
 fn landing_of(loose: LooseWire?) -> Plug? {
   wire = try loose
-  layout.landing(workshop.design, wire.anchor, try wire.end)
+  layout.landing(workshop.design, wire.anchor, try wire.end, try wire.seen)
 }
 
 fn with_held(design: Design, holding: Held?) -> Design {
@@ -91,7 +93,8 @@ pub fn move_pointer(event: PointerEvent) {
   }
 
   if @held is some(:wire(wire)) {
-    @held = :wire(LooseWire { ..wire, end: Spot { x: pixels(event.x), y: pixels(event.y) } })
+    end = Spot { x: pixels(event.x), y: pixels(event.y) }
+    @held = :wire(LooseWire { ..wire, end, seen: sight.under(event) })
   }
 }
 

@@ -24,6 +24,7 @@ pub view NodeCard(design: Design, id: NodeId, ...div) {
     class.pigment={node is :pigment(_)}
     role="group"
     aria-label={title}
+    data-node={id}
     style.left="{area.x}px"
     style.top="{area.y}px"
     style.width="{area.width}px"

@@ -17,6 +17,7 @@ pub view PlugButton(design: Design, plug: Plug, area: Area) {
     class.landing={hand.landing == plug}
     aria-label={label_of(design, plug)}
     aria-pressed={hand.loose_wire?.anchor == plug}
+    data-input={if plug is :input(socket) { some(socket.input) } else { none }}
     style.color={source.map(id => wire.color_of(id))}
     style.left="{spot.x - area.x}px"
     style.top="{spot.y - area.y}px"
