@@ -2,9 +2,10 @@
 import json
 import random
 import test_tabs { BoundingBox, BrowserTab, css, role }
-import ../player { inputs_of, lay_wire, open_game }
+import ../player { inputs_of, lay_wire, open_example, open_game }
 import ../rules/design { Design, pigment_socket, sense_id }
 import ../rules/layout { Plug }
+import ../rules/lessons
 import ../rules/nodes { BlockKind }
 import ../rules/wiring { NodeId, Socket, node_count }
 
@@ -151,4 +152,26 @@ test "a wire goes to the dot or the block that shows where it's let go, however 
   var rng = random.new(each(0..2))
   tab = open_game()
   for _ in 0..3 { try_drops(tab, heap_of_blocks(edit rng), edit rng, 16) }
+}
+
+fn scroll_to_the_bottom(tab: BrowserTab) { tab.scroll_by("The seabed", 0.0, 2000.0) }
+
+test "a wire that's let go on the seabed doesn't go into a block behind it" {
+  set_time_limit(120s)
+  tab = open_example("The reef")
+  tab.resize(960, 620)
+  scroll_to_the_bottom(tab)
+  (seabed, blur) = (tab.bounding_box("The seabed"), tab.bounding_box(css(".node[aria-label=Blur]")))
+  expect covers(blur, seabed.x + 500.0, seabed.y + 254.0)
+
+  (sockets, saved) = (tab.texts(css(".socket")), tab.stored(:local, "design"))
+  drop_wire(tab, "From Slant", "The seabed", 500.0, 254.0)
+  expect tab.texts(css(".socket")) == sockets and tab.stored(:local, "design") == saved
+
+  var unplugged = lessons.worked_example(:reef)
+  overlay = unplugged.blocks.keys().first_where(id => unplugged.title(id) == "Overlay")
+  unplugged.disconnect(Socket { node: overlay else panic("the reef has an Overlay"), input: 2 })
+  drop_wire(tab, "To Overlay Depth", "The seabed", 500.0, 254.0)
+  expect inputs_of(tab, "Overlay")[2] == "Depth 50" and inputs_of(tab, "Blur")[0] == "In Redness"
+  expect tab.stored(:local, "design") == json.encode(unplugged)
 }
