@@ -65,13 +65,20 @@ test "a wire that's let go on bare board jumps to a dot that's near, and to no o
 }
 
 // The cards and the dots as the browser has laid them out. Later ones are drawn over earlier ones,
-// and every dot over every card.
-data Drawn { cards: List<(NodeId, BoundingBox)>, dots: List<Dot> }
+// and every dot over every card. The board shows only within `frame`, and not behind `seabed`.
+data Drawn {
+  frame: BoundingBox,
+  seabed: BoundingBox,
+  cards: List<(NodeId, BoundingBox)>,
+  dots: List<Dot>,
+}
+
 data Dot { node: NodeId, plug: Plug, x: F64, y: F64 }
 
 fn drawn_of(tab: BrowserTab, design: Design) -> Drawn {
   (cards, dots) = (tab.bounding_boxes(css(".node")), tab.bounding_boxes(css(".plug")))
-  var drawn = Drawn { cards: [], dots: [] }
+  (frame, seabed) = (tab.bounding_box(css(".scroller")), tab.bounding_box(css(".stage")))
+  var drawn = Drawn { frame, seabed, cards: [], dots: [] }
   for node in 0..node_count {
     if design.node(node) is none { continue }
     drawn.cards.push((node, cards[drawn.cards.size]))
@@ -93,6 +100,7 @@ fn Dot.takes(self, wants_input: Bool) -> Bool { (@plug is :input(_)) == wants_in
 
 // The README's rules for a wire that's let go at this point of the window.
 fn Drawn.landing(self, wants_input: Bool, x: F64, y: F64) -> Plug? {
+  if covers(@seabed, x, y) or not covers(@frame, x, y) { return none }
   card = @cards.last_where(((_, box)) => covers(box, x, y))?.0
   if @dots.last_where(it => it.distance(x, y) < 13.0) is some(dot) {
     if dot.takes(wants_input) { return dot.plug }
@@ -112,7 +120,10 @@ fn try_drops(tab: BrowserTab, design: Design, edit rng: random.Rng, count: Int) 
   (drawn, board) = (drawn_of(tab, design), tab.bounding_box(css(".board")))
   targets = drawn.dots.filter(dot => design.blocks.has(dot.node))
   for _ in 0..count {
-    (near, wants_input) = (targets[rng.below(targets.size)], rng.chance(0.7))
+    near = targets[rng.below(targets.size)]
+
+    // Reaching for a pigment that's out of view would scroll the board.
+    wants_input = drawn.frame.width < board.width or rng.chance(0.7)
     reach = if rng.chance(0.5) { 12 } else { 50 }
     x = near.x + F64(rng.below(2 * reach) - reach)
     y = near.y + F64(rng.below(2 * reach) - reach)
@@ -174,4 +185,46 @@ test "a wire that's let go on the seabed doesn't go into a block behind it" {
   drop_wire(tab, "To Overlay Depth", "The seabed", 500.0, 254.0)
   expect inputs_of(tab, "Overlay")[2] == "Depth 50" and inputs_of(tab, "Blur")[0] == "In Redness"
   expect tab.stored(:local, "design") == json.encode(unplugged)
+}
+
+test "a wire lands only where the board shows, in a window where the seabed covers its top" {
+  set_time_limit(240s)
+  var rng = random.new(1)
+  tab = open_game()
+  tab.resize(960, 620)
+  scroll_to_the_bottom(tab)
+  for _ in 0..2 { try_drops(tab, heap_of_blocks(edit rng), edit rng, 16) }
+}
+
+test "a wire doesn't go into the part of a block that's scrolled away, or under a hint or a toast" {
+  set_time_limit(120s)
+  tab = open_with_wired_blur_and("Invert")
+  move_block(tab, "Invert", 200.0, 200.0)
+  move_block(tab, "Blur", 380.0, 4.0)
+  card = css(".node[aria-label=Blur]")
+  match each("scrolled away", "hint", "toast") {
+    "scrolled away" => {
+      tab.resize(400, 1400)
+      drop_wire(tab, "From Invert", card, 8.0, 40.0)
+    }
+    "hint" => {
+      tab.resize(960, 1400)
+      drop_wire(tab, "From Invert", card, 88.0, 3.0)
+    }
+    else => {
+      // This is refused, with a toast in the top left corner, to which the Blur is then scrolled.
+      lay_wire(tab, "Invert", "Invert In")
+      move_block(tab, "Blur", 184.0, 4.0)
+      tab.resize(1280, 420)
+      scroll_to_the_bottom(tab)
+      expect covers(
+        tab.bounding_box(css(".toasts [data-kind]")),
+        240.0,
+        tab.bounding_box(card).y + 20.0,
+      )
+      drop_wire(tab, "From Invert", card, 30.0, 20.0)
+    }
+  }
+
+  expect inputs_of(tab, "Blur") == ["In Darkness", "Radius 50"]
 }
