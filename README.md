@@ -19,7 +19,8 @@ It's written in Stet, whose pages are experimental. It has only been tried in Ch
   put it. Every dot shows, even a covered block's, and reaches 13 pixels from its middle. Elsewhere on
   a block, the wire goes to the block that's on top there, at its nearest dot that can take it. On bare
   board it jumps to the nearest such dot within 26 pixels. It lands on nothing where a dot that can't
-  take it sticks out over the board or a lower block.
+  take it sticks out over the board or a lower block, and wherever the board isn't showing, as behind
+  the seabed or a notice. One that was pulled out is then unplugged, and a new one is dropped.
 - **Slip a block in.** Take a new wire from a block's output, and hold Shift as you put it down on an
   input that has a wire. The block then feeds that input, and whatever fed it goes to the block's
   first input (In, Size, Base or A), in place of any wire there. A knob there keeps its setting. It's
@@ -178,7 +179,7 @@ spread across the seabed.
 - Proved, for every design: given the top dot and the top block under the pointer, the wire goes into
   that dot if it can take it. Otherwise it goes into that block or into nothing.
 - Only tested: finding that dot and block, that the wire does go into the block, at its nearest dot,
-  and the jump on bare board.
+  the jump on bare board, and that it lands on nothing where the board isn't showing.
 
 **A slip changes no wire but those at its two inputs, and no knob or block.**
 - Proved, for every design: after a slip the block feeds the input, the input's old source feeds the

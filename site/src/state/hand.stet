@@ -7,7 +7,7 @@ import ./sight
 import ./workshop
 
 // A wire with one end in `anchor`. `pulled_from` is the socket that its loose end came out of, and
-// `seen` is what shows at that end.
+// `seen` is what shows at that end, if the board does.
 pub data LooseWire { anchor: Plug, pulled_from: Socket? = none, end: Spot? = none, seen: Sight? = none }
 
 pub type Held = wire(LooseWire) | block(id: NodeId, position: Position)
@@ -112,9 +112,11 @@ fn drag(pressed: Press, dx: F64, dy: F64) {
 fn pixels(length: F64) -> Int { length.round().to_int_clamped(-10_000, 10_000) }
 
 pub fn release_pointer(event: PointerEvent) {
-  pressed = @press else return
-  if pressed.pointer != event.id { return }
-  if not pressed.is_drag {
+  if @press?.pointer != event.id { return }
+
+  // What's under the pointer can change while it keeps still.
+  move_pointer(event)
+  if @press is some(press) and not press.is_drag {
     // It's a click, which may yet put down a wire that's being held.
     @press = none
     return

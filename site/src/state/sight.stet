@@ -3,8 +3,10 @@ import browser
 import ../rules/layout { Plug, Sight }
 import ../rules/wiring { InputIndex, NodeId, Socket }
 
-pub fn under(event: PointerEvent) -> Sight {
+// Returns none if the board isn't showing there.
+pub fn under(event: PointerEvent) -> Sight? {
   top_first = document.elements_from_point(event.client_x, event.client_y)
+  if top_first.first()?.closest(".board") is none { return none }
   var seen = Sight {}
   if top_first.first_where(it => it.matches(".plug")) is some(dot) { seen.dot = plug_of(dot) }
   if top_first.first_where(it => it.matches(".node")) is some(card) { seen.card = node_of(card) }

@@ -11,10 +11,11 @@ svg { position: absolute; max-width: none; pointer-events: none; }
 .loose { z-index: 2; stroke-dasharray: 1 7; }
 .how { position: absolute; inset: 7px 0 auto; max-width: none; margin: 0; color: var(--muted-foreground); font-size: 13px; text-align: center; pointer-events: none; }
 
-/* The hint lies on the board's top edge and takes no room, so no plug moves under a held wire. */
+/* The hint lies on the board's top edge and takes no room, so no plug moves under a held wire.
+   Its text stops the pointer, so no wire goes into a block behind it. */
 .bench { position: relative; }
 .hint { position: absolute; z-index: 2; inset: -9px 0 auto; pointer-events: none; }
-.hint p { width: fit-content; margin: 0 auto; padding: 1px 12px; border-radius: 10px; background: var(--gold); color: var(--deep); font-size: 13px; line-height: 17px; }
+.hint p { width: fit-content; margin: 0 auto; padding: 1px 12px; border-radius: 10px; background: var(--gold); color: var(--deep); font-size: 13px; line-height: 17px; pointer-events: auto; }
 
 .sideways { margin: 0 12px; color: var(--muted-foreground); font-size: 12px; }
 
