@@ -283,3 +283,61 @@ test "a dragged block is put down under the pointer after a trial has pushed the
   tab.pointer_up()
   expect is_blur_at(tab, x, y)
 }
+
+type Shift = page_scroll | board_scroll | new_size
+
+// Moves the board by less than 100 pixels, while the pointer stays on the Blur's name.
+fn shift_board(tab: BrowserTab, shift: Shift, amount: Int) {
+  before = tab.bounding_box(css(".board"))
+  match shift {
+    :page_scroll => tab.scroll_by("Move Blur", 0.0, F64(amount))
+    :board_scroll => tab.scroll_by("Move Blur", F64(amount), 0.0)
+    :new_size => tab.resize(1100 + 2 * amount, 640)
+  }
+
+  expect tab.bounding_box(css(".board")) != before
+}
+
+test "however the board moves, a held block is under the pointer at its next move and when let go" {
+  set_time_limit(240s)
+  var rng = random.new(1)
+  tab = open_game()
+  tab.click("Add Blur")
+  for shift in Shift.all {
+    for next in ["move", "let go", "let go, never having moved"] {
+      tab.resize(1100, 640)
+      tab.scroll_by("Move Blur", -1000.0, -1000.0)
+      move_block(tab, "Blur", 400.0, 100.0)
+      tab.hover("Move Blur")
+      var (x, y) = middle_of(tab, "Move Blur")
+      tab.pointer_down()
+      if next != "let go, never having moved" {
+        (x, y) = (x + F64(10 + rng.below(40)), y - F64(rng.below(40)))
+        point_to(tab, x, y)
+      }
+
+      shift_board(tab, shift, 30 + rng.below(40))
+      if next == "move" {
+        (x, y) = (x - F64(1 + rng.below(40)), y + F64(rng.below(20)))
+        point_to(tab, x, y)
+        expect (shift, is_blur_at(tab, x, y)) == (shift, true)
+      }
+
+      tab.pointer_up()
+      expect (shift, next, is_blur_at(tab, x, y)) == (shift, next, true)
+    }
+  }
+}
+
+test "a dragged wire goes to the dot that has scrolled under the pointer" {
+  set_time_limit(120s)
+  tab = open_game()
+  tab.resize(1280, 600)
+  tab.click("Add Blur")
+  tab.hover("From Redness")
+  tab.pointer_down()
+  tab.hover("To Blur In")
+  tab.scroll_by("To Blur In", 0.0, 28.0)
+  tab.pointer_up()
+  expect inputs_of(tab, "Blur") == ["In 50", "Radius Redness"]
+}
