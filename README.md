@@ -14,7 +14,9 @@ It's written in Stet, whose pages are experimental. It has only been tried in Ch
   Click a wire's right end to unplug it. An input with no wire has a knob. The board holds twelve
   blocks, and **Show me** loads a worked example. Drag a block by its name, or Tab to that and use
   the arrow keys, with Shift for single pixels. Wires go round the blocks, in their source's color.
-  One that finds no way round is drawn over them.
+  One that finds no way round is drawn over them. However the board moves during a drag, the point of
+  the block that you took hold of is under the pointer at its next move, and when you let go, so far
+  as the board has room.
 - **Let go.** A dragged wire that's let go on a dot that can take it goes where a click there would
   put it. Every dot shows, even a covered block's, and reaches 13 pixels from its middle. Elsewhere on
   a block, the wire goes to the block that's on top there, at its nearest dot that can take it. On bare

@@ -1,5 +1,6 @@
 // What the player is holding on the board. The design doesn't change until it's put down, so a
 // gesture that's interrupted leaves nothing behind.
+import page
 import ../rules/design { Design, Position }
 import ../rules/layout { Plug, Sight, Spot }
 import ../rules/wiring { NodeId, Socket }
@@ -12,7 +13,8 @@ pub data LooseWire { anchor: Plug, pulled_from: Socket? = none, end: Spot? = non
 
 pub type Held = wire(LooseWire) | block(id: NodeId, position: Position)
 
-// A pointer that's down on something. It's only a drag once it has moved a little.
+// A pointer that's down on something. It's only a drag once it has moved a little from `x` and
+// `y`, which are from `measure`.
 data Press { pointer: Int, x: F64, y: F64, on: Held, is_drag: Bool = false }
 
 const least_drag = 5.0
@@ -81,15 +83,25 @@ pub fn press_block(id: NodeId, event: PointerEvent) {
 fn begin_press(on: Held, event: PointerEvent) {
   is_second_finger = @press is some(press) and press.pointer != event.id
   if event.button != 0 or is_second_finger { return }
-  @press = Press { pointer: event.id, x: event.client_x, y: event.client_y, on }
+  (x, y) = measure(on, event)
+  @press = Press { pointer: event.id, x, y, on }
   @ignores_click = false
+}
+
+// Where the pointer is. For a block that's from the corner of the board, which may itself move. For
+// a plug it's from the window's, so that a click is still a click if the board moves during it.
+fn measure(on: Held, event: PointerEvent) -> (F64, F64) {
+  if on is :wire(_) { return (event.client_x, event.client_y) }
+  board = page.rect(".board") else panic("a block is on the board")
+  (event.client_x - board.x, event.client_y - board.y)
 }
 
 // `event` is measured from the corner of the board.
 pub fn move_pointer(event: PointerEvent) {
   if @press is some(press) {
     if press.pointer != event.id { return }
-    drag(press, event.client_x - press.x, event.client_y - press.y)
+    (x, y) = measure(press.on, event)
+    drag(press, x - press.x, y - press.y)
   }
 
   if @held is some(:wire(wire)) {
