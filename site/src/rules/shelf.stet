@@ -34,7 +34,14 @@ pub fn Shelf.take_in(edit self, other: Shelf) {
   claim every kept in old @designs { @designs.has(kept) }
   claim every kept in other.designs { @designs.has(kept) }
 
-  missing = other.designs.filter(kept => not @designs.has(kept))
+  // The two are mostly in the same order, so striking designs off keeps each search short.
+  var missing = copy other.designs
+  for ours in @designs {
+    invariant every kept in other.designs { missing.has(kept) or @designs.has(kept) }
+
+    if missing.find(ours) is some(at) { missing.remove(at) }
+  }
+
   @loaded = @loaded.map(at => at + missing.size)
   @designs = missing + @designs
 }

@@ -9,7 +9,12 @@ import ./workshop
 
 // A wire with one end in `anchor`. `pulled_from` is the socket that its loose end came out of, and
 // `seen` is what shows at that end, if the board does.
-pub data LooseWire { anchor: Plug, pulled_from: Socket? = none, end: Spot? = none, seen: Sight? = none }
+pub data LooseWire {
+  anchor: Plug,
+  pulled_from: Socket? = none,
+  end: Spot? = none,
+  seen: Sight? = none,
+}
 
 pub type Held = wire(LooseWire) | block(id: NodeId, position: Position)
 
