@@ -39,8 +39,8 @@ It's written in Stet, whose pages are experimental. It has only been tried in Ch
   shown.
 - **Full storage.** The buttons work even when nothing can be saved. If there's no room for a copy of
   the wiring that they replace, the page says so, and saves no design over it, so a reload puts it back
-  on the board. Each edit tries again, and the first one to find room saves both. Wiring that another
-  tab put away meanwhile then comes last for **Bring back**.
+  on the board as it was last saved. Each edit tries again, and the first one to find room saves both
+  the copy and the new design. Wiring that another tab put away meanwhile then counts as the oldest.
 - **Practice.** Click the seabed, or use the arrow keys, to move the octopus. The meters say what
   the shark would think if it looked right at the place where the octopus comes to rest.
 - **Face the shark.** It passes four times, and strikes at a clue of 100%. Only a strike at the very
@@ -74,7 +74,7 @@ It's written in Stet, whose pages are experimental. It has only been tried in Ch
   the best that was saved when it ended, by any tab. Par is the worked example's trial. No habitat's
   example is ever kept as a best, in any habitat, even if you wired it yourself. **Load best** is one
   step to undo. **Bring back** then starts with your most recently replaced wiring, other than the one
-  on the board, and comes round to that one last.
+  on the board, and goes through the rest before it repeats any.
 
 For dives, replays and trials, a design is its blocks, by name, with their wires and the knobs that
 show. So moving a block changes nothing, and nor does a knob's setting once a wire covers it.
@@ -193,8 +193,8 @@ spread across the seabed.
 
 **Wiring of your own that Show me, Clear or Load best replaced can be brought back.**
 - Proved: adding a design to Bring back's list drops none that was on it. Once a best is marked as
-  loaded, the next to come back is the last one on the list that differs from it. Joining the list
-  with another tab's drops no design from either.
+  loaded, the next to come back is the last one on the list that doesn't look just like it. Joining
+  the list with another tab's drops no design from either.
 - Only tested: that those buttons add your wiring to the list, that Load best marks it, and that Bring
   back reaches all of it, newest first. So is saving, including that wiring which was saved survives
   being replaced, whichever saves fail.

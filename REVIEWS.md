@@ -122,3 +122,14 @@ All but the last two of these used the built site, in Chromium.
 - **On a touch screen, a swipe to scroll also acts on whatever it starts on.** At 390 by 844, one that
   started on the Stripes' Size turned it from 24 to 88, which was saved. One that starts on the seabed
   moves the octopus and drops the chosen reading, as does a right click there. Should they only scroll?
+
+## Since those reviews
+
+The first review's bugs 1 and 3, and all three of the second's, are fixed. The owner has left the rest
+as they are, and settled the questions:
+
+- An example with a spare or differently named block counts as the player's own.
+- A slip may need a keyboard, and its hint stays.
+- Saved work that can't be read is set aside without a notice.
+- The shark may overlook a poor skin, since that earns only one star.
+- Swipes and right clicks stay as they are.
