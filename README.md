@@ -33,7 +33,8 @@ It's written in Stet, whose pages are experimental. It has only been tried in Ch
   one, or one that's put down on an input with no wire. A hint shows above the board while you hold a
   new wire from a block.
 - **Go back.** One drag of a knob is one step, and whatever leaves the board as it was leaves no
-  step. Undo lasts until the page is reloaded, or another tab changes the design. Wiring of your own
+  step. Undo keeps the last 1,000 steps, and each repeat of a held arrow key is a step. It forgets them
+  all when the page is reloaded, or another tab changes the design. Wiring of your own
   that **Show me**, **Clear** or **Load best** replaced is kept for good, and **Bring back** goes
   through it, newest first. An edit in a tab that's out of date is dropped, and the newest design is
   shown.
@@ -82,6 +83,16 @@ show. So moving a block changes nothing, and nor does a knob's setting once a wi
 Each of the six habitats needs one more idea than the last, and all are open from the start. One
 design serves them all. The browser keeps it, your best stars and your best trials. A browser that's
 killed can lose the last minute of changes.
+
+## Limits
+
+- An example with a spare or differently named block counts as your own.
+- A slip needs a keyboard.
+- Saved work that can't be read is set aside without a notice.
+- A swipe that starts on a knob turns it. One on the seabed moves the octopus, as a right click does.
+- The Dismiss button on the notice of a failed save is hard to read.
+- If a tab's save of the design fails, and another tab then saves one, the first tab's design stays
+  unsaved, with the notice, until it's reloaded.
 
 ## The rules that it keeps
 
