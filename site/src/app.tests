@@ -1,5 +1,5 @@
 import test_tabs { css, role, wait }
-import ./player { go_to, block_names, inputs_of, is_about, open_game, seabed_color }
+import ./player { block_names, go_to, inputs_of, is_about, open_example, open_game, seabed_color }
 
 with test_tabs
 
@@ -78,9 +78,7 @@ test "one drag of a knob is one step to undo" {
 
 test "Show me fills the board for the reef, and Undo brings back the player's own wiring" {
   set_time_limit(120s)
-  tab = open_game()
-  go_to(tab, "The reef")
-  tab.click("Show me")
+  tab = open_example("The reef")
   expect block_names(tab).size == 12 and tab.is_disabled("Add Blur")
   tab.click("Undo")
   expect block_names(tab) == ["Stripes"] and tab.is_enabled("Add Blur")

@@ -54,11 +54,23 @@ pub fn block_names(tab: BrowserTab) -> List<Text> {
   tab.texts(css(".node:not(.sense, .pigment) b"))
 }
 
-// The color on the canvas at a pixel of the 768 by 256 picture.
-pub fn seabed_color(tab: BrowserTab, x: Int, y: Int) -> (Int, Int, Int) {
-  scale = tab.bounding_box("The seabed").width / 768.0
-  color = tab.color_at("The seabed", (F64(x) + 0.5) * scale, (F64(y) + 0.5) * scale)
+pub fn saved_design(tab: BrowserTab) -> Text {
+  tab.stored(:local, "design") else panic("a design has been saved")
+}
+
+// How many of the window's pixels go to each pixel of the seabed's 768 by 256 picture.
+pub fn canvas_scale(tab: BrowserTab) -> F64 { tab.bounding_box("The seabed").width / 768.0 }
+
+// The color on the canvas at an exact point of the picture.
+pub fn canvas_color(tab: BrowserTab, x: F64, y: F64) -> (Int, Int, Int) {
+  scale = canvas_scale(tab)
+  color = tab.color_at("The seabed", x * scale, y * scale)
   (color.r, color.g, color.b)
+}
+
+// The color on the canvas in the middle of one of the picture's pixels.
+pub fn seabed_color(tab: BrowserTab, x: Int, y: Int) -> (Int, Int, Int) {
+  canvas_color(tab, F64(x) + 0.5, F64(y) + 0.5)
 }
 
 // Stretching the picture blends each pixel a little with its neighbors.
@@ -74,12 +86,11 @@ pub fn meters_of(verdict: Verdict) -> List<Text> {
 // Whether the canvas has this picture's colors at some points on the octopus and beside it.
 // `marked` is a part that the replay has painted over.
 pub fn shows(tab: BrowserTab, scene: Picture, place: Place, marked: Part? = none) -> Bool {
-  scale = tab.bounding_box("The seabed").width / 768.0
   for (dx, dy) in [(0, -34), (0, -30), (3, 7), (-28, 14), (28, 14), (0, 20), (-45, -40), (0, 62)] {
     if body.part_at(dx, dy) == marked { continue }
     (x, y) = (place.x + dx, place.y + dy)
-    color = tab.color_at("The seabed", (F64(x) + 0.75) * scale, (F64(y) + 0.75) * scale)
-    for (level, shift) in [(color.r, 16), (color.g, 8), (color.b, 0)] {
+    (red, green, blue) = canvas_color(tab, F64(x) + 0.75, F64(y) + 0.75)
+    for (level, shift) in [(red, 16), (green, 8), (blue, 0)] {
       if (level - stretched(scene, x, y, shift)).abs() > 1 { return false }
     }
   }
@@ -103,6 +114,15 @@ pub fn open_example(habitat: Str) -> BrowserTab {
   tab = open_game()
   go_to(tab, habitat)
   tab.click("Show me")
+  tab
+}
+
+// The reef example, less the wire to its Stripes' Slant. Its next dive is on `dive_seeds[1]`, where
+// the shark misses it on passes 1, 2 and 4.
+pub fn open_unslanted_reef() -> BrowserTab {
+  tab = open_example("The reef")
+  tab.click("To Stripes Slant")
+  tab.click("New ground")
   tab
 }
 

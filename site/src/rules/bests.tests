@@ -1,7 +1,6 @@
 import json
 import ./design { Design, Position, pigment_socket }
-import ./samples { dunes_with_radius, trial_of }
-import ./trial { with_strengths }
+import ./samples { dunes_with_radius, trial_of, with_strengths }
 
 test "par is the worked example's trial" {
   set_time_limit(120s)

@@ -1,9 +1,11 @@
 // The designs and trials that several tests share.
+import json { Json }
+import ./clues { Finding }
 import ./design { Design }
 import ./lessons
 import ./nodes { Percent }
 import ./seabed { Habitat }
-import ./trial { Run, Trial }
+import ./trial { Run, Trial, reading_count }
 import ./wiring { Socket }
 
 pub fn trial_of(design: Design, habitat: Habitat) -> Trial {
@@ -12,6 +14,25 @@ pub fn trial_of(design: Design, habitat: Habitat) -> Trial {
     if run.finished() is some(finished) { return finished }
     run = run.after_next_seabed()
   }
+}
+
+data SavedTrial { habitat: Habitat, design: Design, readings: List<Finding> }
+SavedTrial is Json
+
+// A made-up trial, whose readings after these are all 0%. It's read as a saved one would be, since
+// the only other way to get a Trial is to run it.
+pub fn with_strengths(
+  strengths: [u8],
+  design: Design = Design(),
+  habitat: Habitat = :sand,
+) -> Trial {
+  readings = List.filled_by(reading_count, station => Finding {
+    sign: :outline,
+    part: :mantle,
+    strength: strengths.get(station) else 0,
+  })
+
+  json.decode<Trial>(json.encode(SavedTrial { habitat, design, readings }))
 }
 
 fn second_input(design: Design, block: Str) -> Socket {

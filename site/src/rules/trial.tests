@@ -1,26 +1,11 @@
 import ./lessons
-import ./samples { crust_with_level, dunes_with_radius, trial_of, unslanted_reef }
+import ./samples { crust_with_level, dunes_with_radius, trial_of, unslanted_reef, with_strengths }
 
 fn bands_of(tried: Trial) -> List<Int> { Band.all.map(band => tried.count_in(band)) }
 
 // The worst reading's strength, seabed and place.
 fn worst_of(tried: Trial) -> (Int, Int, Int) {
   (tried.readings[tried.worst()].strength, seabed_of(tried.worst()), place_number(tried.worst()))
-}
-
-// A made-up trial, whose readings after these are all 0%.
-pub fn with_strengths(
-  strengths: [u8],
-  design: Design = Design(),
-  habitat: Habitat = :sand,
-) -> Trial {
-  readings = List.filled_by(reading_count, station => Finding {
-    sign: :outline,
-    part: :mantle,
-    strength: strengths.get(station) else 0,
-  })
-
-  Trial { habitat, design, readings }
 }
 
 test "the reef example's trial" {

@@ -1,12 +1,10 @@
 import test_tabs { BrowserTab, css, wait }
-import ../player { average_of, dive_to_the_end, go_to, inputs_of, lay_wire, open_example }
-import ../player { run_trial, shift_drag, slip_in }
+import ../player {
+  average_of, dive_to_the_end, go_to, inputs_of, lay_wire, open_example, run_trial, saved_design,
+  shift_drag, slip_in,
+}
 
 with test_tabs
-
-fn saved_design(tab: BrowserTab) -> Text {
-  tab.stored(:local, "design") else panic("a design has been saved")
-}
 
 fn dunes_with_invert() -> BrowserTab {
   tab = open_example("Dunes")

@@ -1,6 +1,6 @@
 import random
 import test_tabs { BrowserTab, css, wait }
-import ../player { open_game }
+import ../player { canvas_scale, open_game, saved_design }
 
 with test_tabs
 
@@ -21,7 +21,7 @@ test "wherever a pointer can put a block or the octopus, the keys can too" {
   by_pointer.pointer_down()
   by_pointer.point_at(css(".board"), F64(660 + dx), F64(278 + dy))
   by_pointer.pointer_up()
-  scale = by_pointer.bounding_box("The seabed").width / 768.0
+  scale = canvas_scale(by_pointer)
   by_pointer.point_at("The seabed", F64(288 + dx) * scale, F64(128 + dy) * scale)
   by_pointer.pointer_down()
   by_pointer.pointer_up()
@@ -33,7 +33,6 @@ test "wherever a pointer can put a block or the octopus, the keys can too" {
   }
 
   wait(2s)
-  expect by_keys.stored(:local, "design") is some(saved)
-    and saved == by_pointer.stored(:local, "design")
+  expect saved_design(by_keys) == saved_design(by_pointer)
   expect by_keys.texts(css(".strength, .reading")) == by_pointer.texts(css(".strength, .reading"))
 }

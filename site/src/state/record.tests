@@ -1,15 +1,13 @@
 import json
 import test_tabs { BrowserTab, css, wait }
-import ../player { dive_to_the_end, go_to, open_game }
+import ../player { dive_to_the_end, go_to, open_example, open_game }
 import ../rules/lessons
 
 with test_tabs
 
 test "stars are earned by finishing a dive, and outlast a worse dive and a reload" {
   set_time_limit(120s)
-  tab = open_game()
-  go_to(tab, "Dunes")
-  tab.click("Show me")
+  tab = open_example("Dunes")
   tab.click("Face the shark")
   wait(1s)
   expect tab.texts(css(".habitat .stars")) == List.filled(6, "☆☆☆")
@@ -26,9 +24,7 @@ test "stars are earned by finishing a dive, and outlast a worse dive and a reloa
 // Starts a dive on the Dunes that's worth two stars. The shark's last look is at 14.8 seconds, and
 // it has swum off at 16.
 fn start_dunes_dive() -> BrowserTab {
-  tab = open_game()
-  go_to(tab, "Dunes")
-  tab.click("Show me")
+  tab = open_example("Dunes")
   tab.click("Face the shark")
   tab
 }

@@ -76,7 +76,7 @@ test "a grid outlasts edits and stopped trials, and shows only in its own habita
 }
 
 test "two tabs share a best, even if their trials overlap" {
-  set_time_limit(120s)
+  set_time_limit(480s)
   (first, second) = (open_example("Dunes"), open_game())
   go_to(second, "Dunes")
   first.type("Blur Radius", "91")

@@ -1,7 +1,9 @@
 import json
 import random
 import test_tabs { BrowserTab, becomes_true, css, role }
-import ../player { block_names, go_to, inputs_of, lay_wire, open_game, run_trial, slip_in }
+import ../player {
+  block_names, go_to, inputs_of, lay_wire, open_game, run_trial, saved_design, slip_in,
+}
 import ../rules/design { pigment_socket }
 import ../rules/lessons
 
@@ -18,7 +20,7 @@ test "the design outlasts a reload, unless someone has edited a loop into it" {
   tab.reload()
   expect inputs_of(tab, "Blur") == ["In Grain", "Radius 71"]
 
-  text = tab.stored(:local, "design") else ""
+  text = saved_design(tab)
   looped = text.replace(`{"node":11,"input":0},4]`, `{"node":11,"input":0},11]`)
   expect looped != text
   tab.store(:local, "design", looped)
@@ -60,7 +62,7 @@ test "a tab that missed another's work doesn't save over it" {
   set_time_limit(120s)
   tab = open_game()
   tab.click("Add Blur")
-  theirs = tab.stored(:local, "design")
+  theirs = saved_design(tab)
   tab.click("Undo")
   tab.store(:local, "design", theirs, is_heard: false)
   tab.click("Add Mix")
@@ -104,7 +106,7 @@ test "no edit of any kind replaces a design that the tab hasn't shown" {
     tab.click("Undo")
     tab.store(:local, "design", theirs, is_heard: false)
     make_edit(tab, name)
-    expect (name, tab.stored(:local, "design")) == (name, theirs)
+    expect (name, saved_design(tab)) == (name, theirs)
     expect block_names(tab) == ["Blur"] and tab.is_disabled("Undo") and tab.is_disabled("Redo")
 
     // Toasts that piled up would cover the board.
@@ -261,8 +263,7 @@ test "while saving has to wait, edits and Undo work, and another tab's work isn'
 fn stored_reds(tab: BrowserTab) -> List<Int> {
   var designs = List<Design>()
   if tab.stored(:local, "shelf") is some(text) { designs = json.decode<StoredShelf>(text).designs }
-
-  if tab.stored(:local, "design") is some(text) { designs.push(json.decode<Design>(text)) }
+  designs.push(json.decode<Design>(saved_design(tab)))
   designs.map(it => Int(it.knob(pigment_socket(:red))))
 }
 

@@ -1,5 +1,5 @@
 import test_tabs { BrowserTab, css }
-import ../player { inputs_of, lay_wire, open_example, open_game }
+import ../player { inputs_of, lay_wire, open_example, open_game, saved_design }
 
 with test_tabs
 
@@ -88,11 +88,11 @@ test "a wire that's moved into a long loop changes neither the saved design nor 
   lay_wire(tab, "Blur", "Red Amount")
   lay_wire(tab, "Darkness", "Brown Amount")
   tab.click("Undo")
-  (sockets, saved) = (tab.texts(css(".socket")), tab.stored(:local, "design"))
+  (sockets, saved) = (tab.texts(css(".socket")), saved_design(tab))
   tab.drag("To Red Amount", "To Stripes Size")
   expect tab.is_visible("That wire would make Stripes feed itself, so nothing was changed.")
   expect tab.texts(css(".socket")) == sockets and tab.count(css(".cable")) == 5
-  expect saved is not none and tab.stored(:local, "design") == saved
+  expect saved_design(tab) == saved
   tab.click("Redo")
   expect inputs_of(tab, "Brown") == ["Amount Darkness"]
 }
@@ -209,7 +209,7 @@ test "the hint about Shift shows only while a new wire from a block is held" {
   set_time_limit(120s)
   tab = open_example("Dunes")
   tab.click("Add Invert")
-  saved = tab.stored(:local, "design")
+  saved = saved_design(tab)
   tab.click("From Invert")
   expect tab.is_visible(hint)
   tab.press("escape")
@@ -222,7 +222,7 @@ test "the hint about Shift shows only while a new wire from a block is held" {
     tab.pointer_up()
   }
 
-  expect saved is not none and tab.stored(:local, "design") == saved
+  expect saved_design(tab) == saved
   tab.click("From Invert")
   tab.click("To Red Amount")
   expect not tab.is_visible(hint)

@@ -2,7 +2,7 @@
 import json
 import random
 import test_tabs { BoundingBox, BrowserTab, css, role, wait }
-import ../player { inputs_of, lay_wire, open_example, open_game }
+import ../player { inputs_of, lay_wire, open_example, open_game, saved_design }
 import ../rules/design { Design, pigment_socket, sense_id }
 import ../rules/layout { Plug }
 import ../rules/lessons
@@ -141,7 +141,7 @@ fn try_drops(tab: BrowserTab, design: Design, edit rng: random.Rng, count: Int) 
       none => []
     }
 
-    laid = json.decode<Design>(tab.stored(:local, "design") else "").wiring.wires
+    laid = json.decode<Design>(saved_design(tab)).wiring.wires
     expect (x, y, laid.map((to, from) => (to, from))) == (x, y, wires)
     if expected is not none { tab.press("ctrl+z") }
   }
@@ -175,16 +175,16 @@ test "a wire that's let go on the seabed doesn't go into a block behind it" {
   (seabed, blur) = (tab.bounding_box("The seabed"), tab.bounding_box(css(".node[aria-label=Blur]")))
   expect covers(blur, seabed.x + 500.0, seabed.y + 254.0)
 
-  (sockets, saved) = (tab.texts(css(".socket")), tab.stored(:local, "design"))
+  (sockets, saved) = (tab.texts(css(".socket")), saved_design(tab))
   drop_wire(tab, "From Slant", "The seabed", 500.0, 254.0)
-  expect tab.texts(css(".socket")) == sockets and tab.stored(:local, "design") == saved
+  expect tab.texts(css(".socket")) == sockets and saved_design(tab) == saved
 
   var unplugged = lessons.worked_example(:reef)
   overlay = unplugged.blocks.keys().first_where(id => unplugged.title(id) == "Overlay")
   unplugged.disconnect(Socket { node: overlay else panic("the reef has an Overlay"), input: 2 })
   drop_wire(tab, "To Overlay Depth", "The seabed", 500.0, 254.0)
   expect inputs_of(tab, "Overlay")[2] == "Depth 50" and inputs_of(tab, "Blur")[0] == "In Redness"
-  expect tab.stored(:local, "design") == json.encode(unplugged)
+  expect saved_design(tab) == json.encode(unplugged)
 }
 
 test "a wire lands only where the board shows, in a window where the seabed covers its top" {

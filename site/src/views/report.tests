@@ -1,5 +1,8 @@
 import test_tabs { BrowserTab, css, wait }
-import ../player { dive_seeds, dive_to_the_end, go_to, lay_wire, open_game, seabed_color }
+import ../player {
+  dive_seeds, dive_to_the_end, go_to, lay_wire, open_example, open_game, open_unslanted_reef,
+  seabed_color,
+}
 import ../rules/dive { Dive }
 import ../rules/lessons
 import ../rules/seabed
@@ -26,8 +29,7 @@ test "a gaudy octopus is spotted on new ground, and no sooner than the shark loo
 
 test "the clue that's named is the one with the highest meter" {
   set_time_limit(120s)
-  tab = open_game()
-  tab.click("Show me")
+  tab = open_example("Sand flats")
   go_to(tab, "Ripples")
   dive_to_the_end(tab)
   strengths = percents(tab, ".strength")
@@ -48,9 +50,7 @@ test "the clue that's named is the one with the highest meter" {
 
 test "a good skin survives four passes, earns its stars, and is offered the next habitat" {
   set_time_limit(120s)
-  tab = open_game()
-  go_to(tab, "Dunes")
-  tab.click("Show me")
+  tab = open_example("Dunes")
   dive_to_the_end(tab)
   worst = percents(tab, ".pass b").max() else 0
   stars = if worst < 60 { "★★★" } else if worst < 80 { "★★☆" } else { "★☆☆" }
@@ -125,9 +125,7 @@ test "moving a block, or undoing that, ends neither a dive nor its replay" {
 
 test "a pass at which the shark looked elsewhere says so, and still names its clue" {
   set_time_limit(120s)
-  tab = open_game()
-  go_to(tab, "The reef")
-  tab.click("Show me")
+  tab = open_example("The reef")
   dive_to_the_end(tab)
   expect tab.has_text(css(".outcome"), "Safely across") and tab.is_visible("Dive again")
   missed = tab.texts(css(".pass b")).find_where(text => text.starts_with("Unseen"))
@@ -138,8 +136,7 @@ test "a pass at which the shark looked elsewhere says so, and still names its cl
 
 test "a look just beside the octopus is a narrow escape, and is scored as any Unseen pass" {
   set_time_limit(120s)
-  tab = open_game()
-  tab.click("Show me")
+  tab = open_example("Sand flats")
 
   // On the fourteenth seabed, the shark's last look is one step off.
   for _ in 0..13 { tab.click("New ground") }
@@ -154,17 +151,6 @@ test "a look just beside the octopus is a narrow escape, and is scored as any Un
   expect percents(tab, ".strength") == [21, 24, 13]
   tab.click("Practice here")
   expect percents(tab, ".strength") == [21, 24, 13]
-}
-
-// Opens the game with the reef example, less the wire to its Stripes' Slant. On the next seabed,
-// the shark overlooks that.
-fn open_unslanted_reef() -> BrowserTab {
-  tab = open_game()
-  go_to(tab, "The reef")
-  tab.click("Show me")
-  tab.click("To Stripes Slant")
-  tab.click("New ground")
-  tab
 }
 
 test "the replay opens on an Unseen pass that cost stars, and says what to mend" {
@@ -201,9 +187,7 @@ test "the board stays where it is, whichever pass is reported" {
 // nearest to the ring are by 72 and 80.
 test "a pass is called a narrow escape exactly when the shark's ring is round the octopus" {
   set_time_limit(240s)
-  tab = open_game()
-  go_to(tab, "Ripples")
-  tab.click("Show me")
+  tab = open_example("Ripples")
   for seed in dive_seeds {
     dive_to_the_end(tab)
     expected = Dive(lessons.worked_example(:ripples), seabed.generate(:ripples, seed), seed)

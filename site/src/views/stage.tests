@@ -1,7 +1,7 @@
 import test_tabs { BrowserTab, css }
 import ../player {
-  dive_seeds, dive_to_the_end, go_to, is_about, marks, meters_of, open_example, open_game,
-  parts_marked_at, seabed_color, shows,
+  canvas_color, dive_seeds, dive_to_the_end, go_to, is_about, mark_color, marks, meters_of,
+  open_example, open_game, open_unslanted_reef, parts_marked_at, seabed_color, shows,
 }
 import ../rules/body { Part, Place }
 import ../rules/clues { Clue }
@@ -46,12 +46,8 @@ fn wire_with_fault(tab: BrowserTab, fault: Clue) {
 
 test "the replay marks the clue that the shark named, on the part that it named" {
   set_time_limit(120s)
-  (clue, color) = each(
-    (Clue.edge, (0x5e, 0xe6, 0xff)),
-    (Clue.shade, (0xff, 0xd1, 0x66)),
-    (Clue.texture, (0xf9, 0x9b, 0xff)),
-  )
-
+  clue = each(Clue.edge, Clue.shade, Clue.texture)
+  color = mark_color(clue)
   tab = open_game()
   wire_with_fault(tab, clue)
   dive_to_the_end(tab)
@@ -67,9 +63,7 @@ test "the replay marks the clue that the shark named, on the part that it named"
 
 test "each pass of the replay has the picture that the shark judged, beside its verdict" {
   set_time_limit(120s)
-  tab = open_game()
-  go_to(tab, "Dunes")
-  tab.click("Show me")
+  tab = open_example("Dunes")
   dive_to_the_end(tab)
   ground = seabed.generate(:dunes, dive_seeds[0])
   passes = Dive(lessons.worked_example(:dunes), ground, dive_seeds[0]).passes
@@ -97,9 +91,7 @@ test "for a wrong shade, the lens sets the skin's color beside the ground's" {
 
 test "the replay's spotlight moves to the pass that's picked" {
   set_time_limit(120s)
-  tab = open_game()
-  go_to(tab, "Dunes")
-  tab.click("Show me")
+  tab = open_example("Dunes")
   dive_to_the_end(tab)
   tab.type("Replay", "9650")
   (first, third) = (seabed_color(tab, 96, 128), seabed_color(tab, 480, 128))
@@ -108,21 +100,17 @@ test "the replay's spotlight moves to the pass that's picked" {
   expect seabed_color(tab, 480, 128).0 > third.0 / 2
 }
 
-// The reef example, less the wire to its Stripes' Slant. The shark misses it on passes 1, 2 and 4.
 fn replay_unslanted_reef() -> (BrowserTab, Dive) {
-  tab = open_example("The reef")
-  tab.click("To Stripes Slant")
-  tab.click("New ground")
+  tab = open_unslanted_reef()
   dive_to_the_end(tab)
   (tab, Dive(unslanted_reef(), seabed.generate(:reef, dive_seeds[1]), dive_seeds[1]))
 }
 
 // How many points round the shark's dashed ring are nearly white, if it's at this spot.
 fn dashes_round(tab: BrowserTab, spot: Place) -> Int {
-  scale = tab.bounding_box("The seabed").width / 768.0
   List.filled_by(12, i => F64(i)).count(angle => {
     (x, y) = (F64(spot.x) + 74.0 * angle.cos(), F64(spot.y) + 74.0 * angle.sin())
-    tab.color_at("The seabed", x * scale, y * scale).b > 240
+    canvas_color(tab, x, y).2 > 240
   })
 }
 
@@ -158,12 +146,10 @@ test "hiding the replay's marks shows the bare skin, and leaves the ring" {
 test "the six squares are drawn round the patches that are sensed" {
   set_time_limit(120s)
   tab = open_game()
-  scale = tab.bounding_box("The seabed").width / 768.0
 
   // The octopus is at (288, 128), and these are the patches' top left corners.
   for (x, y) in [(349, 114), (322, 180), (226, 180), (199, 114), (226, 48), (322, 48)] {
-    mark = tab.color_at("The seabed", (F64(x) + 2.0) * scale, (F64(y) + 0.2) * scale)
-    expect (mark.r, mark.g, mark.b) == (0xe6, 0xff, 0xfb)
+    expect canvas_color(tab, F64(x) + 2.0, F64(y) + 0.2) == (0xe6, 0xff, 0xfb)
   }
 }
 
