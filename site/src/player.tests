@@ -31,14 +31,40 @@ pub fn dive_to_the_end(tab: BrowserTab) {
 
 pub fn lay_wire(tab: BrowserTab, from: Str, to: Str) { tab.drag("From {from}", "To {to}") }
 
-// Shift is only held for the moment when the wire is put down.
-pub fn shift_drag(tab: BrowserTab, start: Str, end: Str) {
-  tab.hover(start)
+// Where the pointer goes: to the middle of a target, or so far from its top left corner.
+pub type Aim = middle(Text) | at(target: Text, x: F64, y: F64)
+
+pub fn on_board(x: F64, y: F64) -> Aim { :at(css(".board"), x, y) }
+
+pub fn point(tab: BrowserTab, aim: Aim) {
+  match aim {
+    :middle(target) => tab.hover(target)
+    :at(target, x, y) => tab.point_at(target, x, y)
+  }
+}
+
+// Presses and moves, and doesn't let go.
+pub fn hold(tab: BrowserTab, from: Aim, to: Aim) {
+  point(tab, from)
   tab.pointer_down()
-  tab.hover(end)
-  tab.key_down("shift")
+  point(tab, to)
+}
+
+// Shift is only held for the moment of letting go.
+pub fn carry(tab: BrowserTab, from: Aim, to: Aim, with_shift: Bool = false) {
+  hold(tab, from, to)
+  if with_shift { tab.key_down("shift") }
   tab.pointer_up()
-  tab.key_up("shift")
+  if with_shift { tab.key_up("shift") }
+}
+
+// Drags a block by its name until its corner is at this point of the board.
+pub fn move_block(tab: BrowserTab, name: Str, x: F64, y: F64) {
+  carry(tab, :at("Move {name}", 30.0, 10.0), on_board(x + 30.0, y + 10.0))
+}
+
+pub fn shift_drag(tab: BrowserTab, start: Str, end: Str) {
+  carry(tab, :middle(start), :middle(end), with_shift: true)
 }
 
 pub fn slip_in(tab: BrowserTab, block: Str, into: Str) {

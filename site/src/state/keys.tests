@@ -1,6 +1,6 @@
 import random
 import test_tabs { BrowserTab, css, wait }
-import ../player { canvas_scale, open_game, saved_design }
+import ../player { canvas_scale, move_block, open_game, saved_design }
 
 with test_tabs
 
@@ -17,10 +17,7 @@ test "wherever a pointer can put a block or the octopus, the keys can too" {
   (dx, dy) = (rng.below(121) - 60, -6 - rng.below(40))
   (by_pointer, by_keys) = (open_game(browser: "mouse"), open_game(browser: "keyboard"))
 
-  by_pointer.point_at(css(".handle"), 30.0, 10.0)
-  by_pointer.pointer_down()
-  by_pointer.point_at(css(".board"), F64(660 + dx), F64(278 + dy))
-  by_pointer.pointer_up()
+  move_block(by_pointer, "Stripes", F64(630 + dx), F64(268 + dy))
   scale = canvas_scale(by_pointer)
   by_pointer.point_at("The seabed", F64(288 + dx) * scale, F64(128 + dy) * scale)
   by_pointer.pointer_down()

@@ -1,13 +1,9 @@
 import test_tabs { BrowserTab, css }
-import ../player { inputs_of, lay_wire, open_example, open_game, saved_design }
+import ../player {
+  carry, hold, inputs_of, lay_wire, on_board, open_example, open_game, point, saved_design,
+}
 
 with test_tabs
-
-fn hold_wire(tab: BrowserTab, plug: Str, x: F64, y: F64) {
-  tab.hover(plug)
-  tab.pointer_down()
-  tab.point_at(css(".board"), x, y)
-}
 
 test "following the first advice hides the octopus, whichever way the wires are dragged" {
   set_time_limit(120s)
@@ -100,7 +96,7 @@ test "a wire that's moved into a long loop changes neither the saved design nor 
 test "a wire that's put back, or laid again, leaves nothing to undo" {
   set_time_limit(120s)
   tab = open_game()
-  hold_wire(tab, "To Yellow Amount", 500.0, 150.0)
+  hold(tab, :middle("To Yellow Amount"), on_board(500.0, 150.0))
   expect inputs_of(tab, "Yellow") == ["Amount 0"]
   tab.hover("To Yellow Amount")
   tab.pointer_up()
@@ -113,19 +109,18 @@ test "a wire's end can be moved to another input, or pulled out" {
   tab = open_game()
   tab.drag("To Brown Amount", "To Red Amount")
   expect inputs_of(tab, "Red") == ["Amount Stripes"] and inputs_of(tab, "Brown") == ["Amount 0"]
-  hold_wire(tab, "To Red Amount", 500.0, 150.0)
-  tab.pointer_up()
+  carry(tab, :middle("To Red Amount"), on_board(500.0, 150.0))
   expect inputs_of(tab, "Red") == ["Amount 45"]
 }
 
 test "a gesture that's abandoned changes nothing" {
   set_time_limit(120s)
   tab = open_game()
-  hold_wire(tab, "From Grain", 500.0, 150.0)
+  hold(tab, :middle("From Grain"), on_board(500.0, 150.0))
   expect tab.count(css(".loose .cable")) == 1
   tab.pointer_up()
 
-  hold_wire(tab, "To Brown Amount", 500.0, 150.0)
+  hold(tab, :middle("To Brown Amount"), on_board(500.0, 150.0))
   tab.press("escape")
   tab.pointer_up()
 
@@ -151,10 +146,8 @@ test "a block follows the pointer, and its move is one step to undo" {
   tab = open_game()
   card = css(".node[aria-label=Stripes]")
   start = tab.bounding_box(card)
-  tab.point_at(css(".board"), 680.0, 280.0)
-  tab.pointer_down()
-  tab.point_at(css(".board"), 600.0, 200.0)
-  tab.point_at(css(".board"), 380.0, 180.0)
+  hold(tab, on_board(680.0, 280.0), on_board(600.0, 200.0))
+  point(tab, on_board(380.0, 180.0))
   tab.pointer_up()
   expect (tab.bounding_box(card).x, tab.bounding_box(card).y) == (start.x - 300.0, start.y - 100.0)
   tab.click("Undo")
@@ -215,7 +208,7 @@ test "the hint about Shift shows only while a new wire from a block is held" {
   tab.press("escape")
   expect not tab.is_visible(hint) and inputs_of(tab, "Invert") == ["In 50"]
   for plug in ["From Invert", "From Contrast", "To Invert In", "To Brown Amount"] {
-    hold_wire(tab, plug, 300.0, 60.0)
+    hold(tab, :middle(plug), on_board(300.0, 60.0))
     expect tab.count(css(".loose .cable")) == 1
     expect (plug, tab.is_visible(hint)) == (plug, plug == "From Invert")
     tab.press("escape")

@@ -2,7 +2,10 @@
 import json
 import random
 import test_tabs { BoundingBox, BrowserTab, css, role, wait }
-import ../player { inputs_of, lay_wire, open_example, open_game, saved_design }
+import ../player {
+  carry, hold, inputs_of, lay_wire, move_block, on_board, open_example, open_game, point,
+  saved_design,
+}
 import ../rules/design { Design, pigment_socket, sense_id }
 import ../rules/layout { Plug }
 import ../rules/lessons
@@ -10,21 +13,6 @@ import ../rules/nodes { BlockKind }
 import ../rules/wiring { NodeId, Socket, node_count }
 
 with test_tabs
-
-// Drags a block by its name until its corner is at this point of the board.
-fn move_block(tab: BrowserTab, name: Str, x: F64, y: F64) {
-  tab.point_at("Move {name}", 30.0, 10.0)
-  tab.pointer_down()
-  tab.point_at(css(".board"), x + 30.0, y + 10.0)
-  tab.pointer_up()
-}
-
-fn drop_wire(tab: BrowserTab, plug: Str, target: Str, x: F64, y: F64) {
-  tab.hover(plug)
-  tab.pointer_down()
-  tab.point_at(target, x, y)
-  tab.pointer_up()
-}
 
 fn open_with_wired_blur_and(block: Str) -> BrowserTab {
   tab = open_game()
@@ -48,9 +36,9 @@ test "a wire that's let go where blocks overlap goes to the one that shows there
   tab = open_with_wired_blur_and("Invert")
   move_block(tab, "Blur", 640.0, 140.0)
   move_block(tab, "Invert", 600.0, 140.0)
-  drop_wire(tab, "From Redness", role(:img, "Signal of Invert"), 27.0, 20.0)
+  carry(tab, :middle("From Redness"), :at(role(:img, "Signal of Invert"), 27.0, 20.0))
   expect inputs_of(tab, "Invert") == ["In Redness"] and inputs_of(tab, "Blur")[0] == "In Darkness"
-  drop_wire(tab, "From Contrast", role(:img, "Signal of Blur"), 48.0, 13.0)
+  carry(tab, :middle("From Contrast"), :at(role(:img, "Signal of Blur"), 48.0, 13.0))
   expect inputs_of(tab, "Invert") == ["In Redness"] and inputs_of(tab, "Blur")[0] == "In Contrast"
 }
 
@@ -59,7 +47,7 @@ test "a wire that's let go on bare board jumps to a dot that's near, and to no o
   tab = open_game()
   for step in ["Clear", "Add Blur"] { tab.click(step) }
   for (distance, reads) in [(28.0, "In 50"), (20.0, "In Redness")] {
-    drop_wire(tab, "From Redness", "To Blur In", 13.0 - distance, 13.0)
+    carry(tab, :middle("From Redness"), :at("To Blur In", 13.0 - distance, 13.0))
     expect inputs_of(tab, "Blur")[0] == reads
   }
 }
@@ -134,7 +122,7 @@ fn try_drops(tab: BrowserTab, design: Design, edit rng: random.Rng, count: Int) 
     if around.any(((dx, dy)) => drawn.landing(wants_input, x + dx, y + dy) != expected) { continue }
 
     start = if wants_input { "From Streaks" } else { "To Brown Amount" }
-    drop_wire(tab, start, css(".board"), x - board.x, y - board.y)
+    carry(tab, :middle(start), on_board(x - board.x, y - board.y))
     wires: List<(Socket, NodeId)> = match expected {
       some(:input(socket)) => [(socket, sense_id(:streaks))]
       some(:output(from)) => [(pigment_socket(:brown), from)]
@@ -176,13 +164,13 @@ test "a wire that's let go on the seabed doesn't go into a block behind it" {
   expect covers(blur, seabed.x + 500.0, seabed.y + 254.0)
 
   (sockets, saved) = (tab.texts(css(".socket")), saved_design(tab))
-  drop_wire(tab, "From Slant", "The seabed", 500.0, 254.0)
+  carry(tab, :middle("From Slant"), :at("The seabed", 500.0, 254.0))
   expect tab.texts(css(".socket")) == sockets and saved_design(tab) == saved
 
   var unplugged = lessons.worked_example(:reef)
   overlay = unplugged.blocks.keys().first_where(id => unplugged.title(id) == "Overlay")
   unplugged.disconnect(Socket { node: overlay else panic("the reef has an Overlay"), input: 2 })
-  drop_wire(tab, "To Overlay Depth", "The seabed", 500.0, 254.0)
+  carry(tab, :middle("To Overlay Depth"), :at("The seabed", 500.0, 254.0))
   expect inputs_of(tab, "Overlay")[2] == "Depth 50" and inputs_of(tab, "Blur")[0] == "In Redness"
   expect saved_design(tab) == json.encode(unplugged)
 }
@@ -205,11 +193,11 @@ test "a wire doesn't go into the part of a block that's scrolled away, or under 
   match each("scrolled away", "hint", "toast") {
     "scrolled away" => {
       tab.resize(400, 1400)
-      drop_wire(tab, "From Invert", card, 8.0, 40.0)
+      carry(tab, :middle("From Invert"), :at(card, 8.0, 40.0))
     }
     "hint" => {
       tab.resize(960, 1400)
-      drop_wire(tab, "From Invert", card, 88.0, 3.0)
+      carry(tab, :middle("From Invert"), :at(card, 88.0, 3.0))
     }
     else => {
       // This is refused, with a toast in the top left corner, to which the Blur is then scrolled.
@@ -222,7 +210,7 @@ test "a wire doesn't go into the part of a block that's scrolled away, or under 
         240.0,
         tab.bounding_box(card).y + 20.0,
       )
-      drop_wire(tab, "From Invert", card, 30.0, 20.0)
+      carry(tab, :middle("From Invert"), :at(card, 30.0, 20.0))
     }
   }
 
@@ -237,7 +225,7 @@ fn middle_of(tab: BrowserTab, target: Str) -> (F64, F64) {
 // Moves the pointer to a point of the window, wherever the board is by now.
 fn point_to(tab: BrowserTab, x: F64, y: F64) {
   board = tab.bounding_box(css(".board"))
-  tab.point_at(css(".board"), x - board.x, y - board.y)
+  point(tab, on_board(x - board.x, y - board.y))
 }
 
 // Starts to drag the Blur by the middle of its name, and returns where the pointer then is.
@@ -334,9 +322,7 @@ test "a dragged wire goes to the dot that has scrolled under the pointer" {
   tab = open_game()
   tab.resize(1280, 600)
   tab.click("Add Blur")
-  tab.hover("From Redness")
-  tab.pointer_down()
-  tab.hover("To Blur In")
+  hold(tab, :middle("From Redness"), :middle("To Blur In"))
   tab.scroll_by("To Blur In", 0.0, 28.0)
   tab.pointer_up()
   expect inputs_of(tab, "Blur") == ["In 50", "Radius Redness"]
