@@ -1,10 +1,140 @@
+// The gestures on the board. Where a dragged wire lands is tested in sight.tests.
+import random
 import test_tabs { BrowserTab, css, wait }
 import ../player {
-  average_of, dive_to_the_end, go_to, inputs_of, lay_wire, open_example, run_trial, saved_design,
-  shift_drag, slip_in,
+  average_of, carry, dive_to_the_end, go_to, hold, inputs_of, lay_wire, move_block, on_board,
+  open_example, open_game, point, run_trial, saved_design, shift_drag, slip_in,
 }
 
 with test_tabs
+
+// Laying wires.
+
+test "following the first advice hides the octopus, whichever way the wires are dragged" {
+  set_time_limit(120s)
+  tab = open_game()
+  expect tab.has_text(css(".finding"), "It would strike.")
+  lay_wire(tab, "Darkness", "Brown Amount")
+  tab.drag("To Red Amount", "From Redness")
+  expect inputs_of(tab, "Red") == ["Amount Redness"]
+  expect inputs_of(tab, "Brown") == ["Amount Darkness"]
+  expect tab.has_text(css(".finding"), "It would swim on.")
+  expect tab.count(css(".cable")) == 3 and tab.count(css(".plug[aria-pressed=true]")) == 0
+}
+
+test "wires are laid and unplugged by clicks, or by the keyboard" {
+  set_time_limit(120s)
+  tab = open_game()
+  lay_wire(tab, "Slant", "Stripes Slant")
+  tab.press_in("From Grain", "enter")
+  tab.press_in("To Stripes Size", "enter")
+  expect inputs_of(tab, "Stripes") == ["Size Grain", "Slant Slant"]
+  tab.click("From Streaks")
+  tab.click("To Stripes Slant")
+  tab.click("To Stripes Size")
+  expect inputs_of(tab, "Stripes") == ["Size 24", "Slant Streaks"]
+}
+
+test "on a phone, a wire is picked up, carried across the scrolling board, and put down" {
+  set_time_limit(120s)
+  tab = open_game()
+  tab.resize(390, 1200)
+  expect not tab.overflows_horizontally(css("html"))
+  tab.tap("From Redness")
+  tab.finger_down(css(".board"), 340.0, 200.0)
+  tab.finger_move(css(".board"), 200.0, 200.0)
+  tab.finger_up()
+  tab.tap("To Red Amount")
+  expect inputs_of(tab, "Red") == ["Amount Redness"]
+}
+
+test "a wire's end can be moved to another input, or pulled out" {
+  set_time_limit(120s)
+  tab = open_game()
+  tab.drag("To Brown Amount", "To Red Amount")
+  expect inputs_of(tab, "Red") == ["Amount Stripes"] and inputs_of(tab, "Brown") == ["Amount 0"]
+  carry(tab, :middle("To Red Amount"), on_board(500.0, 150.0))
+  expect inputs_of(tab, "Red") == ["Amount 45"]
+}
+
+test "a wire that's put back, or laid again, leaves nothing to undo" {
+  set_time_limit(120s)
+  tab = open_game()
+  hold(tab, :middle("To Yellow Amount"), on_board(500.0, 150.0))
+  expect inputs_of(tab, "Yellow") == ["Amount 0"]
+  tab.hover("To Yellow Amount")
+  tab.pointer_up()
+  lay_wire(tab, "Yellowness", "Yellow Amount")
+  expect inputs_of(tab, "Yellow") == ["Amount Yellowness"] and tab.is_disabled("Undo")
+}
+
+test "a gesture that's abandoned changes nothing" {
+  set_time_limit(120s)
+  tab = open_game()
+  hold(tab, :middle("From Grain"), on_board(500.0, 150.0))
+  expect tab.count(css(".loose .cable")) == 1
+  tab.pointer_up()
+
+  hold(tab, :middle("To Brown Amount"), on_board(500.0, 150.0))
+  tab.press("escape")
+  tab.pointer_up()
+
+  tab.finger_down("To Brown Amount", 13.0, 13.0)
+  tab.finger_move(css(".board"), 500.0, 150.0)
+  tab.cancel_touch()
+  expect inputs_of(tab, "Brown") == ["Amount Stripes"]
+  expect tab.is_disabled("Undo") and tab.count(css(".loose .cable")) == 0
+}
+
+test "a wire is dropped when its block is removed" {
+  set_time_limit(120s)
+  tab = open_game()
+  tab.click("From Stripes")
+  tab.click("Remove Stripes")
+  tab.click("Add Blur")
+  tab.click("To Red Amount")
+  expect inputs_of(tab, "Red") == ["Amount 45"]
+}
+
+test "a wire that would close a loop is refused, and leaves nothing to undo" {
+  set_time_limit(120s)
+  tab = open_game()
+  tab.click("Add Blur")
+  lay_wire(tab, "Grain", "Stripes Size")
+  lay_wire(tab, "Stripes", "Blur In")
+  lay_wire(tab, "Blur", "Red Amount")
+  before = tab.texts(css(".socket"))
+  lay_wire(tab, "Blur", "Stripes Size")
+  expect tab.is_visible("That wire would make Stripes feed itself, so nothing was changed.")
+  expect tab.texts(css(".socket")) == before
+
+  // A wire that's moved into a loop goes back to where it was.
+  tab.drag("To Red Amount", "To Blur Radius")
+  expect tab.is_visible("That wire would make Blur feed itself, so nothing was changed.")
+  expect tab.texts(css(".socket")) == before
+  tab.press("ctrl+z")
+  expect inputs_of(tab, "Red") == ["Amount 45"]
+}
+
+test "a wire that's moved into a long loop changes neither the saved design nor what Redo does" {
+  set_time_limit(120s)
+  tab = open_game()
+  tab.click("Add Blur")
+  lay_wire(tab, "Grain", "Stripes Size")
+  lay_wire(tab, "Stripes", "Blur In")
+  lay_wire(tab, "Blur", "Red Amount")
+  lay_wire(tab, "Darkness", "Brown Amount")
+  tab.click("Undo")
+  (sockets, saved) = (tab.texts(css(".socket")), saved_design(tab))
+  tab.drag("To Red Amount", "To Stripes Size")
+  expect tab.is_visible("That wire would make Stripes feed itself, so nothing was changed.")
+  expect tab.texts(css(".socket")) == sockets and tab.count(css(".cable")) == 5
+  expect saved_design(tab) == saved
+  tab.click("Redo")
+  expect inputs_of(tab, "Brown") == ["Amount Darkness"]
+}
+
+// Slipping a block into a wire.
 
 fn dunes_with_invert() -> BrowserTab {
   tab = open_example("Dunes")
@@ -173,4 +303,119 @@ test "a slip that would close a loop changes neither the design nor what Undo an
 
   tab.click("Undo")
   expect inputs_of(tab, "Brown") == ["Amount Stripes"] and tab.is_disabled("Undo")
+}
+
+// Moving blocks.
+
+test "a block follows the pointer, and its move is one step to undo" {
+  set_time_limit(120s)
+  tab = open_game()
+  card = css(".node[aria-label=Stripes]")
+  start = tab.bounding_box(card)
+  hold(tab, on_board(680.0, 280.0), on_board(600.0, 200.0))
+  point(tab, on_board(380.0, 180.0))
+  tab.pointer_up()
+  expect (tab.bounding_box(card).x, tab.bounding_box(card).y) == (start.x - 300.0, start.y - 100.0)
+  tab.click("Undo")
+  expect tab.bounding_box(card) == start and tab.is_disabled("Undo")
+}
+
+fn middle_of(tab: BrowserTab, target: Str) -> (F64, F64) {
+  box = tab.bounding_box(target)
+  (box.x + box.width / 2.0, box.y + box.height / 2.0)
+}
+
+// Moves the pointer to a point of the window, wherever the board is by now.
+fn point_to(tab: BrowserTab, x: F64, y: F64) {
+  board = tab.bounding_box(css(".board"))
+  point(tab, on_board(x - board.x, y - board.y))
+}
+
+// Starts to drag the Blur by the middle of its name, and returns where the pointer then is.
+fn hold_blur(tab: BrowserTab) -> (F64, F64) {
+  tab.hover("Move Blur")
+  (x, y) = middle_of(tab, "Move Blur")
+  tab.pointer_down()
+  point_to(tab, x + 20.0, y)
+  (x + 20.0, y)
+}
+
+// A block is put at whole pixels of the board, which may itself be between two of the window's.
+fn is_blur_at(tab: BrowserTab, x: F64, y: F64) -> Bool {
+  middle = middle_of(tab, "Move Blur")
+  (middle.0 - x).abs() <= 1.0 and (middle.1 - y).abs() <= 1.0
+}
+
+test "a dragged block is put down under the pointer after the page has scrolled" {
+  set_time_limit(120s)
+  tab = open_game()
+  tab.resize(1280, 600)
+  tab.click("Add Blur")
+  (x, y) = hold_blur(tab)
+  top = tab.bounding_box(css(".board")).y
+  tab.scroll_by("Move Blur", 0.0, 120.0)
+  expect tab.bounding_box(css(".board")).y == top - 120.0
+  tab.pointer_up()
+  expect is_blur_at(tab, x, y)
+}
+
+test "a dragged block is put down under the pointer after a trial has pushed the board down" {
+  set_time_limit(120s)
+  tab = open_game()
+  tab.resize(820, 1180)
+  for step in ["Add Blur", "Run trial"] { tab.click(step) }
+  _ = hold_blur(tab)
+  top = tab.bounding_box(css(".board")).y
+  wait(100ms)
+  frame = tab.bounding_box(css(".scroller"))
+  expect frame.y > top + 100.0
+  (x, y) = (frame.x + frame.width / 2.0, (frame.y + min(frame.y + frame.height, 1180.0)) / 2.0)
+  point_to(tab, x, y)
+  tab.pointer_up()
+  expect is_blur_at(tab, x, y)
+}
+
+type Shift = page_scroll | board_scroll | new_size
+
+// Moves the board by less than 100 pixels, while the pointer stays on the Blur's name.
+fn shift_board(tab: BrowserTab, shift: Shift, amount: Int) {
+  before = tab.bounding_box(css(".board"))
+  match shift {
+    :page_scroll => tab.scroll_by("Move Blur", 0.0, F64(amount))
+    :board_scroll => tab.scroll_by("Move Blur", F64(amount), 0.0)
+    :new_size => tab.resize(1100 + 2 * amount, 640)
+  }
+
+  expect tab.bounding_box(css(".board")) != before
+}
+
+test "however the board moves, a held block is under the pointer at its next move and when let go" {
+  set_time_limit(240s)
+  var rng = random.new(1)
+  tab = open_game()
+  tab.click("Add Blur")
+  for shift in Shift.all {
+    for next in ["move", "let go", "let go, never having moved"] {
+      tab.resize(1100, 640)
+      tab.scroll_by("Move Blur", -1000.0, -1000.0)
+      move_block(tab, "Blur", 400.0, 100.0)
+      tab.hover("Move Blur")
+      var (x, y) = middle_of(tab, "Move Blur")
+      tab.pointer_down()
+      if next != "let go, never having moved" {
+        (x, y) = (x + F64(10 + rng.below(40)), y - F64(rng.below(40)))
+        point_to(tab, x, y)
+      }
+
+      shift_board(tab, shift, 30 + rng.below(40))
+      if next == "move" {
+        (x, y) = (x - F64(1 + rng.below(40)), y + F64(rng.below(20)))
+        point_to(tab, x, y)
+        expect (shift, is_blur_at(tab, x, y)) == (shift, true)
+      }
+
+      tab.pointer_up()
+      expect (shift, next, is_blur_at(tab, x, y)) == (shift, next, true)
+    }
+  }
 }

@@ -33,3 +33,13 @@ test "wherever a pointer can put a block or the octopus, the keys can too" {
   expect saved_design(by_keys) == saved_design(by_pointer)
   expect by_keys.texts(css(".strength, .reading")) == by_pointer.texts(css(".strength, .reading"))
 }
+
+test "the arrow keys move a block, and stop it at the board's edge" {
+  set_time_limit(120s)
+  tab = open_game()
+  card = css(".node[aria-label=Stripes]")
+  start = tab.bounding_box(card)
+  tab.focus("Move Stripes")
+  for key in ["left", "left", "down", "down", "shift+up"] { tab.press(key) }
+  expect (tab.bounding_box(card).x, tab.bounding_box(card).y) == (start.x - 32.0, start.y + 7.0)
+}

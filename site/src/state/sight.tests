@@ -1,10 +1,9 @@
-// Where dragged wires and blocks land, when blocks overlap or the board is covered or moves.
+// Where a dragged wire lands, when blocks overlap or the board is covered or moves.
 import json
 import random
-import test_tabs { BoundingBox, BrowserTab, css, role, wait }
+import test_tabs { BoundingBox, BrowserTab, css, role }
 import ../player {
-  carry, hold, inputs_of, lay_wire, move_block, on_board, open_example, open_game, point,
-  saved_design,
+  carry, hold, inputs_of, lay_wire, move_block, on_board, open_example, open_game, saved_design,
 }
 import ../rules/design { Design, pigment_socket, sense_id }
 import ../rules/layout { Plug }
@@ -215,106 +214,6 @@ test "a wire doesn't go into the part of a block that's scrolled away, or under 
   }
 
   expect inputs_of(tab, "Blur") == ["In Darkness", "Radius 50"]
-}
-
-fn middle_of(tab: BrowserTab, target: Str) -> (F64, F64) {
-  box = tab.bounding_box(target)
-  (box.x + box.width / 2.0, box.y + box.height / 2.0)
-}
-
-// Moves the pointer to a point of the window, wherever the board is by now.
-fn point_to(tab: BrowserTab, x: F64, y: F64) {
-  board = tab.bounding_box(css(".board"))
-  point(tab, on_board(x - board.x, y - board.y))
-}
-
-// Starts to drag the Blur by the middle of its name, and returns where the pointer then is.
-fn hold_blur(tab: BrowserTab) -> (F64, F64) {
-  tab.hover("Move Blur")
-  (x, y) = middle_of(tab, "Move Blur")
-  tab.pointer_down()
-  point_to(tab, x + 20.0, y)
-  (x + 20.0, y)
-}
-
-// A block is put at whole pixels of the board, which may itself be between two of the window's.
-fn is_blur_at(tab: BrowserTab, x: F64, y: F64) -> Bool {
-  middle = middle_of(tab, "Move Blur")
-  (middle.0 - x).abs() <= 1.0 and (middle.1 - y).abs() <= 1.0
-}
-
-test "a dragged block is put down under the pointer after the page has scrolled" {
-  set_time_limit(120s)
-  tab = open_game()
-  tab.resize(1280, 600)
-  tab.click("Add Blur")
-  (x, y) = hold_blur(tab)
-  top = tab.bounding_box(css(".board")).y
-  tab.scroll_by("Move Blur", 0.0, 120.0)
-  expect tab.bounding_box(css(".board")).y == top - 120.0
-  tab.pointer_up()
-  expect is_blur_at(tab, x, y)
-}
-
-test "a dragged block is put down under the pointer after a trial has pushed the board down" {
-  set_time_limit(120s)
-  tab = open_game()
-  tab.resize(820, 1180)
-  for step in ["Add Blur", "Run trial"] { tab.click(step) }
-  _ = hold_blur(tab)
-  top = tab.bounding_box(css(".board")).y
-  wait(100ms)
-  frame = tab.bounding_box(css(".scroller"))
-  expect frame.y > top + 100.0
-  (x, y) = (frame.x + frame.width / 2.0, (frame.y + min(frame.y + frame.height, 1180.0)) / 2.0)
-  point_to(tab, x, y)
-  tab.pointer_up()
-  expect is_blur_at(tab, x, y)
-}
-
-type Shift = page_scroll | board_scroll | new_size
-
-// Moves the board by less than 100 pixels, while the pointer stays on the Blur's name.
-fn shift_board(tab: BrowserTab, shift: Shift, amount: Int) {
-  before = tab.bounding_box(css(".board"))
-  match shift {
-    :page_scroll => tab.scroll_by("Move Blur", 0.0, F64(amount))
-    :board_scroll => tab.scroll_by("Move Blur", F64(amount), 0.0)
-    :new_size => tab.resize(1100 + 2 * amount, 640)
-  }
-
-  expect tab.bounding_box(css(".board")) != before
-}
-
-test "however the board moves, a held block is under the pointer at its next move and when let go" {
-  set_time_limit(240s)
-  var rng = random.new(1)
-  tab = open_game()
-  tab.click("Add Blur")
-  for shift in Shift.all {
-    for next in ["move", "let go", "let go, never having moved"] {
-      tab.resize(1100, 640)
-      tab.scroll_by("Move Blur", -1000.0, -1000.0)
-      move_block(tab, "Blur", 400.0, 100.0)
-      tab.hover("Move Blur")
-      var (x, y) = middle_of(tab, "Move Blur")
-      tab.pointer_down()
-      if next != "let go, never having moved" {
-        (x, y) = (x + F64(10 + rng.below(40)), y - F64(rng.below(40)))
-        point_to(tab, x, y)
-      }
-
-      shift_board(tab, shift, 30 + rng.below(40))
-      if next == "move" {
-        (x, y) = (x - F64(1 + rng.below(40)), y + F64(rng.below(20)))
-        point_to(tab, x, y)
-        expect (shift, is_blur_at(tab, x, y)) == (shift, true)
-      }
-
-      tab.pointer_up()
-      expect (shift, next, is_blur_at(tab, x, y)) == (shift, next, true)
-    }
-  }
 }
 
 test "a dragged wire goes to the dot that has scrolled under the pointer" {
