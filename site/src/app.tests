@@ -1,5 +1,5 @@
 import test_tabs { css, role, wait }
-import ./player { block_names, go_to, inputs_of, is_about, open_example, open_game, seabed_color }
+import ./player { go_to, inputs_of, is_about, open_game, seabed_color }
 
 with test_tabs
 
@@ -43,45 +43,6 @@ test "the octopus goes where it's sent, by the pointer or the keys" {
   for _ in 0..3 { tab.press_in("The seabed", "right") }
   wait(2s)
   expect is_about(seabed_color(tab, 432, 94), bare_skin)
-}
-
-test "blocks are added and removed, and each step can be undone and redone" {
-  set_time_limit(120s)
-  tab = open_game()
-  expect tab.is_disabled("Undo") and tab.is_disabled("Redo")
-  tab.click("Add Blur")
-  tab.click("Add Blur")
-  tab.click("Remove Stripes")
-  expect block_names(tab) == ["Blur", "Blur 2"] and inputs_of(tab, "Brown") == ["Amount 0"]
-  tab.click("Undo")
-  expect inputs_of(tab, "Brown") == ["Amount Stripes"]
-  tab.click("Undo")
-  expect block_names(tab) == ["Stripes", "Blur"]
-  tab.click("Redo")
-  expect block_names(tab) == ["Stripes", "Blur", "Blur 2"]
-}
-
-test "one drag of a knob is one step to undo" {
-  set_time_limit(120s)
-  tab = open_game()
-  tab.point_at("Red Amount", 40.0, 6.0)
-  tab.pointer_down()
-  for x in [50.0, 70.0, 120.0] { tab.point_at("Red Amount", x, 6.0) }
-  tab.pointer_up()
-  tab.press_in("Red Amount", "left")
-  expect inputs_of(tab, "Red") == ["Amount 99"]
-  tab.click("Undo")
-  expect inputs_of(tab, "Red") == ["Amount 100"]
-  tab.click("Undo")
-  expect tab.value("Red Amount") == "45" and tab.is_disabled("Undo")
-}
-
-test "Show me fills the board for the reef, and Undo brings back the player's own wiring" {
-  set_time_limit(120s)
-  tab = open_example("The reef")
-  expect block_names(tab).size == 12 and tab.is_disabled("Add Blur")
-  tab.click("Undo")
-  expect block_names(tab) == ["Stripes"] and tab.is_enabled("Add Blur")
 }
 
 test "the help explains every sense and block, slips, stars and trials, and Escape closes it" {

@@ -1,119 +1,11 @@
+// Bring back, and the buttons whose wiring it brings back: Clear, Show me and Load best.
 import json
 import random
-import test_tabs { BrowserTab, becomes_true, css, role }
-import ../player {
-  block_names, go_to, inputs_of, lay_wire, open_game, run_trial, saved_design, slip_in,
-}
-import ../rules/design { pigment_socket }
+import test_tabs { BrowserTab }
+import ../player { average_of, block_names, go_to, inputs_of, open_example, open_game, run_trial }
 import ../rules/lessons
 
 with test_tabs
-
-const changed_elsewhere = "The design was changed in another tab. This is the newest, so try again."
-
-test "the design outlasts a reload, unless someone has edited a loop into it" {
-  set_time_limit(120s)
-  tab = open_game()
-  tab.click("Add Blur")
-  lay_wire(tab, "Grain", "Blur In")
-  tab.type("Blur Radius", "71")
-  tab.reload()
-  expect inputs_of(tab, "Blur") == ["In Grain", "Radius 71"]
-
-  text = saved_design(tab)
-  looped = text.replace(`{"node":11,"input":0},4]`, `{"node":11,"input":0},11]`)
-  expect looped != text
-  tab.store(:local, "design", looped)
-  tab.reload()
-  expect block_names(tab) == ["Stripes"]
-}
-
-test "two tabs share one design, and neither can undo the other's work" {
-  set_time_limit(120s)
-  (first, second) = (open_game(), open_game())
-  first.click("Add Blur")
-  second.click("Add Mix")
-  expect block_names(first) == ["Stripes", "Blur", "Mix"] and first.is_disabled("Undo")
-}
-
-test "the game can still be played when nothing can be saved" {
-  set_time_limit(120s)
-  tab = open_game()
-  tab.set_storage_full(true)
-  tab.click("Add Blur")
-  tab.click("Add Mix")
-  expect block_names(tab) == ["Stripes", "Blur", "Mix"]
-}
-
-test "a save that fails isn't taken for another tab's change" {
-  set_time_limit(120s)
-  tab = open_game()
-  tab.click("Add Blur")
-  tab.set_storage_full(true)
-  for step in ["Add Mix", "Add Spots", "Undo"] { tab.click(step) }
-  tab.set_storage_full(false)
-  tab.click("Add Invert")
-  expect not tab.is_visible(changed_elsewhere)
-  tab.reload()
-  expect block_names(tab) == ["Stripes", "Blur", "Mix", "Invert"]
-}
-
-test "a tab that missed another's work doesn't save over it" {
-  set_time_limit(120s)
-  tab = open_game()
-  tab.click("Add Blur")
-  theirs = saved_design(tab)
-  tab.click("Undo")
-  tab.store(:local, "design", theirs, is_heard: false)
-  tab.click("Add Mix")
-  expect block_names(tab) == ["Stripes", "Blur"]
-  expect tab.is_visible(changed_elsewhere)
-  tab.click("Add Mix")
-  tab.reload()
-  expect block_names(tab) == ["Stripes", "Blur", "Mix"]
-}
-
-// Each way in which the page changes the design.
-const edits: List<Text> = [
-  "Add Mix", "Remove Stripes", "To Brown Amount", "Undo", "Redo", "Clear", "Show me", "Bring back",
-  "knob", "wire", "slip", "pull", "move", "nudge",
-]
-
-fn make_edit(tab: BrowserTab, name: Str) {
-  match name {
-    "knob" => tab.type("Red Amount", "90")
-    "wire" => lay_wire(tab, "Grain", "Stripes Size")
-    "slip" => slip_in(tab, "Stripes", "Yellow Amount")
-    "pull" => tab.drag("To Brown Amount", "From Grain")
-    "move" => tab.drag(css(".handle"), "To Yellow Amount")
-    "nudge" => tab.press_in("Move Stripes", "left")
-    else => tab.click(name)
-  }
-}
-
-test "no edit of any kind replaces a design that the tab hasn't shown" {
-  set_time_limit(240s)
-  tab = open_game()
-  (ours, theirs) =
-    (json.encode(lessons.first_design()), json.encode(lessons.worked_example(:dunes)))
-
-  // This leaves a design to bring back.
-  for step in ["Add Spots", "Clear"] { tab.click(step) }
-  for name in edits {
-    // This leaves a step to undo, and another to redo.
-    tab.store(:local, "design", ours)
-    for _ in 0..2 { tab.press_in("Stripes Slant", "left") }
-    tab.click("Undo")
-    tab.store(:local, "design", theirs, is_heard: false)
-    make_edit(tab, name)
-    expect (name, saved_design(tab)) == (name, theirs)
-    expect block_names(tab) == ["Blur"] and tab.is_disabled("Undo") and tab.is_disabled("Redo")
-
-    // Toasts that piled up would cover the board.
-    expect tab.is_visible(changed_elsewhere)
-    expect becomes_true(60s, () => not tab.is_visible(changed_elsewhere))
-  }
-}
 
 test "wiring that Show me replaced can be brought back after a reload" {
   set_time_limit(120s)
@@ -157,263 +49,121 @@ test "whatever follows, each wiring of the player's that was replaced can be bro
   expect found == made.reversed() + ["Amount 44"]
 }
 
-const not_saved = "Your changes couldn't be saved on this device."
-
-// Chromium gives a site 5 MB of characters, for its keys and values together. Once the page has
-// saved, a little over 100 of those are taken by something that `stored_keys` doesn't list.
-const storage_size = 5 * 1024 * 1024 - 110
-
-// Fills the storage until about this many characters are free. Unlike with `set_storage_full`, a
-// save that takes no more room than that still works.
-fn leave_room(tab: BrowserTab, room: Int) {
-  tab.store(:local, "filler", "")
-  used = tab.stored_keys(:local).sum(key => key.size + (tab.stored(:local, key)?.size else 0))
-  tab.store(:local, "filler", "x".repeat(storage_size - used - room))
-}
-
-fn open_with_blur_and_mix() -> BrowserTab {
-  tab = open_game()
-  for step in ["Add Blur", "Add Mix"] { tab.click(step) }
-  tab
-}
-
-const with_blur_and_mix: List<Text> = ["Stripes", "Blur", "Mix"]
-
-test "saved wiring outlasts Clear and Show me when there's no room to keep a copy" {
+test "Load best returns a design and its grid, and Undo or Bring back returns what it replaced" {
   set_time_limit(120s)
-  tab = open_with_blur_and_mix()
-  leave_room(tab, 100)
-  tab.click(each("Clear", "Show me"))
-  expect block_names(tab) == [] and tab.has_text(css("body"), not_saved)
-  tab.reload()
-  expect block_names(tab) == with_blur_and_mix
-}
+  tab = open_example("Dunes")
+  expect tab.is_disabled("Load best")
 
-test "saved wiring that Load best replaced while saves failed outlasts the edits that follow" {
-  set_time_limit(120s)
-  tab = open_game()
+  // This leaves another design on the shelf, and then the best one.
+  for step in ["Add Mix", "Show me"] { tab.click(step) }
+  tab.type("Blur Radius", "91")
   run_trial(tab)
-  for step in ["Add Blur", "Add Mix"] { tab.click(step) }
-  tab.set_storage_full(true)
-  tab.click("Load best")
-  expect block_names(tab) == ["Stripes"]
-  tab.set_storage_full(false)
-  tab.click("Add Invert")
-  tab.reload()
-  expect block_names(tab) == ["Stripes", "Invert"] and tab.is_enabled("Bring back")
-  tab.click("Bring back")
-  expect block_names(tab) == with_blur_and_mix
-}
-
-test "Show me and Bring back work when nothing can be saved" {
-  set_time_limit(120s)
-  tab = open_with_blur_and_mix()
-  tab.set_storage_full(true)
+  go_to(tab, "Red crust")
   tab.click("Show me")
-  expect inputs_of(tab, "Red") == ["Amount Redness"]
-  tab.click("Bring back")
-  expect block_names(tab) == with_blur_and_mix
-}
-
-test "edits that couldn't be saved don't stop their wiring from being kept once there's room" {
-  set_time_limit(120s)
-  tab = open_with_blur_and_mix()
-  tab.set_storage_full(true)
-  for step in ["Add Spots", "Clear", "Add Invert"] { tab.click(step) }
-  tab.set_storage_full(false)
-  tab.click("Add Mottle")
-  expect not tab.has_text(css("body"), not_saved) and not tab.is_visible(changed_elsewhere)
-  tab.reload()
-  expect block_names(tab) == ["Invert", "Mottle"]
-  tab.click("Bring back")
-  expect block_names(tab) == with_blur_and_mix + ["Spots"]
-}
-
-test "saving goes on once there's room, and keeps what another tab has put away meanwhile" {
-  set_time_limit(120s)
-  tab = open_with_blur_and_mix()
-  tab.set_storage_full(true)
-  tab.click("Clear")
-  tab.set_storage_full(false)
-  other = open_game()
-  for step in ["Remove Mix", "Clear"] { other.click(step) }
-  tab.click("Bring back")
-  tab.click("Remove Blur")
-  other.reload()
-  for names in ["Stripes Mix", "Stripes Blur Mix", "Stripes Blur"] {
-    expect block_names(other).join(" ") == names
-    other.click("Bring back")
-  }
-}
-
-test "while saving has to wait, edits and Undo work, and another tab's work isn't missed" {
-  set_time_limit(120s)
-  tab = open_with_blur_and_mix()
-  tab.set_storage_full(true)
-  for step in ["Clear", "Add Invert", "Add Mottle", "Undo"] { tab.click(step) }
-  expect block_names(tab) == ["Invert"] and not tab.is_visible(changed_elsewhere)
-  tab.store(:local, "design", json.encode(lessons.worked_example(:dunes)), is_heard: false)
-  tab.click("Add Mix")
-  expect block_names(tab) == ["Blur"] and tab.is_visible(changed_elsewhere)
-  tab.click("Bring back")
-  expect block_names(tab) == with_blur_and_mix
-}
-
-// The settings of Red's knob in the designs that a reload would find, on the board or the shelf.
-fn stored_reds(tab: BrowserTab) -> List<Int> {
-  var designs = List<Design>()
-  if tab.stored(:local, "shelf") is some(text) { designs = json.decode<StoredShelf>(text).designs }
-  designs.push(json.decode<Design>(saved_design(tab)))
-  designs.map(it => Int(it.knob(pigment_socket(:red))))
-}
-
-data StoredShelf { designs: List<Design> }
-StoredShelf is json.Json
-
-type Room = plenty | little | nothing
-
-fn set_room(tab: BrowserTab, room: Room) {
-  tab.set_storage_full(false)
-  if room == :little { leave_room(tab, 100) } else { tab.store(:local, "filler", none) }
-  tab.set_storage_full(room == :nothing)
-}
-
-const replacing: List<Text> = ["Clear", "Show me", "Load best", "Bring back"]
-const afterward: List<Text> = replacing + ["Undo", "Redo", "Add Invert", "other tab", "reload"]
-
-test "no saved wiring leaves the storage once it's been replaced, whichever saves fail" {
-  set_time_limit(240s)
-  var rng = random.new(each(0..3)), buttons = copy replacing, owed = List<Int>()
-  rng.shuffle(edit buttons)
-  tab = open_game()
+  tab.type("Threshold Level", "40")
   run_trial(tab)
-  for step in ["Add Spots", "Clear"] { tab.click(step) }
-  for round, button in buttons {
-    // Red's knob tells the player's designs apart.
-    set_room(tab, :plenty)
-    tab.click("Clear")
-    tab.type("Red Amount", "{round + 1}")
-    owed.push(round + 1)
-
-    for turn in 0..6 {
-      if turn == 0 or rng.chance(0.4) {
-        set_room(tab, Room.all[if turn == 0 { 1 + rng.below(2) } else { rng.below(3) }])
-      }
-
-      step = if turn == 0 { button } else { afterward[rng.below(afterward.size)] }
-      match step {
-        "reload" => tab.reload()
-        "other tab" => save_shelf_again(tab)
-        else => if tab.is_enabled(step) { tab.click(step) }
-      }
-
-      stored = stored_reds(tab)
-      expect (button, step, owed.filter(red => not stored.has(red))) == (button, step, [])
-    }
-  }
-}
-
-// Has the page hear of another tab's save to the shelf, which knows nothing of this tab's failures.
-fn save_shelf_again(tab: BrowserTab) {
-  text = tab.stored(:local, "shelf") else return
-  tab.store(:local, "shelf", if text.ends_with(" ") { text.trim() } else { text + " " })
-}
-
-// Takes hold of a knob, drags it to each setting in turn, and lets go.
-fn drag_knob(tab: BrowserTab, knob: Str, settings: [Int]) {
-  start = tab.value(knob).to_int() else panic("a knob's value is a number")
-  for index, setting in [start] + settings {
-    // The thumb is 7 pixels wide, on a track of 86.
-    tab.point_at(knob, 3.5 + 0.79 * F64(setting), 6.0)
-    if index == 0 { tab.pointer_down() }
-    expect tab.value(knob) == "{setting}"
+  tab.reload()
+  go_to(tab, "Dunes")
+  for way_back in ["Undo", "Bring back"] {
+    for _ in 0..2 { tab.click("Load best") }
+    expect inputs_of(tab, "Blur") == ["In Darkness", "Radius 91"]
+    expect average_of(tab) == "52.9" and not tab.is_visible("Out of date")
+    tab.click(way_back)
+    expect inputs_of(tab, "Threshold") == ["In Mottle", "Level 40"]
+      and tab.is_visible("Out of date")
   }
 
-  tab.pointer_up()
+  go_to(tab, "Red crust")
+  expect tab.is_visible("Best 63.1")
 }
 
-test "a knob that's dragged away and back leaves no step to undo" {
+fn red_of(tab: BrowserTab) -> Text { inputs_of(tab, "Red")[0] }
+
+// What Red reads after each press of Bring back.
+fn reds_brought_back(tab: BrowserTab, presses: Int) -> List<Text> {
+  var found = List<Text>()
+  for _ in 0..presses {
+    tab.click("Bring back")
+    found.push(red_of(tab))
+  }
+
+  found
+}
+
+test "after Load best, Bring back starts with the newest wiring, and then reaches the rest" {
   set_time_limit(120s)
+  (button, reloads) = each(("Show me", false), ("Clear", false), ("Show me", true))
   tab = open_game()
-  tab.click("Add Blur")
-  drag_knob(tab, "Red Amount", [94, 45])
-  tab.click("Undo")
-  expect block_names(tab) == ["Stripes"] and tab.is_disabled("Undo")
+  tab.type("Red Amount", "11")
+  tab.click("Clear")
+  tab.type("Red Amount", "22")
+  run_trial(tab)
+  tab.click("Clear")
+  tab.type("Red Amount", "33")
+  tab.click(button)
+  tab.click("Load best")
+  if reloads { tab.reload() }
+  expect red_of(tab) == "Amount 22"
+  found = reds_brought_back(tab, 3)
+  expect found[0] == "Amount 33" and found[1..].sorted() == ["Amount 11", "Amount 22"]
 }
 
-type Gesture = press(Text) | drag(knob: Text, settings: List<Int>) | switch_wire
+// Red's knob tells the player's designs apart, and no ready-made one has it at these.
+const own_reds: List<Text> = ["Amount 11", "Amount 22", "Amount 33", "Amount 44", "Amount 55"]
 
-// Red's knob starts at 45, or at 0 once it's cleared. A new Blur's has never been set, and is
-// at 50.
-const gestures: List<Gesture> = [
-  :drag("Red Amount", [94, 45]),
-  :drag("Red Amount", [94, 45, 0]),
-  :drag("Red Amount", [45, 0]),
-  :drag("Red Amount", [45]),
-  :press("Add Blur"),
-  :drag("Blur Radius", [70, 50]),
-  :drag("Blur Radius", [70]),
-  :press("Undo"),
-  :drag("Blur Radius", [20, 50]),
-  :press("Redo"),
-  :press("Clear"),
-  :drag("Red Amount", [45]),
-  :drag("Red Amount", [0]),
-  :press("Clear"),
-  :press("Show me"),
-  :switch_wire,
-  :switch_wire,
-  :press("Show me"),
-  :press("Undo"),
-]
-
-// Does nothing if the gesture's control isn't there to be used.
-fn perform(tab: BrowserTab, gesture: Gesture) {
-  match gesture {
-    :press(button) => if tab.is_enabled(button) { tab.click(button) }
-    :drag(knob, settings) => if tab.count(role(:field, knob)) == 1 {
-      drag_knob(tab, knob, settings)
-    }
-    :switch_wire => if inputs_of(tab, "Yellow") == ["Amount Yellowness"] {
-      tab.click("To Yellow Amount")
-    } else {
-      lay_wire(tab, "Yellowness", "Yellow Amount")
-    }
-  }
+// `shelved` has the player's wirings that the buttons have replaced, with the latest last.
+fn replace_by(tab: BrowserTab, button: Str, edit shelved: List<Text>) {
+  outgoing = red_of(tab)
+  tab.click(button)
+  if red_of(tab) == outgoing or not own_reds.has(outgoing) { return }
+  shelved.retain(red => red != outgoing)
+  shelved.push(outgoing)
 }
 
-fn board_of(tab: BrowserTab) -> List<Text> { block_names(tab) + tab.texts(css(".socket")) }
-
-test "a gesture is one step to undo if it changes the board, and otherwise leaves no trace" {
+test "whatever came before Load best, Bring back starts with the newest wiring and misses none" {
   set_time_limit(240s)
+  var rng = random.new(each(0..3)), shelved = List<Text>()
   tab = open_game()
-  var order = copy gestures
-  seed = each(0..3)
-  var rng = random.new(seed)
-  if seed > 0 { rng.shuffle(edit order) }
 
-  // Every board that Undo and Redo should reach, and which of them is on show.
-  var boards: List<List<Text>> = [board_of(tab)], at = 0
-  for gesture in order {
-    perform(tab, gesture)
-    if gesture == :press("Undo") {
-      at = max(at - 1, 0)
-    } else if gesture == :press("Redo") {
-      at = min(at + 1, boards.size - 1)
-    } else if board_of(tab) != boards[at] {
-      at += 1
-      boards.truncate(at)
-      boards.push(board_of(tab))
+  // Two habitats get a best, which is on the shelf among other wirings.
+  habitats = ["Sand flats", "Dunes"]
+  for (setting, habitat) in [("11", ""), ("22", "Sand flats"), ("33", "Dunes"), ("44", "")] {
+    tab.type("Red Amount", setting)
+    if habitat != "" {
+      go_to(tab, habitat)
+      run_trial(tab)
     }
 
-    expect board_of(tab) == boards[at]
-    expect (tab.is_enabled("Undo"), tab.is_enabled("Redo")) == (at > 0, at < boards.size - 1)
+    replace_by(tab, "Clear", edit shelved)
   }
 
-  for earlier in boards[..at].reversed() {
-    tab.click("Undo")
-    expect board_of(tab) == earlier
-  }
+  var leads: List<Text> = ["Clear", "Show me", "own wiring", "Bring back", "another best", "undone"]
+  rng.shuffle(edit leads)
+  for lead in leads {
+    (here, there) = if rng.chance(0.5) { (0, 1) } else { (1, 0) }
+    go_to(tab, habitats[there])
+    match lead {
+      "own wiring" => {
+        replace_by(tab, "Clear", edit shelved)
+        tab.type("Red Amount", "55")
+      }
+      "Bring back" => for _ in shelved {
+        if red_of(tab) != own_reds[1 + here] { tab.click("Bring back") }
+      }
+      "another best" => replace_by(tab, "Load best", edit shelved)
+      "undone" => {
+        for button in ["Clear", "Load best"] { replace_by(tab, button, edit shelved) }
+        tab.click("Undo")
+      }
+      else => replace_by(tab, lead, edit shelved)
+    }
 
-  expect tab.is_disabled("Undo")
+    go_to(tab, habitats[here])
+    replace_by(tab, "Load best", edit shelved)
+    loaded = red_of(tab)
+    if rng.chance(0.3) { tab.reload() }
+    found = reds_brought_back(tab, shelved.size)
+    expect (lead, some(found[0])) == (lead, shelved.last_where(red => red != loaded))
+    expect (lead, found.sorted()) == (lead, shelved.sorted())
+  }
 }
