@@ -1,10 +1,29 @@
 import test_tabs { css, role, wait }
-import ./player { go_to, inputs_of, is_about, open_game, seabed_color }
+import ./player {
+  average_of, block_names, dive_to_the_end, go_to, inputs_of, is_about, lay_wire, open_game,
+  run_trial, seabed_color,
+}
 
 with test_tabs
 
 const bare_skin = (238, 245, 238)
 const full_red = (203, 55, 65)
+
+test "the README's first game goes as it says" {
+  set_time_limit(120s)
+  tab = open_game()
+  expect tab.texts(css(".finding")) == ["It would strike. The ground is paler than the front arms."]
+  lay_wire(tab, "Redness", "Red Amount")
+  lay_wire(tab, "Darkness", "Brown Amount")
+  expect tab.texts(css(".meter dt")) == ["Edge", "Shade", "Texture"]
+  expect tab.texts(css(".strength")) == ["14%", "28%", "11%"]
+  expect tab.texts(css(".finding")) == ["It would swim on. No clue reaches 100%."]
+  run_trial(tab)
+  expect average_of(tab) == "34.4" and block_names(tab) == ["Stripes"]
+  expect tab.texts(css(".fate")) == ["It became this habitat's first best."]
+  dive_to_the_end(tab)
+  expect tab.has_text(css(".outcome"), "Safely across")
+}
 
 test "each habitat has its own advice and its own ground" {
   set_time_limit(120s)

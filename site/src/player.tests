@@ -1,5 +1,5 @@
 // Steps and questions that the page's tests share.
-import test_tabs { BrowserTab, css, open_blank_tab, wait }
+import test_tabs { BoundingBox, BrowserTab, css, open_blank_tab, wait }
 import ./rules/body { Part, Place }
 import ./rules/clues { Clue }
 import ./rules/picture { Picture }
@@ -78,6 +78,10 @@ pub fn inputs_of(tab: BrowserTab, node: Str) -> List<Text> {
 
 pub fn block_names(tab: BrowserTab) -> List<Text> {
   tab.texts(css(".node:not(.sense, .pigment) b"))
+}
+
+pub fn card_of(tab: BrowserTab, node: Str) -> BoundingBox {
+  tab.bounding_box(css(".node[aria-label='{node}']"))
 }
 
 pub fn saved_design(tab: BrowserTab) -> Text {

@@ -1,9 +1,9 @@
 // The gestures on the board. Where a dragged wire lands is tested in sight.tests.
 import random
-import test_tabs { BrowserTab, css, wait }
+import test_tabs { BrowserTab, css, role, wait }
 import ../player {
-  average_of, carry, dive_to_the_end, go_to, hold, inputs_of, lay_wire, move_block, on_board,
-  open_example, open_game, point, run_trial, saved_design, shift_drag, slip_in,
+  Aim, average_of, card_of, carry, dive_to_the_end, go_to, hold, inputs_of, lay_wire, move_block,
+  on_board, open_example, open_game, point, run_trial, saved_design, shift_drag, slip_in,
 }
 
 with test_tabs
@@ -84,6 +84,15 @@ test "a gesture that's abandoned changes nothing" {
   tab.cancel_touch()
   expect inputs_of(tab, "Brown") == ["Amount Stripes"]
   expect tab.is_disabled("Undo") and tab.count(css(".loose .cable")) == 0
+}
+
+test "a click on bare board drops a wire that was picked up by a click" {
+  set_time_limit(120s)
+  tab = open_game()
+  tab.click("From Grain")
+  expect tab.count(css(".plug[aria-pressed=true]")) == 1
+  carry(tab, on_board(500.0, 150.0), on_board(500.0, 150.0))
+  expect tab.count(css(".plug[aria-pressed=true]")) == 0 and tab.is_disabled("Undo")
 }
 
 test "a wire is dropped when its block is removed" {
@@ -202,6 +211,16 @@ test "a block is slipped into another's input by two clicks, which puts the grid
   expect tab.texts(css(".standing p"))[1] == "Best 60.6, with 0 at 100% or more. Beats par."
 }
 
+test "a wire that's let go on a card, clear of its plugs, is slipped in or refused just the same" {
+  set_time_limit(120s)
+  tab = dunes_with_invert()
+  carry(tab, :middle("From Invert"), :middle(role(:img, "Signal of Brown")), with_shift: true)
+  expect inputs_of(tab, "Brown") == ["Amount Invert"] and inputs_of(tab, "Invert") == ["In Blur"]
+  carry(tab, :middle("From Invert"), :middle("Move Blur"))
+  expect tab.is_visible("That wire would make Blur feed itself, so nothing was changed.")
+  expect inputs_of(tab, "Blur") == ["In Darkness", "Radius 90"]
+}
+
 test "a slip replaces the wire at the block's first input, and Undo returns both" {
   set_time_limit(120s)
   tab = open_example("Dunes")
@@ -310,14 +329,29 @@ test "a slip that would close a loop changes neither the design nor what Undo an
 test "a block follows the pointer, and its move is one step to undo" {
   set_time_limit(120s)
   tab = open_game()
-  card = css(".node[aria-label=Stripes]")
-  start = tab.bounding_box(card)
+  start = card_of(tab, "Stripes")
   hold(tab, on_board(680.0, 280.0), on_board(600.0, 200.0))
   point(tab, on_board(380.0, 180.0))
   tab.pointer_up()
-  expect (tab.bounding_box(card).x, tab.bounding_box(card).y) == (start.x - 300.0, start.y - 100.0)
+  expect (card_of(tab, "Stripes").x, card_of(tab, "Stripes").y)
+    == (start.x - 300.0, start.y - 100.0)
   tab.click("Undo")
-  expect tab.bounding_box(card) == start and tab.is_disabled("Undo")
+  expect card_of(tab, "Stripes") == start and tab.is_disabled("Undo")
+}
+
+test "a block stays put if its drag is called off, or is too short to be one" {
+  set_time_limit(120s)
+  tab = open_game()
+  (start, name) = (card_of(tab, "Stripes"), Aim.at("Move Stripes", 30.0, 10.0))
+  hold(tab, name, :middle(css(".board")))
+  expect card_of(tab, "Stripes") != start
+  tab.press("escape")
+  tab.pointer_up()
+  expect card_of(tab, "Stripes") == start and tab.is_disabled("Undo")
+  for (distance, moved) in [(3.0, 0.0), (7.0, 7.0)] {
+    carry(tab, name, :at("Move Stripes", 30.0 + distance, 10.0))
+    expect (card_of(tab, "Stripes").x, card_of(tab, "Stripes").y) == (start.x + moved, start.y)
+  }
 }
 
 fn middle_of(tab: BrowserTab, target: Str) -> (F64, F64) {

@@ -1,6 +1,6 @@
 import random
 import test_tabs { BrowserTab, css, wait }
-import ../player { canvas_scale, move_block, open_game, saved_design }
+import ../player { canvas_scale, card_of, move_block, open_game, saved_design }
 
 with test_tabs
 
@@ -37,9 +37,8 @@ test "wherever a pointer can put a block or the octopus, the keys can too" {
 test "the arrow keys move a block, and stop it at the board's edge" {
   set_time_limit(120s)
   tab = open_game()
-  card = css(".node[aria-label=Stripes]")
-  start = tab.bounding_box(card)
+  start = card_of(tab, "Stripes")
   tab.focus("Move Stripes")
   for key in ["left", "left", "down", "down", "shift+up"] { tab.press(key) }
-  expect (tab.bounding_box(card).x, tab.bounding_box(card).y) == (start.x - 32.0, start.y + 7.0)
+  expect (card_of(tab, "Stripes").x, card_of(tab, "Stripes").y) == (start.x - 32.0, start.y + 7.0)
 }

@@ -2,7 +2,10 @@
 import json
 import random
 import test_tabs { BrowserTab, becomes_true, css }
-import ../player { block_names, inputs_of, lay_wire, open_game, run_trial, saved_design, slip_in }
+import ../player {
+  block_names, go_to, inputs_of, lay_wire, open_example, open_game, run_trial, saved_design,
+  slip_in,
+}
 import ../rules/design { Design, pigment_socket }
 import ../rules/lessons
 
@@ -25,6 +28,21 @@ test "the design outlasts a reload, unless someone has edited a loop into it" {
   tab.store(:local, "design", looped)
   tab.reload()
   expect block_names(tab) == ["Stripes"]
+}
+
+test "a design that can't be read is set aside without a notice, and the bests are kept" {
+  set_time_limit(120s)
+  tab = open_example("Dunes")
+  tab.type("Blur Radius", "91")
+  run_trial(tab)
+  tab.store(:local, "design", saved_design(tab).first_bytes(40))
+  tab.reload()
+  expect block_names(tab) == ["Stripes"] and inputs_of(tab, "Red") == ["Amount 45"]
+  expect tab.count(css(".toasts [data-kind]")) == 0 and not tab.has_text(css("body"), not_saved)
+  go_to(tab, "Dunes")
+  expect tab.texts(css(".standing p"))[1] == "Best 52.9, with 0 at 100% or more. Beats par."
+  tab.click("Load best")
+  expect inputs_of(tab, "Blur") == ["In Darkness", "Radius 91"]
 }
 
 test "two tabs share one design, and neither can undo the other's work" {
@@ -184,6 +202,25 @@ test "edits that couldn't be saved don't stop their wiring from being kept once 
   expect block_names(tab) == ["Invert", "Mottle"]
   tab.click("Bring back")
   expect block_names(tab) == with_blur_and_mix + ["Spots"]
+}
+
+test "a knob's turn is undone and redone while saves fail, and the next turn saves everything" {
+  set_time_limit(120s)
+  tab = open_with_blur_and_mix()
+  tab.set_storage_full(true)
+  tab.click("Clear")
+  tab.type("Red Amount", "70")
+  tab.click("Undo")
+  expect inputs_of(tab, "Red") == ["Amount 0"]
+  tab.press("ctrl+shift+z")
+  expect inputs_of(tab, "Red") == ["Amount 70"] and tab.has_text(css("body"), not_saved)
+  tab.set_storage_full(false)
+  tab.type("Red Amount", "71")
+  expect not tab.has_text(css("body"), not_saved)
+  tab.reload()
+  expect block_names(tab) == [] and inputs_of(tab, "Red") == ["Amount 71"]
+  tab.click("Bring back")
+  expect block_names(tab) == with_blur_and_mix
 }
 
 test "saving goes on once there's room, and keeps what another tab has put away meanwhile" {

@@ -3,7 +3,8 @@ import json
 import random
 import test_tabs { BoundingBox, BrowserTab, css, role }
 import ../player {
-  carry, hold, inputs_of, lay_wire, move_block, on_board, open_example, open_game, saved_design,
+  card_of, carry, hold, inputs_of, lay_wire, move_block, on_board, open_example, open_game,
+  saved_design,
 }
 import ../rules/design { Design, pigment_socket, sense_id }
 import ../rules/layout { Plug }
@@ -159,7 +160,7 @@ test "a wire that's let go on the seabed doesn't go into a block behind it" {
   tab = open_example("The reef")
   tab.resize(960, 620)
   scroll_to_the_bottom(tab)
-  (seabed, blur) = (tab.bounding_box("The seabed"), tab.bounding_box(css(".node[aria-label=Blur]")))
+  (seabed, blur) = (tab.bounding_box("The seabed"), card_of(tab, "Blur"))
   expect covers(blur, seabed.x + 500.0, seabed.y + 254.0)
 
   (sockets, saved) = (tab.texts(css(".socket")), saved_design(tab))

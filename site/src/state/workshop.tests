@@ -1,8 +1,10 @@
 // Bring back, and the buttons whose wiring it brings back: Clear, Show me and Load best.
 import json
 import random
-import test_tabs { BrowserTab }
-import ../player { average_of, block_names, go_to, inputs_of, open_example, open_game, run_trial }
+import test_tabs { BrowserTab, css }
+import ../player {
+  average_of, block_names, card_of, go_to, inputs_of, open_example, open_game, run_trial,
+}
 import ../rules/lessons
 
 with test_tabs
@@ -75,6 +77,42 @@ test "Load best returns a design and its grid, and Undo or Bring back returns wh
 
   go_to(tab, "Red crust")
   expect tab.is_visible("Best 63.1")
+}
+
+test "an example whose block was moved is kept to bring back, though never as a best" {
+  set_time_limit(120s)
+  tab = open_example("Dunes")
+  tab.click("Clear")
+  expect tab.is_disabled("Bring back")
+  tab.click("Show me")
+  start = card_of(tab, "Blur")
+  tab.press_in("Move Blur", "left")
+  run_trial(tab)
+  expect average_of(tab) == "53.4"
+  expect tab.texts(css(".fate")) == ["A design from Show me is never kept as a best."]
+  for step in ["Clear", "Bring back"] { tab.click(step) }
+  expect inputs_of(tab, "Blur") == ["In Darkness", "Radius 90"]
+  expect (card_of(tab, "Blur").x, card_of(tab, "Blur").y) == (start.x - 16.0, start.y)
+}
+
+test "Load best replaces nothing if the best is on the board, unless a block has been moved" {
+  set_time_limit(120s)
+  tab = open_example("Dunes")
+  tab.type("Blur Radius", "91")
+  run_trial(tab)
+  tab.reload()
+  go_to(tab, "Dunes")
+  tab.click("Load best")
+  expect average_of(tab) == "52.9" and tab.count(css(".difference")) == 0
+  expect tab.is_visible("This is the best trial that you loaded.")
+  expect tab.is_disabled("Undo") and tab.is_disabled("Bring back")
+  start = card_of(tab, "Blur")
+  tab.press_in("Move Blur", "left")
+  expect not tab.is_visible("Out of date")
+  tab.click("Load best")
+  expect card_of(tab, "Blur") == start
+  tab.click("Bring back")
+  expect (card_of(tab, "Blur").x, card_of(tab, "Blur").y) == (start.x - 16.0, start.y)
 }
 
 fn red_of(tab: BrowserTab) -> Text { inputs_of(tab, "Red")[0] }

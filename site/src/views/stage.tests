@@ -1,7 +1,8 @@
 import test_tabs { BrowserTab, css }
 import ../player {
   canvas_color, dive_seeds, dive_to_the_end, go_to, is_about, mark_color, marks, meters_of,
-  open_example, open_game, open_unslanted_reef, parts_marked_at, seabed_color, shows,
+  open_example, open_game, open_unslanted_reef, parts_marked_at, reading_at, run_trial,
+  seabed_color, shows,
 }
 import ../rules/body { Part, Place }
 import ../rules/clues { Clue }
@@ -141,6 +142,22 @@ test "hiding the replay's marks shows the bare skin, and leaves the ring" {
 
   tab.click("Show marks")
   expect marks(tab, replayed.passes[3].forecast)
+}
+
+test "one choice of Hide marks serves practice and the replay, until a reload" {
+  set_time_limit(120s)
+  tab = open_example("Dunes")
+  run_trial(tab)
+  tab.click(reading_at(2, 2))
+  tab.click("Hide marks")
+  dive_to_the_end(tab)
+  expect tab.texts(css(".marks button")) == ["Show marks"]
+  tab.click("Practice here")
+  tab.click(reading_at(2, 2))
+  expect tab.texts(css(".marks button")) == ["Show marks"]
+  tab.reload()
+  dive_to_the_end(tab)
+  expect tab.texts(css(".marks button")) == ["Hide marks"]
 }
 
 test "the six squares are drawn round the patches that are sensed" {
