@@ -16,8 +16,8 @@ var listener = shortcuts.Listener()
 pub fn press(event: KeyEvent) {
   shortcut = @listener.press(event, commands) else return
   match shortcut {
-    :undo => workshop.step_back()
-    :redo => workshop.step_forward()
+    :undo => workshop.undo()
+    :redo => workshop.redo()
     :let_go => hand.let_go()
   }
 }

@@ -1,7 +1,6 @@
 // The design that the player is working on, which the browser keeps between visits.
 import json
 import storage
-import extra/undo
 import widgets/toasts
 import ../rules/design { Design, Refusal }
 import ../rules/layout
@@ -9,30 +8,22 @@ import ../rules/lessons
 import ../rules/nodes { BlockKind, Percent }
 import ../rules/shelf { Shelf }
 import ../rules/wiring { NodeId, Socket }
+import ./history
 
 live saved = storage.slot("design", lessons.first_design(), on.outside_change: give_way())
 
 // The design on the board, while saving it has to wait for the shelf.
 var waiting: Design? = none
 pub live design = @waiting else @saved.value
-var history = undo.History<Design>.new()
 
 // Undo's history ends with the tab, so a design that's replaced whole is also kept here.
 live replaced = storage.slot("shelf", Shelf())
 
-// A knob that's being held away from where it started. However far it goes, that's one step to
-// undo, which isn't recorded until it's let go, since it may yet come back.
-data Turn { socket: Socket, before: Design }
-var turning: Turn? = none
-
-pub live can_undo = @turning is not none or @history.can_undo()
-pub live can_redo = @turning is none and @history.can_redo()
 pub live can_bring_back = @replaced.value.before(@design) is not none
 
 pub fn adopt(next: Design) {
   if next == @design { return }
-  release_knob()
-  if not next.is_like(@design) { @history.record(@design) }
+  history.record(@design, next)
   save(next)
 }
 
@@ -149,34 +140,20 @@ fn explain(refusal: Refusal, looped: NodeId) -> Text {
 }
 
 pub fn turn_knob(socket: Socket, setting: Percent) {
-  if @turning?.socket != socket { release_knob() }
-  before = copy (@turning?.before else @design)
-  var next = copy before
-  next.set_knob(socket, setting)
-  @turning = if next == before { none } else { Turn { socket, before } }
+  next = history.turn_knob(@design, socket, setting)
   if next != @design { save(next) }
 }
 
-pub fn release_knob() {
-  if @turning is some(turn) { @history.record(turn.before) }
-  @turning = none
+pub fn undo() {
+  if history.step_back(@design) is some(earlier) { save(earlier) }
 }
 
-pub fn step_back() {
-  release_knob()
-  var earlier = copy @design
-  if @history.undo(edit earlier) { save(earlier) }
-}
-
-pub fn step_forward() {
-  release_knob()
-  var later = copy @design
-  if @history.redo(edit later) { save(later) }
+pub fn redo() {
+  if history.step_forward(@design) is some(later) { save(later) }
 }
 
 // Shows another tab's design, and forgets the history, or Undo would erase what that tab has done.
 fn give_way() {
   @waiting = none
-  @history.clear()
-  @turning = none
+  history.forget()
 }

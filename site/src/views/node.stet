@@ -8,6 +8,7 @@ import ../rules/layout { header_height, input_height }
 import ../rules/nodes { Node, Percent }
 import ../rules/wiring { NodeId, Socket }
 import ../state/hand
+import ../state/history
 import ../state/keys
 import ../state/sea
 import ../state/workshop
@@ -94,7 +95,7 @@ view InputRow(design: Design, socket: Socket) {
         aria-label={name}
         value={setting}
         on.input={workshop.turn_knob(socket, value)}
-        on.change={workshop.release_knob()}
+        on.change={history.release_knob()}
       />
     }
   </div>

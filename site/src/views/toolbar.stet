@@ -3,6 +3,7 @@ import icons { Icon }
 import ../rules/design { Design, most_blocks }
 import ../rules/lessons
 import ../rules/nodes { BlockKind }
+import ../state/history
 import ../state/sea
 import ../state/workshop
 
@@ -25,14 +26,10 @@ pub view Toolbar() {
       </button>
     }
     <div class="tools rest">
-      <button class="small ghost" disabled={not workshop.can_undo} on.click={workshop.step_back()}>
+      <button class="small ghost" disabled={not history.can_undo} on.click={workshop.undo()}>
         <Icon name={icons.undo_2}/>"Undo"
       </button>
-      <button
-        class="small ghost"
-        disabled={not workshop.can_redo}
-        on.click={workshop.step_forward()}
-      >
+      <button class="small ghost" disabled={not history.can_redo} on.click={workshop.redo()}>
         <Icon name={icons.redo_2}/>"Redo"
       </button>
       <button class="small ghost" on.click={workshop.start_over(Design())}>
