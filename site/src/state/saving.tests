@@ -1,13 +1,11 @@
 // Saving the design and the shelf, with other tabs open and with storage that's full.
-import json
 import random
 import test_tabs { BrowserTab, becomes_true, css }
 import ../player {
   block_names, go_to, inputs_of, lay_wire, open_example, open_game, run_trial, saved_design,
   slip_in,
 }
-import ../rules/design { Design, pigment_socket }
-import ../rules/lessons
+import ../rules/design { pigment_socket }
 
 with test_tabs
 

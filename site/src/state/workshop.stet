@@ -1,65 +1,20 @@
-// The design that the player is working on, which the browser keeps between visits.
-import json
-import storage
+// The design that the player is working on, and the edits that can be made to it.
 import widgets/toasts
 import ../rules/design { Design, Refusal }
 import ../rules/layout
 import ../rules/lessons
 import ../rules/nodes { BlockKind, Percent }
-import ../rules/shelf { Shelf }
 import ../rules/wiring { NodeId, Socket }
 import ./history
+import ./saving
 
-live saved = storage.slot("design", lessons.first_design(), on.outside_change: give_way())
-
-// The design on the board, while saving it has to wait for the shelf.
-var waiting: Design? = none
-pub live design = @waiting else @saved.value
-
-// Undo's history ends with the tab, so a design that's replaced whole is also kept here.
-live replaced = storage.slot("shelf", Shelf())
-
-pub live can_bring_back = @replaced.value.before(@design) is not none
+pub live design = saving.newest_design
+pub live can_bring_back = saving.shelf_slot.value.before(@design) is not none
 
 pub fn adopt(next: Design) {
   if next == @design { return }
   history.record(@design, next)
-  save(next)
-}
-
-// A tab that was frozen can miss another's saves. An edit of the old design is then dropped, and
-// not tried on the newest, where its ids may mean other blocks.
-fn save(next: Design) {
-  // Until the shelf is saved, the saved design may be the only copy of wiring that was replaced.
-  must_wait = not save_shelf()
-  @waiting = if must_wait { next } else { none }
-  known = copy @saved.value
-  is_up_to_date = @saved.change(newest => {
-    if newest != known { return false }
-    if not must_wait { newest = copy next }
-    true
-  })
-
-  if is_up_to_date { return }
-  give_way()
-  toasts.show(
-    "The design was changed in another tab. This is the newest, so try again.",
-    kind: :warning,
-  )
-}
-
-// Tries again if the shelf's last save failed, and returns whether it's now saved.
-fn save_shelf() -> Bool {
-  if not @replaced.has_failed { return true }
-
-  // After a failure a slot doesn't hear other tabs, and `change` can't get past what they save.
-  var shelf = copy @replaced.value
-  if Storage.get(:local, "shelf") is some(text) and json.try_decode<Shelf>(text) is some(stored) {
-    shelf.take_in(stored)
-  }
-
-  @replaced.set(shelf)
-  not @replaced.has_failed
+  saving.save(next)
 }
 
 fn change(make_change: fn(edit Design)) {
@@ -77,19 +32,19 @@ pub fn start_over(next: Design) {
 pub fn restore(best: Design) {
   if not best.is_like(@design) { start_over(best) }
   loaded = copy @design
-  if @replaced.value.has(loaded) { @replaced.change(it => it.mark_loaded(loaded)) }
+  if saving.shelf_slot.value.has(loaded) { saving.shelf_slot.change(it => it.mark_loaded(loaded)) }
 }
 
 pub fn bring_back() {
-  earlier = copy (@replaced.value.before(@design) else return)
+  earlier = copy (saving.shelf_slot.value.before(@design) else return)
 
   // Putting one back on the shelf would change their order, and the older ones would never come up.
-  if not @replaced.value.has(@design) { shelve(@design) }
+  if not saving.shelf_slot.value.has(@design) { shelve(@design) }
   adopt(earlier)
 }
 
 fn shelve(outgoing: Design) {
-  if not lessons.is_ready_made(outgoing) { @replaced.change(it => it.put(outgoing)) }
+  if not lessons.is_ready_made(outgoing) { saving.shelf_slot.change(it => it.put(outgoing)) }
 }
 
 pub fn add_block(kind: BlockKind) {
@@ -141,19 +96,13 @@ fn explain(refusal: Refusal, looped: NodeId) -> Text {
 
 pub fn turn_knob(socket: Socket, setting: Percent) {
   next = history.turn_knob(@design, socket, setting)
-  if next != @design { save(next) }
+  if next != @design { saving.save(next) }
 }
 
 pub fn undo() {
-  if history.step_back(@design) is some(earlier) { save(earlier) }
+  if history.step_back(@design) is some(earlier) { saving.save(earlier) }
 }
 
 pub fn redo() {
-  if history.step_forward(@design) is some(later) { save(later) }
-}
-
-// Shows another tab's design, and forgets the history, or Undo would erase what that tab has done.
-fn give_way() {
-  @waiting = none
-  history.forget()
+  if history.step_forward(@design) is some(later) { saving.save(later) }
 }
