@@ -47,7 +47,7 @@ pub fn stop() { run_trial.stop() }
 
 pub fn load_best() {
   tried = copy (@best else return)
-  workshop.restore(tried.design)
+  workshop.load_best(tried.design)
   @grids[sea.habitat] = Grid { tried, outcome: none }
 }
 

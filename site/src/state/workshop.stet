@@ -4,47 +4,34 @@ import ../rules/design { Design, Refusal }
 import ../rules/layout
 import ../rules/lessons
 import ../rules/nodes { BlockKind, Percent }
+import ../rules/seabed { Habitat }
 import ../rules/wiring { NodeId, Socket }
 import ./history
 import ./saving
 
 pub live design = saving.newest_design
-pub live can_bring_back = saving.shelf_slot.value.before(@design) is not none
 
+// Puts a design on the board, as one step to undo.
 pub fn adopt(next: Design) {
   if next == @design { return }
   history.record(@design, next)
   saving.save(next)
 }
 
+pub fn undo() {
+  if history.step_back(@design) is some(earlier) { saving.save(earlier) }
+}
+
+pub fn redo() {
+  if history.step_forward(@design) is some(later) { saving.save(later) }
+}
+
+// Edits to a block, a knob or a wire.
+
 fn change(make_change: fn(edit Design)) {
   var next = copy @design
   make_change(edit next)
   adopt(next)
-}
-
-pub fn start_over(next: Design) {
-  shelve(@design)
-  adopt(next)
-}
-
-// This is for a design of the player's own, which may be on the shelf already.
-pub fn restore(best: Design) {
-  if not best.is_like(@design) { start_over(best) }
-  loaded = copy @design
-  if saving.shelf_slot.value.has(loaded) { saving.shelf_slot.change(it => it.mark_loaded(loaded)) }
-}
-
-pub fn bring_back() {
-  earlier = copy (saving.shelf_slot.value.before(@design) else return)
-
-  // Putting one back on the shelf would change their order, and the older ones would never come up.
-  if not saving.shelf_slot.value.has(@design) { shelve(@design) }
-  adopt(earlier)
-}
-
-fn shelve(outgoing: Design) {
-  if not lessons.is_ready_made(outgoing) { saving.shelf_slot.change(it => it.put(outgoing)) }
 }
 
 pub fn add_block(kind: BlockKind) {
@@ -58,25 +45,31 @@ pub fn nudge_block(id: NodeId, dx: Int, dy: Int) {
   change(it => it.move(id, layout.position_near(at.x + dx, at.y + dy)))
 }
 
+pub fn turn_knob(socket: Socket, setting: Percent) {
+  next = history.turn_knob(@design, socket, setting)
+  if next != @design { saving.save(next) }
+}
+
 pub fn disconnect(socket: Socket) { change(it => it.disconnect(socket)) }
 
 pub fn connect(from: NodeId, to: Socket, moved_from: Socket? = none) {
   claim never uses adopt except [adopt_wire]
 
-  var next = copy @design
-  next.lay_wire(from, to, moved_from) catch refusal {
-    return toasts.show(explain(refusal, to.node), kind: :warning)
-  }
-
-  adopt_wire(next)
+  rewire(to.node, it => it.lay_wire(from, to, moved_from))
 }
 
 pub fn slip(block: NodeId, into: Socket) {
   claim never uses adopt except [adopt_wire]
 
+  rewire(block, it => it.slip(block, into))
+}
+
+// Keeps a change to the wires, or says why it was refused. `looped` is a node that any loop would
+// have gone through.
+fn rewire(looped: NodeId, make_change: fn(edit Design) fails Refusal) {
   var next = copy @design
-  next.slip(block, into) catch refusal {
-    return toasts.show(explain(refusal, block), kind: :warning)
+  make_change(edit next) catch refusal {
+    return toasts.show(explain(refusal, looped), kind: :warning)
   }
 
   adopt_wire(next)
@@ -85,7 +78,6 @@ pub fn slip(block: NodeId, into: Socket) {
 // This has a name so that app.stet can claim when it's called.
 pub fn adopt_wire(next: Design) { adopt(next) }
 
-// `looped` is a node that any loop would have gone through.
 fn explain(refusal: Refusal, looped: NodeId) -> Text {
   match refusal {
     :would_loop =>
@@ -94,15 +86,34 @@ fn explain(refusal: Refusal, looped: NodeId) -> Text {
   }
 }
 
-pub fn turn_knob(socket: Socket, setting: Percent) {
-  next = history.turn_knob(@design, socket, setting)
-  if next != @design { saving.save(next) }
+// The buttons that replace the whole design: Clear, Show me, Load best and Bring back. Undo's
+// history ends with the tab, so what they replace is also kept on the shelf.
+
+pub fn clear() { shelve_and_adopt(Design()) }
+
+pub fn show_me(habitat: Habitat) { shelve_and_adopt(lessons.worked_example(habitat)) }
+
+pub fn load_best(best: Design) {
+  if not best.is_like(@design) { shelve_and_adopt(best) }
+
+  // A best is the player's own, so it may be on the shelf already.
+  loaded = copy @design
+  if is_on_shelf(loaded) { saving.shelf_slot.change(it => it.mark_loaded(loaded)) }
 }
 
-pub fn undo() {
-  if history.step_back(@design) is some(earlier) { saving.save(earlier) }
+pub live can_bring_back = saving.shelf_slot.value.before(@design) is not none
+
+pub fn bring_back() {
+  earlier = copy (saving.shelf_slot.value.before(@design) else return)
+
+  // Putting one back on the shelf would change their order, and the older ones would never come up.
+  if is_on_shelf(@design) { adopt(earlier) } else { shelve_and_adopt(earlier) }
 }
 
-pub fn redo() {
-  if history.step_forward(@design) is some(later) { saving.save(later) }
+fn is_on_shelf(sought: Design) -> Bool { saving.shelf_slot.value.has(sought) }
+
+fn shelve_and_adopt(next: Design) {
+  outgoing = copy @design
+  if not lessons.is_ready_made(outgoing) { saving.shelf_slot.change(it => it.put(outgoing)) }
+  adopt(next)
 }

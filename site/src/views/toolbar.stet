@@ -1,7 +1,6 @@
 // The buttons above the board.
 import icons { Icon }
-import ../rules/design { Design, most_blocks }
-import ../rules/lessons
+import ../rules/design { most_blocks }
 import ../rules/nodes { BlockKind }
 import ../state/history
 import ../state/sea
@@ -32,13 +31,13 @@ pub view Toolbar() {
       <button class="small ghost" disabled={not history.can_redo} on.click={workshop.redo()}>
         <Icon name={icons.redo_2}/>"Redo"
       </button>
-      <button class="small ghost" on.click={workshop.start_over(Design())}>
+      <button class="small ghost" on.click={workshop.clear()}>
         <Icon name={icons.eraser}/>"Clear"
       </button>
       <button
         class="small ghost"
         data-tip="Replaces your wiring with one that suits this habitat. Yours is kept, to bring back."
-        on.click={workshop.start_over(lessons.worked_example(sea.habitat))}
+        on.click={workshop.show_me(sea.habitat)}
       >
         <Icon name={icons.lightbulb}/>"Show me"
       </button>
