@@ -50,7 +50,8 @@ pub fn Bests.offer(edit self, tried: Trial) -> Outcome {
   spec rival = (old self).of(tried.habitat)
   spec is_better = if rival is some(best) { beats(tried.score(), best.score()) } else { true }
   claim identical(result.rival, rival)
-  claim (result.fate == :became_best) == (is_better and not lessons.is_example(tried.design))
+  claim (result.fate == :became_best)
+    == (is_better and not lessons.works_like_an_example(tried.design))
 
   // A best is kept whole, with the design that its readings came from.
   claim if result.fate == :became_best {
@@ -70,7 +71,7 @@ pub fn Bests.offer(edit self, tried: Trial) -> Outcome {
 }
 
 fn fate_of(tried: Trial, rival: Trial?) -> Fate {
-  if lessons.is_example(tried.design) { return :only_an_example }
+  if lessons.works_like_an_example(tried.design) { return :only_an_example }
   if rival is some(best) and not beats(tried.score(), best.score()) { return :fell_short }
   :became_best
 }

@@ -3,6 +3,8 @@ import json { Json }
 import ./nodes { BlockKind, Input, Node, Percent, Pigment, Sense }
 import ./wiring { NodeId, Socket, Wiring, leads_to, most_inputs, node_count }
 
+part design_sameness
+
 // The senses have the first ids, then the pigments, and blocks may take the rest.
 const first_pigment = 7
 const first_block = 10
@@ -59,42 +61,6 @@ pub fn Design.knob(self, socket: Socket) -> Percent {
 
 pub fn Design.set_knob(edit self, socket: Socket, setting: Percent) {
   if @input(socket) is not none and setting != @knob(socket) { @knobs[socket] = setting }
-}
-
-// Whether two designs have the same blocks, wires and settings. `==` also tells apart the order in
-// which the wires were laid, and a knob that was never turned from one that was turned back.
-pub fn Design.is_like(self, other: Design) -> Bool {
-  @blocks == other.blocks
-    and @wiring.wires == other.wiring.wires
-    and @knobs.all((socket, setting) => other.knob(socket) == setting)
-    and other.knobs.all((socket, setting) => @knob(socket) == setting)
-}
-
-// Whether two designs have blocks of the same names, with the same wires and the same knobs on
-// show. Where the blocks are makes no difference, and nor does a knob that a wire has covered.
-pub fn Design.works_like(self, other: Design) -> Bool {
-  twins = @twins_in(other)
-  @blocks.size == other.blocks.size and every id in 0..node_count {
-    @name_of(id) == other.name_of(twins[id])
-      and every input in 0..most_inputs { @is_fed_like(other, twins, Socket { node: id, input }) }
-  }
-}
-
-fn Design.name_of(self, id: NodeId) -> (Node?, Int?) { (@node(id), @blocks.get(id)?.number) }
-
-// For each node, the one in `other` that has its name, or its own id if there's none. Their ids
-// depend on the order in which the blocks were added.
-pub fn Design.twins_in(self, other: Design) -> List<NodeId> {
-  ids = List.filled_by(node_count, id => NodeId(id))
-  ids.map(id => ids.first_where(twin => other.name_of(twin) == @name_of(id)) else id)
-}
-
-fn Design.is_fed_like(self, other: Design, twins: [NodeId], socket: Socket) -> Bool {
-  twin = Socket { ..socket, node: twins[socket.node] }
-  match @source(socket) {
-    some(from) => other.source(twin) == twins[from]
-    none => other.source(twin) is none and @knob(socket) == other.knob(twin)
-  }
 }
 
 pub fn Design.is_full(self) -> Bool { @blocks.size >= most_blocks }

@@ -76,23 +76,6 @@ test "the board holds twelve blocks, each with a name of its own" {
   expect design.title(11) == "Blur 2"
 }
 
-test "a design is like another however it came about, unless a block, a wire or a knob differs" {
-  var plain = Design()
-  radius = Socket { node: added(edit plain, :blur), input: 1 }
-  var other = copy plain
-  for setting in [70, 50] { other.set_knob(radius, setting) }
-  other.connect(sense_id(:grain), pigment_socket(:red))
-  other.disconnect(pigment_socket(:red))
-  expect other != plain and other.is_like(plain) and plain.is_like(other)
-  match each(0..3) {
-    0 => other.move(radius.node, Position { x: 1, y: 0 })
-    1 => other.connect(sense_id(:grain), radius)
-    else => other.set_knob(radius, 51)
-  }
-
-  expect not other.is_like(plain) and not plain.is_like(other)
-}
-
 // Darkness goes through a Blur and then an Invert, which are added in this order, to Brown.
 fn chain(kinds: [BlockKind]) -> Design {
   var design = Design()
@@ -102,25 +85,6 @@ fn chain(kinds: [BlockKind]) -> Design {
   design.connect(blur, Socket { node: invert, input: 0 })
   design.connect(invert, pigment_socket(:brown))
   design
-}
-
-test "a design works like another wherever its blocks are, and whatever is under its wires" {
-  plain = chain([:blur, :invert])
-  var other = chain([:invert, :blur])
-  other.move(10, Position { x: 300, y: 40 })
-  other.set_knob(pigment_socket(:brown), 77)
-  for setting in [70, 50] { other.set_knob(Socket { node: 11, input: 1 }, setting) }
-  expect other.works_like(plain) and plain.works_like(other)
-  match each(0..6) {
-    0 => other.set_knob(Socket { node: 11, input: 1 }, 51)
-    1 => other.set_knob(pigment_socket(:red), 1)
-    2 => other.connect(11, pigment_socket(:brown))
-    3 => other.disconnect(Socket { node: 11, input: 0 })
-    4 => { _ = added(edit other, :invert) }
-    else => other.remove(10)
-  }
-
-  expect not other.works_like(plain) and not plain.works_like(other)
 }
 
 test "a block of any kind is slipped in by its first input, whose knob is kept" {

@@ -36,15 +36,17 @@ pub fn worked_example(habitat: Habitat) -> Design {
   design
 }
 
-// Whether there's nothing of the player's own in a design.
-pub fn is_ready_made(design: Design) -> Bool {
+// Whether a design is just as Clear, Show me or a first visit gives it, and so needn't be kept for
+// Bring back. The comparison is the strictest, since even moving a block is the player's work.
+pub fn is_untouched(design: Design) -> Bool {
   design == Design()
     or design == first_design()
     or Habitat.all.any(habitat => design == worked_example(habitat))
 }
 
-// Whether Show me gives this design in some habitat, apart from where its blocks are.
-pub fn is_example(design: Design) -> Bool {
+// Whether a design is some habitat's example, and so can't be a best. The comparison is the
+// loosest, since moving a block doesn't make the example's readings the player's own.
+pub fn works_like_an_example(design: Design) -> Bool {
   Habitat.all.any(habitat => design.works_like(worked_example(habitat)))
 }
 

@@ -24,7 +24,7 @@ pub fn Shelf.put(edit self, design: Design) {
 // Has Bring back start from the newest design, wherever on the shelf `best` is.
 pub fn Shelf.mark_loaded(edit self, best: Design) {
   claim @designs == old @designs
-  claim @before(best) == @designs.last_where(kept => not kept.is_like(best))
+  claim @before(best) == @designs.last_where(kept => not kept.looks_and_works_like(best))
 
   @loaded = @designs.find(best)
 }
@@ -57,5 +57,5 @@ pub fn Shelf.before(self, current: Design) -> Design? {
     if @loaded is some(last) and @designs.get(last) is some(best) { return best }
   }
 
-  @designs.last_where(kept => not kept.is_like(current))
+  @designs.last_where(kept => not kept.looks_and_works_like(current))
 }

@@ -20,7 +20,7 @@ pub live can_redo = @turning is none and @steps.can_redo()
 // An edit that leaves the board as it was leaves no step.
 pub fn record(before: Design, after: Design) {
   release_knob()
-  if not after.is_like(before) { @steps.record(before) }
+  if not after.looks_and_works_like(before) { @steps.record(before) }
 }
 
 // Begins a turn or goes on with it, and returns the design with the knob at its new setting.

@@ -94,7 +94,7 @@ pub fn clear() { shelve_and_adopt(Design()) }
 pub fn show_me(habitat: Habitat) { shelve_and_adopt(lessons.worked_example(habitat)) }
 
 pub fn load_best(best: Design) {
-  if not best.is_like(@design) { shelve_and_adopt(best) }
+  if not best.looks_and_works_like(@design) { shelve_and_adopt(best) }
 
   // A best is the player's own, so it may be on the shelf already.
   loaded = copy @design
@@ -114,6 +114,6 @@ fn is_on_shelf(sought: Design) -> Bool { saving.shelf_slot.value.has(sought) }
 
 fn shelve_and_adopt(next: Design) {
   outgoing = copy @design
-  if not lessons.is_ready_made(outgoing) { saving.shelf_slot.change(it => it.put(outgoing)) }
+  if not lessons.is_untouched(outgoing) { saving.shelf_slot.change(it => it.put(outgoing)) }
   adopt(next)
 }
