@@ -24,7 +24,8 @@ pub fn Shelf.put(edit self, design: Design) {
 // Has Bring back start from the newest design, wherever on the shelf `best` is.
 pub fn Shelf.mark_loaded(edit self, best: Design) {
   claim @designs == old @designs
-  claim @before(best) == @designs.last_where(kept => not kept.looks_and_works_like(best))
+  claim @next_to_bring_back(best)
+    == @designs.last_where(kept => not kept.looks_and_works_like(best))
 
   @loaded = @designs.find(best)
 }
@@ -46,16 +47,26 @@ pub fn Shelf.take_in(edit self, other: Shelf) {
   @designs = missing + @designs
 }
 
-// The design to bring back in place of `current`. Asking again of each answer goes round them all,
-// from the newest to the oldest, except that the one that was loaded comes last.
-pub fn Shelf.before(self, current: Design) -> Design? {
-  if @designs.find(current) is some(at) and at != @loaded {
-    for earlier in reverse 0..at {
-      if earlier != @loaded { return @designs[earlier] }
-    }
+// What Bring back puts in place of `current`. Asking again of each answer goes round them all.
+pub fn Shelf.next_to_bring_back(self, current: Design) -> Design? {
+  @next_in_round(current) else @start_of_round(current)
+}
 
-    if @loaded is some(last) and @designs.get(last) is some(best) { return best }
-  }
+// Returns none if that very design isn't on the shelf, or is the last of the round.
+fn Shelf.next_in_round(self, current: Design) -> Design? {
+  at = try @designs.find(current)
+  round = @round()
+  turn = try round.find(at)
+  @designs[try round.get(turn + 1)]
+}
 
+// The designs' indexes from the newest to the oldest, except that the one that was loaded is last.
+fn Shelf.round(self) -> List<Int> {
+  newest_first = List.filled_by(@designs.size, index => index).reversed()
+  newest_first.filter(index => index != @loaded) + newest_first.filter(index => index == @loaded)
+}
+
+// It skips any that would leave the board as it is, so that the press does something.
+fn Shelf.start_of_round(self, current: Design) -> Design? {
   @designs.last_where(kept => not kept.looks_and_works_like(current))
 }

@@ -17,7 +17,7 @@ test "going back from any design reaches every other that was put on the shelf" 
   for setting in settings { shelf.put(with_red(setting)) }
   if loaded is some(setting) { shelf.mark_loaded(with_red(setting)) }
   for _ in settings {
-    current = shelf.before(current) else break
+    current = shelf.next_to_bring_back(current) else break
     reached.add(current.knob(pigment_socket(:red)))
   }
 
@@ -26,11 +26,11 @@ test "going back from any design reaches every other that was put on the shelf" 
 
 test "the design that was put there last comes back first, and there's none if it's the only one" {
   var shelf = Shelf()
-  expect shelf.before(Design()) is none
+  expect shelf.next_to_bring_back(Design()) is none
   shelf.put(with_red(1))
-  expect shelf.before(with_red(1)) is none
+  expect shelf.next_to_bring_back(with_red(1)) is none
   for setting in [2, 1] { shelf.put(with_red(setting)) }
-  expect shelf.before(Design()) == with_red(1)
+  expect shelf.next_to_bring_back(Design()) == with_red(1)
 }
 
 test "a design that's replaced comes back next, wherever either of the two was on the shelf" {
@@ -39,16 +39,16 @@ test "a design that's replaced comes back next, wherever either of the two was o
   for setting in [1, 2, 3] { shelf.put(with_red(setting)) }
   shelf.put(outgoing)
   shelf.mark_loaded(incoming)
-  expect outgoing == incoming or shelf.before(incoming) == outgoing
+  expect outgoing == incoming or shelf.next_to_bring_back(incoming) == outgoing
 }
 
 test "a best that's loaded comes round last, and is no newer for having been loaded" {
   var shelf = Shelf()
   for setting in [1, 2, 3, 4] { shelf.put(with_red(setting)) }
   shelf.mark_loaded(with_red(3))
-  expect [3, 4, 2, 1].map(it => shelf.before(with_red(it)))
+  expect [3, 4, 2, 1].map(it => shelf.next_to_bring_back(with_red(it)))
     == [4, 2, 1, 3].map(it => some(with_red(it)))
-  expect shelf.before(with_red(9)) == with_red(4)
+  expect shelf.next_to_bring_back(with_red(9)) == with_red(4)
 }
 
 test "a design that only looks like the one on the board isn't the first to come back" {
@@ -56,12 +56,13 @@ test "a design that only looks like the one on the board isn't the first to come
   for setting in [9, 0] { twin.set_knob(pigment_socket(:brown), setting) }
   for kept in [with_red(1), twin] { shelf.put(kept) }
   shelf.mark_loaded(with_red(2))
-  expect twin != with_red(2) and shelf.before(with_red(2)) == with_red(1)
+  expect twin != with_red(2) and shelf.next_to_bring_back(with_red(2)) == with_red(1)
 }
 
 test "a shelf that was saved with only its designs still opens" {
   shelf = json.decode<Shelf>("\{\"designs\":{json.encode([with_red(1), with_red(2)])}\}")
-  expect shelf.before(Design()) == with_red(2) and shelf.before(with_red(2)) == with_red(1)
+  expect shelf.next_to_bring_back(Design()) == with_red(2)
+    and shelf.next_to_bring_back(with_red(2)) == with_red(1)
 }
 
 test "taking in another shelf adds what's missing, and keeps the place of a best that's loaded" {
@@ -70,6 +71,6 @@ test "taking in another shelf adds what's missing, and keeps the place of a best
   for setting in [1, 4] { theirs.put(with_red(setting)) }
   ours.mark_loaded(with_red(2))
   ours.take_in(theirs)
-  expect [2, 3, 1, 4].map(it => ours.before(with_red(it)))
+  expect [2, 3, 1, 4].map(it => ours.next_to_bring_back(with_red(it)))
     == [3, 1, 4, 2].map(it => some(with_red(it)))
 }

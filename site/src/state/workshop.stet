@@ -101,10 +101,10 @@ pub fn load_best(best: Design) {
   if is_on_shelf(loaded) { saving.shelf_slot.change(it => it.mark_loaded(loaded)) }
 }
 
-pub live can_bring_back = saving.shelf_slot.value.before(@design) is not none
+pub live can_bring_back = saving.shelf_slot.value.next_to_bring_back(@design) is not none
 
 pub fn bring_back() {
-  earlier = copy (saving.shelf_slot.value.before(@design) else return)
+  earlier = copy (saving.shelf_slot.value.next_to_bring_back(@design) else return)
 
   // Putting one back on the shelf would change their order, and the older ones would never come up.
   if is_on_shelf(@design) { adopt(earlier) } else { shelve_and_adopt(earlier) }
