@@ -1,7 +1,8 @@
 // Where things are on the wiring board, in pixels. The views size their elements from these.
 import ./design { Design, Position }
 import ./nodes { Node }
-import ./wiring { NodeId, Socket, node_count }
+import ./plugs { Plug }
+import ./wiring { NodeId, Socket }
 
 pub const board_width = 1232
 pub const board_height = 396
@@ -38,6 +39,13 @@ fn height_of(node: Node) -> Int {
   header_height + input_height * max(node.inputs().size, 2) + 6
 }
 
+pub fn spot_of(design: Design, plug: Plug) -> Spot? {
+  match plug {
+    :output(id) => output_spot(design, id)
+    :input(socket) => socket_spot(design, socket)
+  }
+}
+
 fn output_spot(design: Design, id: NodeId) -> Spot? {
   area = try area_of(design, id)
   Spot { x: area.x + area.width, y: area.y + area.height / 2 }
@@ -65,79 +73,4 @@ pub fn free_slot(design: Design) -> Position {
 
 fn overlap(a: Position, b: Position) -> Int {
   max(block_width - (Int(a.x) - b.x).abs(), 0) * max(tallest_block - (Int(a.y) - b.y).abs(), 0)
-}
-
-// A wire that's let go on bare board within this many pixels of a plug jumps to it.
-const snap_distance = 26
-
-fn Spot.is_near(self, other: Spot) -> Bool {
-  @square_distance(other) <= snap_distance * snap_distance
-}
-
-fn Spot.square_distance(self, other: Spot) -> Int { (@x - other.x).pow(2) + (@y - other.y).pow(2) }
-
-// Either end of a wire.
-pub type Plug = output(NodeId) | input(Socket)
-
-fn Plug.node(self) -> NodeId {
-  match self {
-    :output(id) => id
-    :input(socket) => socket.node
-  }
-}
-
-pub fn plugs_of(design: Design, id: NodeId) -> List<Plug> {
-  node = design.node(id) else return []
-  var plugs = List.filled_by(node.inputs().size, input => Plug.input(Socket { node: id, input }))
-  if node.has_output() { plugs.push(:output(id)) }
-  plugs
-}
-
-pub fn spot_of(design: Design, plug: Plug) -> Spot? {
-  match plug {
-    :output(id) => output_spot(design, id)
-    :input(socket) => socket_spot(design, socket)
-  }
-}
-
-// The wire that would join two plugs, if one is an output and the other an input.
-pub fn wire_between(a: Plug, b: Plug) -> (NodeId, Socket)? {
-  match (a, b) {
-    (:output(from), :input(to)) | (:input(to), :output(from)) => (from, to)
-    else => none
-  }
-}
-
-// The top dot and the top card at a point of the board. Cards are drawn in the order of their ids,
-// and every dot is drawn over them all.
-pub data Sight { dot: Plug? = none, card: NodeId? = none }
-
-// The plug that a wire from `anchor` would go into if it were let go here.
-pub fn landing(design: Design, anchor: Plug, at: Spot, seen: Sight) -> Plug? {
-  claim if seen.dot is some(dot) and wire_between(anchor, dot) is not none { result == dot }
-
-  // On a dot or a card, a wire goes to that very dot or card, or to nothing.
-  claim if result is some(plug) and seen != Sight {} {
-    seen.dot == plug or seen.card == plug.node()
-  }
-
-  if seen.dot is some(dot) {
-    if wire_between(anchor, dot) is not none { return dot }
-
-    // Where a dot sticks out of its own card, it hides the board and any lower card.
-    if dot.node() > try seen.card { return none }
-  }
-
-  var candidates = List<(Plug, Int)>()
-  for id in 0..node_count {
-    for plug in plugs_of(design, id) {
-      spot = spot_of(design, plug) else continue
-      is_in_reach = if seen.card is some(card) { plug.node() == card } else { spot.is_near(at) }
-      if is_in_reach and wire_between(anchor, plug) is not none {
-        candidates.push((plug, spot.square_distance(at)))
-      }
-    }
-  }
-
-  (try candidates.min_by(((_, distance)) => distance)).0
 }

@@ -16,12 +16,3 @@ test "a block can't be dragged off the board, or over a sense or a pigment" (x: 
     and area.y >= 0
     and area.y + area.height <= board_height
 }
-
-test "a dot that can't take a wire hides a lower card or the board, but not its own or a higher card" {
-  var design = Design()
-  for _ in 0..3 { _ = design.add(:invert, slot(1, 1)) }
-  (card, lands_on) =
-    each((some(10), none), (none, none), (some(11), some(11)), (some(12), some(12)))
-  at = spot_of(design, :input(Socket { node: 10, input: 0 })) else panic("an Invert has an input")
-  expect landing(design, :output(0), at, Sight { dot: :output(11), card })?.node() == lands_on
-}

@@ -2,19 +2,16 @@
 // gesture that's interrupted leaves nothing behind.
 import page
 import ../rules/design { Design, Position }
-import ../rules/layout { Plug, Sight, Spot }
+import ../rules/landing { LooseEnd }
+import ../rules/layout { Spot }
+import ../rules/plugs { Plug, wire_between }
 import ../rules/wiring { NodeId, Socket }
 import ./sight
 import ./workshop
 
-// A wire with one end in `anchor`. `pulled_from` is the socket that its loose end came out of, and
-// `seen` is what shows at that end, if the board does.
-pub data LooseWire {
-  anchor: Plug,
-  pulled_from: Socket? = none,
-  end: Spot? = none,
-  seen: Sight? = none,
-}
+// A wire with one end in `anchor`. `pulled_from` is the socket that its loose end came out of. It
+// has no `end` until the pointer has moved.
+pub data LooseWire { anchor: Plug, pulled_from: Socket? = none, end: LooseEnd? = none }
 
 pub type Held = wire(LooseWire) | block(id: NodeId, position: Position)
 
@@ -39,14 +36,14 @@ pub live can_slip = @loose_wire is some(wire)
   and workshop.design.blocks.has(id)
 
 // Only a dragged wire jumps to a plug. One that was picked up by a click needs a click on the plug.
-pub live landing: Plug? = if @press is none { none } else { landing_of(@loose_wire) }
+pub live landing_plug: Plug? = if @press is none { none } else { landing_of(@loose_wire) }
 
 // The design as it looks with what's being held.
 pub live shown = with_held(workshop.design, @held)
 
 fn landing_of(loose: LooseWire?) -> Plug? {
   wire = try loose
-  layout.landing(workshop.design, wire.anchor, try wire.end, try wire.seen)
+  landing.plug_for(workshop.design, wire.anchor, try wire.end)
 }
 
 fn with_held(design: Design, holding: Held?) -> Design {
@@ -110,8 +107,8 @@ pub fn move_pointer(event: PointerEvent) {
   }
 
   if @held is some(:wire(wire)) {
-    end = Spot { x: pixels(event.x), y: pixels(event.y) }
-    @held = :wire(LooseWire { ..wire, end, seen: sight.under(event) })
+    spot = Spot { x: pixels(event.x), y: pixels(event.y) }
+    @held = :wire(LooseWire { ..wire, end: LooseEnd { spot, seen: sight.under(event) } })
   }
 }
 
@@ -139,7 +136,7 @@ pub fn release_pointer(event: PointerEvent) {
     return
   }
 
-  if @loose_wire is some(wire) and @landing is some(plug) {
+  if @loose_wire is some(wire) and @landing_plug is some(plug) {
     plug_in(wire, plug, with_shift: event.shift)
   } else {
     workshop.adopt(@shown)
@@ -155,7 +152,7 @@ pub fn cancel_pointer(event: PointerEvent) {
 }
 
 fn plug_in(wire: LooseWire, plug: Plug, with_shift: Bool) {
-  (from, to) = layout.wire_between(wire.anchor, plug) else return
+  (from, to) = wire_between(wire.anchor, plug) else return
   if with_shift and @can_slip and workshop.design.source(to) is not none {
     workshop.slip(from, to)
   } else {
@@ -182,5 +179,5 @@ pub fn click_plug(plug: Plug, event: PointerEvent) {
 
 // Whether this is the right kind of plug for the wire that's being held.
 pub fn accepts(plug: Plug) -> Bool {
-  @loose_wire is some(wire) and layout.wire_between(wire.anchor, plug) is not none
+  @loose_wire is some(wire) and wire_between(wire.anchor, plug) is not none
 }

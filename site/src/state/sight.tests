@@ -7,10 +7,10 @@ import ../player {
   saved_design,
 }
 import ../rules/design { Design, pigment_socket, sense_id }
-import ../rules/layout { Plug }
+import ../rules/layout
 import ../rules/lessons
 import ../rules/nodes { BlockKind }
-import ../rules/wiring { NodeId, Socket, node_count }
+import ../rules/wiring { node_count }
 
 with test_tabs
 
@@ -21,7 +21,7 @@ fn open_with_wired_blur_and(block: Str) -> BrowserTab {
   tab
 }
 
-test "a wire that's let go on the top block's dot doesn't go into the block beneath" {
+test "a wire that's let go on the top block's plug doesn't go into the block beneath" {
   set_time_limit(120s)
   tab = open_with_wired_blur_and("Threshold")
   for name in ["Blur", "Threshold"] { move_block(tab, name, 1150.0, 370.0) }
@@ -42,7 +42,7 @@ test "a wire that's let go where blocks overlap goes to the one that shows there
   expect inputs_of(tab, "Invert") == ["In Redness"] and inputs_of(tab, "Blur")[0] == "In Contrast"
 }
 
-test "a wire that's let go on bare board jumps to a dot that's near, and to no other" {
+test "a wire that's let go on bare board jumps to a plug that's near, and to no other" {
   set_time_limit(120s)
   tab = open_game()
   for step in ["Clear", "Add Blur"] { tab.click(step) }
@@ -52,27 +52,27 @@ test "a wire that's let go on bare board jumps to a dot that's near, and to no o
   }
 }
 
-// The cards and the dots as the browser has laid them out. Later ones are drawn over earlier ones,
-// and every dot over every card. The board shows only within `frame`, and not behind `seabed`.
+// The cards and the plugs as the browser has laid them out. Later ones are drawn over earlier ones,
+// and every plug over every card. The board shows only within `frame`, and not behind `seabed`.
 data Drawn {
   frame: BoundingBox,
   seabed: BoundingBox,
   cards: List<(NodeId, BoundingBox)>,
-  dots: List<Dot>,
+  plugs: List<DrawnPlug>,
 }
 
-data Dot { node: NodeId, plug: Plug, x: F64, y: F64 }
+data DrawnPlug { node: NodeId, plug: Plug, x: F64, y: F64 }
 
 fn drawn_of(tab: BrowserTab, design: Design) -> Drawn {
-  (cards, dots) = (tab.bounding_boxes(css(".node")), tab.bounding_boxes(css(".plug")))
+  (cards, buttons) = (tab.bounding_boxes(css(".node")), tab.bounding_boxes(css(".plug")))
   (frame, seabed) = (tab.bounding_box(css(".scroller")), tab.bounding_box(css(".stage")))
-  var drawn = Drawn { frame, seabed, cards: [], dots: [] }
+  var drawn = Drawn { frame, seabed, cards: [], plugs: [] }
   for node in 0..node_count {
     if design.node(node) is none { continue }
     drawn.cards.push((node, cards[drawn.cards.size]))
-    for plug in layout.plugs_of(design, node) {
-      box = dots[drawn.dots.size]
-      drawn.dots.push(Dot { node, plug, x: box.x + 13.0, y: box.y + 13.0 })
+    for plug in plugs.plugs_of(design, node) {
+      box = buttons[drawn.plugs.size]
+      drawn.plugs.push(DrawnPlug { node, plug, x: box.x + 13.0, y: box.y + 13.0 })
     }
   }
 
@@ -83,30 +83,30 @@ fn covers(box: BoundingBox, x: F64, y: F64) -> Bool {
   box.x <= x < box.x + box.width and box.y <= y < box.y + box.height
 }
 
-fn Dot.distance(self, x: F64, y: F64) -> F64 { (@x - x).hypot(@y - y) }
-fn Dot.takes(self, wants_input: Bool) -> Bool { (@plug is :input(_)) == wants_input }
+fn DrawnPlug.distance(self, x: F64, y: F64) -> F64 { (@x - x).hypot(@y - y) }
+fn DrawnPlug.takes(self, wants_input: Bool) -> Bool { (@plug is :input(_)) == wants_input }
 
 // The README's rules for a wire that's let go at this point of the window.
 fn Drawn.landing(self, wants_input: Bool, x: F64, y: F64) -> Plug? {
   if covers(@seabed, x, y) or not covers(@frame, x, y) { return none }
   card = @cards.last_where(((_, box)) => covers(box, x, y))?.0
-  if @dots.last_where(it => it.distance(x, y) < 13.0) is some(dot) {
-    if dot.takes(wants_input) { return dot.plug }
-    if dot.node > try card { return none }
+  if @plugs.last_where(it => it.distance(x, y) < 13.0) is some(top) {
+    if top.takes(wants_input) { return top.plug }
+    if top.node > try card { return none }
   }
 
-  choices = @dots.filter(it => {
+  choices = @plugs.filter(it => {
     it.takes(wants_input) and if card is none { it.distance(x, y) <= 26.0 } else { card == it.node }
   })
 
   choices.min_by(it => it.distance(x, y))?.plug
 }
 
-// Lets wires go round about the dots of a design that has no wires, and checks where each lands.
+// Lets wires go round about the plugs of a design that has no wires, and checks where each lands.
 fn try_drops(tab: BrowserTab, design: Design, edit rng: random.Rng, count: Int) {
   tab.store(:local, "design", json.encode(design))
   (drawn, board) = (drawn_of(tab, design), tab.bounding_box(css(".board")))
-  targets = drawn.dots.filter(dot => design.blocks.has(dot.node))
+  targets = drawn.plugs.filter(it => design.blocks.has(it.node))
   for _ in 0..count {
     near = targets[rng.below(targets.size)]
 
@@ -146,7 +146,7 @@ fn heap_of_blocks(edit rng: random.Rng) -> Design {
   design
 }
 
-test "a wire goes to the dot or the block that shows where it's let go, however blocks are heaped" {
+test "a wire goes to the plug or the block that shows where it's let go, however blocks are heaped" {
   set_time_limit(240s)
   var rng = random.new(each(0..2))
   tab = open_game()
@@ -217,7 +217,7 @@ test "a wire doesn't go into the part of a block that's scrolled away, or under 
   expect inputs_of(tab, "Blur") == ["In Darkness", "Radius 50"]
 }
 
-test "a dragged wire goes to the dot that has scrolled under the pointer" {
+test "a dragged wire goes to the plug that has scrolled under the pointer" {
   set_time_limit(120s)
   tab = open_game()
   tab.resize(1280, 600)

@@ -6,6 +6,7 @@ import ../drawing/preview { paint_preview, preview_side }
 import ../rules/design { Design }
 import ../rules/layout { header_height, input_height }
 import ../rules/nodes { Node, Percent }
+import ../rules/plugs { plugs_of }
 import ../rules/wiring { NodeId, Socket }
 import ../state/hand
 import ../state/history
@@ -65,7 +66,7 @@ pub view NodeCard(design: Design, id: NodeId, ...div) {
         <InputRow design={design} socket={Socket { node: id, input }}/>
       }
     }
-    for plug in layout.plugs_of(design, id) key plug {
+    for plug in plugs_of(design, id) key plug {
       <PlugButton design={design} plug={plug} area={area}/>
     }
   </div>

@@ -1,4 +1,4 @@
-/* The button is larger than its dot, so that it's easy to hit. */
+/* The button is larger than the circle that shows, so that it's easy to hit. */
 .plug {
   position: absolute;
   z-index: 1;

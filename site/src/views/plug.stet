@@ -1,6 +1,7 @@
 // The round button at which a wire begins or ends.
 import ../rules/design { Design }
-import ../rules/layout { Area, Plug }
+import ../rules/layout { Area }
+import ../rules/plugs { Plug }
 import ../rules/wiring { NodeId }
 import ../state/hand
 import ./wire
@@ -14,7 +15,7 @@ pub view PlugButton(design: Design, plug: Plug, area: Area) {
     class="plain plug"
     class.wired={source is not none}
     class.inviting={hand.accepts(plug)}
-    class.landing={hand.landing == plug}
+    class.landing={hand.landing_plug == plug}
     aria-label={label_of(design, plug)}
     aria-pressed={hand.loose_wire?.anchor == plug}
     data-input={if plug is :input(socket) { some(socket.input) } else { none }}

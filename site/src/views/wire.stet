@@ -40,7 +40,7 @@ fn toward(corner: Spot, next: Spot) -> Spot {
 pub view HeldWire() {
   wire = hand.loose_wire else return
   fixed = layout.spot_of(hand.shown, wire.anchor) else return
-  free = wire.end else return
+  free = wire.end?.spot else return
   (start, end) = if wire.anchor is :output(_) { (fixed, free) } else { (free, fixed) }
   bend = max((end.x - start.x).abs() / 2, 40)
 
