@@ -1,5 +1,9 @@
 // What the player is holding on the board. The design doesn't change until it's put down, so a
 // gesture that's interrupted leaves nothing behind.
+//
+// A drag begins at `press_plug` or `press_block`, goes on in `move_pointer`, and ends in
+// `release_pointer`. For a wire, sight.stet finds what's under the pointer, and rules/landing.stet
+// chooses a plug from that.
 import page
 import ../rules/design { Design, Position }
 import ../rules/landing { LooseEnd }
@@ -15,9 +19,17 @@ pub data LooseWire { anchor: Plug, pulled_from: Socket? = none, end: LooseEnd? =
 
 pub type Held = wire(LooseWire) | block(id: NodeId, position: Position)
 
-// A pointer that's down on something. It's only a drag once it has moved a little from `x` and
-// `y`, which are from `measure`.
-data Press { pointer: Int, x: F64, y: F64, on: Held, is_drag: Bool = false }
+// The pointer's distance from the corner of the window, and from the corner of the board.
+data InWindow { x: F64, y: F64 }
+data OnBoard { x: F64, y: F64 }
+
+// What a pointer went down on, and where. The board may move while it's down. A click on a plug has
+// to stay a click, so that's measured in the window. A block has to stay under the pointer, so
+// that's measured on the board.
+type Grip = wire(wire: LooseWire, at: InWindow) | block(id: NodeId, start: Position, at: OnBoard)
+
+// A pointer that's down. It's only a drag once it has moved `least_drag` pixels.
+data Press { pointer: Int, grip: Grip, is_drag: Bool = false }
 
 const least_drag = 5.0
 
@@ -70,40 +82,41 @@ task let_go_on_change {
 }
 
 pub fn press_plug(plug: Plug, event: PointerEvent) {
-  if plug is :input(socket) and workshop.design.source(socket) is some(source) {
-    begin_press(:wire(LooseWire { anchor: :output(source), pulled_from: socket }), event)
+  wire = if plug is :input(socket) and workshop.design.source(socket) is some(source) {
+    LooseWire { anchor: :output(source), pulled_from: socket }
   } else {
-    begin_press(:wire(LooseWire { anchor: plug }), event)
+    LooseWire { anchor: plug }
   }
+
+  begin_press(:wire(wire, pointer_in_window(event)), event)
 }
 
 pub fn press_block(id: NodeId, event: PointerEvent) {
   block = workshop.design.blocks.get(id) else return
-  begin_press(:block(id, block.position), event)
+  begin_press(:block(id, block.position, pointer_on_board(event)), event)
 }
 
-fn begin_press(on: Held, event: PointerEvent) {
+fn begin_press(grip: Grip, event: PointerEvent) {
   is_second_finger = @press is some(press) and press.pointer != event.id
   if event.button != 0 or is_second_finger { return }
-  (x, y) = measure(on, event)
-  @press = Press { pointer: event.id, x, y, on }
+  @press = Press { pointer: event.id, grip }
   @ignores_click = false
 }
 
-// Where the pointer is. For a block that's from the corner of the board, which may itself move. For
-// a plug it's from the window's, so that a click is still a click if the board moves during it.
-fn measure(on: Held, event: PointerEvent) -> (F64, F64) {
-  if on is :wire(_) { return (event.client_x, event.client_y) }
-  board = page.rect(".board") else panic("a block is on the board")
-  (event.client_x - board.x, event.client_y - board.y)
+fn pointer_in_window(event: PointerEvent) -> InWindow {
+  InWindow { x: event.client_x, y: event.client_y }
 }
 
-// `event` is measured from the corner of the board.
+fn pointer_on_board(event: PointerEvent) -> OnBoard {
+  board = page.rect(".board") else panic("a block is on the board")
+  OnBoard { x: event.client_x - board.x, y: event.client_y - board.y }
+}
+
+// `event` is the board's, so its `x` and `y` are from the board's corner.
 pub fn move_pointer(event: PointerEvent) {
   if @press is some(press) {
     if press.pointer != event.id { return }
-    (x, y) = measure(press.on, event)
-    drag(press, x - press.x, y - press.y)
+    drag(press, event)
   }
 
   if @held is some(:wire(wire)) {
@@ -112,14 +125,29 @@ pub fn move_pointer(event: PointerEvent) {
   }
 }
 
-fn drag(pressed: Press, dx: F64, dy: F64) {
+fn drag(pressed: Press, event: PointerEvent) {
+  (dx, dy) = travel(pressed.grip, event)
   if not pressed.is_drag and dx.hypot(dy) < least_drag { return }
   @press = Press { ..pressed, is_drag: true }
   @ignores_click = true
-  @held = match pressed.on {
-    :wire(_) => pressed.on
-    :block(id, start) =>
+  @held = match pressed.grip {
+    :wire(wire, _) => :wire(wire)
+    :block(id, start, _) =>
       :block(id, layout.position_near(pixels(dx) + start.x, pixels(dy) + start.y))
+  }
+}
+
+// How far the pointer has come since it went down.
+fn travel(grip: Grip, event: PointerEvent) -> (F64, F64) {
+  match grip {
+    :wire(_, at) => {
+      now = pointer_in_window(event)
+      (now.x - at.x, now.y - at.y)
+    }
+    :block(_, _, at) => {
+      now = pointer_on_board(event)
+      (now.x - at.x, now.y - at.y)
+    }
   }
 }
 

@@ -27,6 +27,9 @@ pub view Board() {
         on.pointermove={hand.move_pointer(event)}
         on.pointerup={
           hand.release_pointer(event)
+
+          // `release_pointer` only ends a press on a plug or a block. This is for a click on bare
+          // board, which drops a wire that an earlier click picked up.
           if event.target_is_self { hand.let_go() }
         }
         on.pointercancel={hand.cancel_pointer(event)}

@@ -39,6 +39,8 @@ pub view NodeCard(design: Design, id: NodeId, ...div) {
     } else {
       <div class="heading" style.height="{header_height}px">
         if node is :block(_) {
+          // As on a plug, the empty `on.pointermove` keeps hold of the pointer, so that the board
+          // hears all of a drag, even beyond its edges.
           <button
             class="plain handle"
             aria-label="Move {title}"

@@ -11,6 +11,8 @@ pub view PlugButton(design: Design, plug: Plug, area: Area) {
   spot = layout.spot_of(design, plug) else return
   source = source_at(design, plug)
 
+  // The empty `on.pointermove` is needed. With both handlers, the button keeps hold of the pointer
+  // wherever it's dragged, and the moves and the release bubble up to the board.
   <button
     class="plain plug"
     class.wired={source is not none}
