@@ -20,7 +20,7 @@ fn ripples_with(kind: BlockKind, input: wiring.InputIndex, setting: Percent) -> 
 // What practice says on the first ground, at the starting place.
 fn first_report(design: Design, habitat: Habitat) -> Text {
   practice = practice_at(design, seabed.generate(habitat, 8), Place { x: 288, y: 128 })
-  finding = practice.verdict.strongest
+  finding = practice.forecast.strongest
   "{finding.sign.clue.name} {finding.strength}%: {finding.sentence()}"
 }
 

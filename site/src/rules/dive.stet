@@ -26,27 +26,27 @@ fn resting_scene(design: Design, ground: Picture, place: Place) -> Picture {
   scene_of(ground, Skin(design, ground, place), place, body.at_rest)
 }
 
-// What the shark would say if it looked right at a resting octopus. The skin and the picture come
-// with the verdict, so that the page can show the very ones that it was made from.
+// A `forecast` is what the shark would say if it looked right at a resting octopus. The skin and
+// the picture come with it, so that the page can show the very ones that it was made from.
 pub type Practice {
   pub readonly skin: Skin,
   pub readonly scene: Picture,
-  pub readonly verdict: Verdict,
+  pub readonly forecast: Verdict,
 }
 
 pub fn practice_at(design: Design, ground: Picture, place: Place) -> Practice {
   claim identical(result.skin, Skin(design, ground, place))
   claim result.scene == resting_scene(design, ground, place)
-  claim result.verdict == shark.inspect(result.scene, place)
+  claim result.forecast == shark.inspect(result.scene, place)
 
   skin = Skin(design, ground, place)
   scene = scene_of(ground, skin, place, body.at_rest)
-  verdict = shark.inspect(scene, place)
-  Practice { skin, scene, verdict }
+  forecast = shark.inspect(scene, place)
+  Practice { skin, scene, forecast }
 }
 
 // `place` is where the octopus really lay, which the shark was never told. `verdict` is of the spot
-// that it chose, and `forecast` is what a look right at the octopus would have found.
+// that it chose, and `forecast` is practice's for the octopus's own place.
 pub type Pass {
   pub readonly place: Place,
   pub readonly scene: Picture,
@@ -103,7 +103,8 @@ pub fn Dive.new(design: Design, ground: Picture, seed: Int) -> Dive {
   // A dive holds just what practice shows at the same place against the octopus, and never more.
   claim every pass in result.passes {
     if practice_at(design, ground, pass.place) returns practice {
-      pass.forecast == practice.verdict and pass.suspicion() == practice.verdict.strongest.strength
+      pass.forecast == practice.forecast
+        and pass.suspicion() == practice.forecast.strongest.strength
     }
   }
 
@@ -116,7 +117,7 @@ pub fn Dive.new(design: Design, ground: Picture, seed: Int) -> Dive {
   // Where the shark finds the octopus, it has just the meters, clue and part that practice shows.
   claim every pass in result.passes {
     if practice_at(design, ground, pass.place) returns practice {
-      if pass.is_found() { pass.verdict == practice.verdict }
+      if pass.is_found() { pass.verdict == practice.forecast }
     }
   }
 
@@ -137,7 +138,7 @@ pub fn Dive.new(design: Design, ground: Picture, seed: Int) -> Dive {
     invariant passes.size == stretch
     invariant every done in 0..stretch { passes[done].place == resting_place(seed, done) }
     invariant every done in passes {
-      done.forecast == practice_at(design, ground, done.place).verdict
+      done.forecast == practice_at(design, ground, done.place).forecast
     }
 
     pass = shark_pass(design, ground, resting_place(seed, stretch))
@@ -150,7 +151,7 @@ pub fn Dive.new(design: Design, ground: Picture, seed: Int) -> Dive {
 
 spec fn practice_stays_under(limit: Int, design: Design, ground: Picture, seed: Int) -> Bool {
   every stretch in 0..4 {
-    practice_at(design, ground, resting_place(seed, stretch)).verdict.strongest.strength < limit
+    practice_at(design, ground, resting_place(seed, stretch)).forecast.strongest.strength < limit
   }
 }
 

@@ -36,7 +36,7 @@ test "the shark strikes at a painted decoy, since it can't know which octopus is
   pass = shark_pass(Design(), with_decoy, Place { x: 96, y: 128 })
   expect pass.verdict.place == middle and pass.verdict.is_strike()
   expect not pass.is_spotted()
-  expect pass.forecast == practice_at(Design(), ground, pass.place).verdict
+  expect pass.forecast == practice_at(Design(), ground, pass.place).forecast
 }
 
 test "in the picture that's judged, the body owes nothing to the ground beneath it" (
@@ -82,7 +82,7 @@ test "a gaudy skin is spotted at every place where the octopus can rest" {
 fn try_design(design: Design, habitat: Habitat, seed: Int) -> (Dive, List<Verdict>) {
   ground = seabed.generate(habitat, seed)
   places = List.filled_by(stretch_count, stretch => resting_place(seed, stretch))
-  (Dive(design, ground, seed), places.map(place => practice_at(design, ground, place).verdict))
+  (Dive(design, ground, seed), places.map(place => practice_at(design, ground, place).forecast))
 }
 
 test "a look just beside a well hidden octopus costs it nothing" {
@@ -98,7 +98,7 @@ test "a look just beside a well hidden octopus costs it nothing" {
   )
 
   (dive, practice) = try_design(worked_example(habitat), habitat, seed)
-  expect practice.map(verdict => verdict.strongest.strength) == practiced
+  expect practice.map(forecast => forecast.strongest.strength) == practiced
   expect dive.passes.map(pass => pass.suspicion()) == practiced and dive.stars() == stars
   expect not dive.passes[missed].is_found()
   expect dive.passes[missed].verdict.strongest.strength == stray
@@ -121,7 +121,7 @@ test "a poor skin is spotted for just what practice shows" {
 test "a skin that practice condemns gets only the star for crossing, though the shark missed it" {
   set_time_limit(120s)
   (dive, practice) = try_design(unslanted_reef(), :reef, 20)
-  expect practice.map(verdict => verdict.strongest.strength) == [54, 227, 58, 51]
+  expect practice.map(forecast => forecast.strongest.strength) == [54, 227, 58, 51]
   expect dive.passes.map(pass => pass.is_found()) == [true, false, true, true]
   expect dive.stars() == 1 and dive.closest_call() == 1
   missed = dive.passes[1]
@@ -134,7 +134,7 @@ test "a skin that practice condemns gets only the star for crossing, though the 
 test "an Unseen pass doesn't end a dive, and the replay opens on the strike that does" {
   set_time_limit(120s)
   (dive, practice) = try_design(unslanted_reef(), :reef, 22)
-  expect practice[..3].map(verdict => verdict.strongest.strength) == [230, 47, 117]
+  expect practice[..3].map(forecast => forecast.strongest.strength) == [230, 47, 117]
   expect dive.passes.map(pass => pass.is_found()) == [false, true, true]
   expect dive.stars() == 0 and dive.closest_call() == 2
 }
@@ -145,7 +145,7 @@ test "an Unseen pass costs the third star at 60%, and not at 59%" {
     each((Habitat.ripples, 161, [60, 53, 58, 36], 2), (Habitat.pebbles, 57, [59, 44, 44, 44], 3))
 
   (dive, practice) = try_design(worked_example(habitat), habitat, seed)
-  expect practice.map(verdict => verdict.strongest.strength) == practiced
+  expect practice.map(forecast => forecast.strongest.strength) == practiced
   expect dive.passes.map(pass => pass.is_found()) == [false, true, true, true]
   expect dive.stars() == stars and dive.closest_call() == 0
 }

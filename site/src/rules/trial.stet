@@ -33,7 +33,7 @@ spec fn true_reading(design: Design, habitat: Habitat, seed: Int, stretch: Int) 
     design,
     seabed.generate(habitat, seed),
     resting_place(seed, stretch),
-  ).verdict.strongest
+  ).forecast.strongest
 }
 
 // A design that's tried again gives the same readings, and each is what practice shows to a player
@@ -45,7 +45,7 @@ pub proof fn readings_bear_out(first: Trial, again: Trial, station: Station) {
   claim again.readings == first.readings
   claim if seabed.generate(first.habitat, seabed_of(station)) returns ground {
     if practice_at(first.design, ground, place_of(station)) returns practice {
-      first.readings[station] == practice.verdict.strongest
+      first.readings[station] == practice.forecast.strongest
     }
   }
 }
@@ -68,7 +68,7 @@ pub fn Run.after_next_seabed(self) -> Run {
   seed = @seabeds_done() + 1
   ground = seabed.generate(@habitat, seed)
   taken = List.filled_by(stretch_count, stretch => {
-    practice_at(@design, ground, resting_place(seed, stretch)).verdict.strongest
+    practice_at(@design, ground, resting_place(seed, stretch)).forecast.strongest
   })
 
   Run { ..self, readings: @readings + taken }

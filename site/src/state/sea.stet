@@ -59,7 +59,7 @@ pub live scene = if @current_dive is some(it) {
 pub live skin_sources = (workshop.design, @habitat, @seed, @place)
 
 // What the shark would say if it looked right at the octopus, once that has arrived and lain flat.
-pub live forecast = @practice.verdict
+pub live forecast = @practice.forecast
 
 live practice = practice_at(workshop.design, @ground, @goal)
 live shows_practice = @current_dive is none and @is_settled

@@ -16,15 +16,15 @@ fn practice_on(habitat: Habitat, design: Design, seed: Int, place: Int) -> Pract
 }
 
 fn expect_named_and_marked(tab: BrowserTab, practice: Practice) {
-  (verdict, finding) = (practice.verdict, practice.verdict.strongest)
-  expect tab.texts(css(".strength")) == meters_of(verdict) and marks(tab, verdict)
+  (forecast, finding) = (practice.forecast, practice.forecast.strongest)
+  expect tab.texts(css(".strength")) == meters_of(forecast) and marks(tab, forecast)
   expect tab.has_text(
     css(".finding"),
     "Strongest clue: {finding.sign.clue.name}. {finding.sentence()}",
   )
 
   tab.click("Hide marks")
-  expect not marks(tab, verdict) and shows(tab, practice.scene, verdict.place)
+  expect not marks(tab, forecast) and shows(tab, practice.scene, forecast.place)
   tab.click("Show marks")
 }
 
@@ -42,7 +42,7 @@ test "a chosen reading opens practice there, and its clue and marks follow the d
   expect_named_and_marked(tab, practice_on(:reef, unslanted_reef(), 3, 3))
   tab.click("Undo")
   mended = practice_on(:reef, lessons.worked_example(:reef), 3, 3)
-  expect mended.verdict.strongest.strength == 39 and tab.is_visible("Out of date")
+  expect mended.forecast.strongest.strength == 39 and tab.is_visible("Out of date")
   expect_named_and_marked(tab, mended)
   tab.click("Redo")
   expect not tab.is_visible("Out of date") and tab.is_visible("Seabed 3, place 3")
@@ -55,7 +55,7 @@ test "the marks go when the octopus is moved, or the ground is changed" {
   practice = practice_on(:dunes, lessons.worked_example(:dunes), 2, 2)
   for way in 0..4 {
     tab.click(reading_at(2, 2))
-    expect marks(tab, practice.verdict)
+    expect marks(tab, practice.forecast)
     match way {
       0 => for key in ["right", "left"] { tab.press_in("The seabed", key) }
       1 => tab.click("New ground")
@@ -67,7 +67,7 @@ test "the marks go when the octopus is moved, or the ground is changed" {
     }
 
     wait(1s)
-    expect not marks(tab, practice.verdict) and not tab.has_text(css(".finding"), "Strongest")
+    expect not marks(tab, practice.forecast) and not tab.has_text(css(".finding"), "Strongest")
     expect tab.count(css(".cell[aria-pressed=true]")) == 0
   }
 }

@@ -9,9 +9,9 @@ import ../rules/seabed
 with test_tabs
 
 fn expect_practice(tab: BrowserTab, practice: Practice) {
-  expect tab.texts(css(".strength")) == meters_of(practice.verdict)
-  expect tab.texts(css(".finding")) == ["It would strike. {practice.verdict.strongest.sentence()}"]
-  expect shows(tab, practice.scene, practice.verdict.place)
+  expect tab.texts(css(".strength")) == meters_of(practice.forecast)
+  expect tab.texts(css(".finding")) == ["It would strike. {practice.forecast.strongest.sentence()}"]
+  expect shows(tab, practice.scene, practice.forecast.place)
 }
 
 test "the meters are practice's for the goal, both on the way there and once the octopus settles" {
@@ -24,10 +24,10 @@ test "the meters are practice's for the goal, both on the way there and once the
   for _ in 0..10 { tab.press_in("The seabed", "right") }
   tab.press_in("The seabed", "down")
   wait(600ms)
-  expect not shows(tab, start.scene, start.verdict.place)
-    and not shows(tab, goal.scene, goal.verdict.place)
-  expect meters_of(goal.verdict) != meters_of(start.verdict)
-  expect tab.texts(css(".strength")) == meters_of(goal.verdict)
+  expect not shows(tab, start.scene, start.forecast.place)
+    and not shows(tab, goal.scene, goal.forecast.place)
+  expect meters_of(goal.forecast) != meters_of(start.forecast)
+  expect tab.texts(css(".strength")) == meters_of(goal.forecast)
   wait(2s)
   expect_practice(tab, goal)
 }
