@@ -58,7 +58,7 @@ view SidePanel() {
     if sea.phase == :diving {
       <DivePanel shown={shown}/>
     } else {
-      <ReplayPanel shown={shown} leg={frame.leg}/>
+      <ReplayPanel shown={shown} stretch={frame.stretch}/>
     }
   } else {
     <PracticePanel/>

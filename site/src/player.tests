@@ -159,7 +159,9 @@ pub fn open_unslanted_reef() -> BrowserTab {
 // The average of the grid that's on show, if there is one.
 pub fn average_of(tab: BrowserTab) -> Text? { tab.texts(css(".average b")).first() }
 
-pub fn reading_at(seabed: Int, place: Int) -> Text { css("#reading-{station_at(seabed, place)}") }
+pub fn reading_at(seabed: Int, place_number: Int) -> Text {
+  css("#reading-{station_at(seabed, place_number)}")
+}
 
 pub table mark_color(clue: Clue) -> (Int, Int, Int) {
   :edge    => (0x5e, 0xe6, 0xff)

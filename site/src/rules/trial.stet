@@ -12,13 +12,18 @@ pub const reading_count = seabed_count * stretch_count
 // Where a reading is taken. Stations go by seabed, and then by place.
 pub type Station = Int where 0 <= it < reading_count
 
-// Seabeds and places both count from 1 here, and a seabed's number is its seed.
-pub fn station_at(seabed: Int, place: Int) -> Station { (seabed - 1) * stretch_count + place - 1 }
+// The page numbers seabeds and places from 1. A seabed's number is its seed, and a place's is one
+// more than the index of its stretch.
+pub fn station_at(seabed: Int, place_number: Int) -> Station {
+  (seabed - 1) * stretch_count + place_number - 1
+}
+
 pub fn seabed_of(station: Station) -> Int { station / stretch_count + 1 }
-pub fn place_number(station: Station) -> Int { station % stretch_count + 1 }
+pub fn place_number_of(station: Station) -> Int { stretch_of(station) + 1 }
+fn stretch_of(station: Station) -> Int { station % stretch_count }
 
 pub fn place_of(station: Station) -> Place {
-  resting_place(seabed_of(station), station % stretch_count)
+  resting_place(seabed_of(station), stretch_of(station))
 }
 
 // Whether these are what practice shows for the design, from the first station on.

@@ -5,7 +5,7 @@ fn bands_of(tried: Trial) -> List<Int> { Band.all.map(band => tried.count_in(ban
 
 // The worst reading's strength, seabed and place.
 fn worst_of(tried: Trial) -> (Int, Int, Int) {
-  (tried.readings[tried.worst()].strength, seabed_of(tried.worst()), place_number(tried.worst()))
+  (tried.readings[tried.worst()].strength, seabed_of(tried.worst()), place_number_of(tried.worst()))
 }
 
 test "the reef example's trial" {
@@ -60,5 +60,5 @@ test "an average's half is rounded up" {
 }
 
 test "a station is found by its seabed and its place" (station: Station) {
-  expect station_at(seabed_of(station), place_number(station)) == station
+  expect station_at(seabed_of(station), place_number_of(station)) == station
 }

@@ -115,7 +115,7 @@ fn play_until(playing: Dive, moment: Int) {
   @time = min(moment, length_of(playing))
 }
 
-pub fn show_pass(leg: Int) { seek(look_time(leg)) }
+pub fn show_pass(stretch: Int) { seek(look_time(stretch)) }
 
 pub fn seek(moment: Int) {
   @time = moment.clamp(0, length_of(@current_dive else return))

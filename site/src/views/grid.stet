@@ -4,13 +4,15 @@ import extra/data_table { Column }
 import extra/data_table/cells { Cell }
 import ../rules/bests
 import ../rules/seabed { stretch_count }
-import ../rules/trial { Station, Trial, band_of, place_number, seabed_count, seabed_of, station_at }
+import ../rules/trial {
+  Station, Trial, band_of, place_number_of, seabed_count, seabed_of, station_at,
+}
 import ../state/sea
 
-data PlaceRow { place: Int }
+data PlaceRow { place_number: Int }
 PlaceRow is fields.Fields
 
-const rows = List.filled_by(stretch_count, index => PlaceRow { place: index + 1 })
+const rows = List.filled_by(stretch_count, index => PlaceRow { place_number: index + 1 })
 
 // A seabed's column has its number for a field.
 fn all_columns() -> List<Column> {
@@ -18,13 +20,13 @@ fn all_columns() -> List<Column> {
     data_table.column("{index + 1}", "Seabed {index + 1}", sortable: false, has_data: false)
   })
 
-  [data_table.column("place", "Place", sortable: false)] + seabeds
+  [data_table.column("place_number", "Place", sortable: false)] + seabeds
 }
 
 const last_cell = Cell { line: stretch_count - 1, column: seabed_count - 1 }
 
 pub view ReadingGrid(tried: Trial, rival: Trial?) {
-  live table = data_table.table(rows, row => "{row.place}", all_columns())
+  live table = data_table.table(rows, row => "{row.place_number}", all_columns())
 
   // Tab stops only at this reading, and the arrow keys go to the others.
   var current: Station = 0
@@ -33,7 +35,7 @@ pub view ReadingGrid(tried: Trial, rival: Trial?) {
     if event.alt { return }
     move = cells.move_for(event.key, event.ctrl or event.meta, false) else return
     event.prevent_default()
-    from = Cell { line: place_number(@current) - 1, column: seabed_of(@current) - 1 }
+    from = Cell { line: place_number_of(@current) - 1, column: seabed_of(@current) - 1 }
     to = from.after(move, last_cell, stretch_count)
     Window.focus("reading-{station_at(to.column + 1, to.line + 1)}")
   }
@@ -41,7 +43,7 @@ pub view ReadingGrid(tried: Trial, rival: Trial?) {
   <data_table.Table table={@table} label="Readings" cards={false} class="readings" tabindex="-1">
     view cell(row, field) {
       if field.to_int() is some(seabed) {
-        station = station_at(seabed, row.place)
+        station = station_at(seabed, row.place_number)
         <Reading
           tried={tried}
           rival={rival}
@@ -51,7 +53,7 @@ pub view ReadingGrid(tried: Trial, rival: Trial?) {
           on.keydown={move_focus(event)}
         />
       } else {
-        "{row.place}"
+        "{row.place_number}"
       }
     }
   </data_table.Table>
@@ -63,7 +65,7 @@ view Reading(tried: Trial, rival: Trial?, station: Station, ...button) {
   <button
     id="reading-{station}"
     class="plain cell band-{band_of(reading.strength).name}"
-    aria-description="Practice on seabed {seabed_of(station)} at place {place_number(station)}"
+    aria-description="Practice on seabed {seabed_of(station)} at place {place_number_of(station)}"
     aria-pressed={sea.examined == station}
     on.click={sea.examine(station)}
     ...

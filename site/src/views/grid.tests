@@ -11,8 +11,8 @@ import ../rules/seabed { Habitat }
 
 with test_tabs
 
-fn practice_on(habitat: Habitat, design: Design, seed: Int, place: Int) -> Practice {
-  practice_at(design, seabed.generate(habitat, seed), resting_place(seed, place - 1))
+fn practice_on(habitat: Habitat, design: Design, seed: Int, place_number: Int) -> Practice {
+  practice_at(design, seabed.generate(habitat, seed), resting_place(seed, place_number - 1))
 }
 
 fn expect_named_and_marked(tab: BrowserTab, practice: Practice) {

@@ -9,7 +9,8 @@ import ./stars { StarRow }
 
 pub view DivePanel(shown: Dive) {
   // A verdict isn't given away before the shark has looked.
-  live looks = List.filled_by(shown.passes.size, leg => look_time(leg)).count(at => at <= sea.time)
+  live looks =
+    List.filled_by(shown.passes.size, stretch => look_time(stretch)).count(at => at <= sea.time)
 
   // Skip is kept away from the other panels' buttons, so that a double click can't press two.
   <div class="heading">
@@ -28,7 +29,7 @@ pub view DivePanel(shown: Dive) {
   }
 }
 
-pub view ReplayPanel(shown: Dive, leg: Int) {
+pub view ReplayPanel(shown: Dive, stretch: Int) {
   stars = shown.stars()
 
   <h2 class="outcome">
@@ -39,9 +40,9 @@ pub view ReplayPanel(shown: Dive, leg: Int) {
       <StarRow stars={stars}/>
     }
   </h2>
-  <Passes passes={shown.passes} selected={leg}/>
+  <Passes passes={shown.passes} selected={stretch}/>
   <Scrubber shown={shown}/>
-  <PassReport pass={shown.passes[leg]}/>
+  <PassReport pass={shown.passes[stretch]}/>
   <div class="actions">
     <button autofocus on.click={sea.practice_here()}>"Practice here"</button>
     if stars > 0 and Habitat.all.get(Int(sea.habitat) + 1) is some(next) {
@@ -55,16 +56,16 @@ pub view ReplayPanel(shown: Dive, leg: Int) {
 // The passes can only be picked in a replay, which is when one is `selected`.
 view Passes(passes: [Pass], selected: Int?) {
   <div class="passes">
-    for leg in 0..stretch_count {
-      pass: read Pass? = passes.get(leg)
+    for stretch in 0..stretch_count {
+      pass: read Pass? = passes.get(stretch)
       <button
         class="plain pass"
         class.over={pass?.forecast.is_strike() else false}
         disabled={pass is none or selected is none}
-        aria-pressed={selected == leg}
-        on.click={sea.show_pass(leg)}
+        aria-pressed={selected == stretch}
+        on.click={sea.show_pass(stretch)}
       >
-        <small>"Pass {leg + 1} "</small>
+        <small>"Pass {stretch + 1} "</small>
         <b>
           if pass is some(known) {
             if not known.is_found() { <span class="unseen">"Unseen "</span> }

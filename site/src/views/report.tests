@@ -191,11 +191,11 @@ test "a pass is called a narrow escape exactly when the shark's ring is round th
   for seed in dive_seeds {
     dive_to_the_end(tab)
     expected = Dive(lessons.worked_example(:ripples), seabed.generate(:ripples, seed), seed)
-    for leg, pass in expected.passes {
+    for stretch, pass in expected.passes {
       (spot, clue) = (pass.verdict.place, pass.verdict.strongest)
       if spot == pass.place { continue }
       is_in_ring = F64(spot.x - pass.place.x).hypot(F64(spot.y - pass.place.y)) < 74.0
-      tab.click(css(".pass", showing: "Pass {leg + 1}"))
+      tab.click(css(".pass", showing: "Pass {stretch + 1}"))
       expect tab.has_text(css(".miss"), "narrow escape") == is_in_ring
       expect tab.has_text(css(".miss"), "never found") == not is_in_ring
       expect tab.has_text(css(".miss"), " bit") == (clue.strength >= 100)

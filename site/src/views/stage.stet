@@ -6,7 +6,7 @@ import ../drawing/hunter
 import ../drawing/scene { paint_picture, paint_sensors, sharpness }
 import ../rules/dive { Pass }
 import ../rules/picture { height, width }
-import ../rules/trial { place_number, seabed_of }
+import ../rules/trial { place_number_of, seabed_of }
 import ../state/keys
 import ../state/sea
 
@@ -35,7 +35,7 @@ pub view Stage() {
     ></canvas>
     if sea.examined is some(station) {
       <div class="marks">
-        <p>"Seabed {seabed_of(station)}, place {place_number(station)}"</p>
+        <p>"Seabed {seabed_of(station)}, place {place_number_of(station)}"</p>
         <MarksButton/>
       </div>
     } else if sea.current_dive is none {
@@ -66,7 +66,7 @@ fn paint(pen: CanvasRenderingContext2D) {
   if sea.current_dive is some(shown)
       and sea.frame is some(frame)
       and frame.shark is some(progress) {
-    paint_pass(pen, shown.passes[frame.leg], progress)
+    paint_pass(pen, shown.passes[frame.stretch], progress)
     return
   }
 

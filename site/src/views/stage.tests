@@ -68,9 +68,9 @@ test "each pass of the replay has the picture that the shark judged, beside its 
   dive_to_the_end(tab)
   ground = seabed.generate(:dunes, dive_seeds[0])
   passes = Dive(lessons.worked_example(:dunes), ground, dive_seeds[0]).passes
-  for leg in [2, 0, 3, 1] {
-    tab.click(css(".pass", showing: "Pass {leg + 1}"))
-    pass = passes[leg]
+  for stretch in [2, 0, 3, 1] {
+    tab.click(css(".pass", showing: "Pass {stretch + 1}"))
+    pass = passes[stretch]
     expect shows(tab, pass.scene, pass.place, marked: pass.verdict.strongest.part)
     expect tab.texts(css(".strength")) == meters_of(pass.verdict)
     expect tab.has_text(css(".finding"), pass.verdict.strongest.sentence())
@@ -118,9 +118,9 @@ fn dashes_round(tab: BrowserTab, spot: Place) -> Int {
 test "an Unseen pass lights the octopus and marks practice's clue, and the ring stays put" {
   set_time_limit(120s)
   (tab, replayed) = replay_unslanted_reef()
-  for leg in [3, 0, 1] {
-    pass = replayed.passes[leg]
-    tab.click(css(".pass", showing: "Pass {leg + 1}"))
+  for stretch in [3, 0, 1] {
+    pass = replayed.passes[stretch]
+    tab.click(css(".pass", showing: "Pass {stretch + 1}"))
     expect not pass.is_found() and marks(tab, pass.forecast)
 
     // Outside a spotlight, the ground is under half as bright.
@@ -134,8 +134,8 @@ test "hiding the replay's marks shows the bare skin, and leaves the ring" {
   set_time_limit(120s)
   (tab, replayed) = replay_unslanted_reef()
   tab.click("Hide marks")
-  for leg, pass in replayed.passes {
-    tab.click(css(".pass", showing: "Pass {leg + 1}"))
+  for stretch, pass in replayed.passes {
+    tab.click(css(".pass", showing: "Pass {stretch + 1}"))
     expect not marks(tab, pass.forecast) and shows(tab, pass.scene, pass.place)
     expect dashes_round(tab, pass.verdict.place) >= 4
   }

@@ -1,7 +1,7 @@
 // The panel that runs a sea trial, and sums it up.
 import icons { Icon }
 import ../rules/bests { Outcome, beats }
-import ../rules/trial { Band, Score, Trial, place_number, seabed_count, seabed_of }
+import ../rules/trial { Band, Score, Trial, place_number_of, seabed_count, seabed_of }
 import ../state/sea
 import ../state/trials
 import ./grid { ReadingGrid }
@@ -96,7 +96,7 @@ view Worst(tried: Trial) {
 
   <p class="worst">
     <b>"Worst: {worst.strength}%"</b>
-    ", on seabed {seabed_of(station)} at place {place_number(station)}. {worst.sentence()}"
+    ", on seabed {seabed_of(station)} at place {place_number_of(station)}. {worst.sentence()}"
   </p>
 }
 
