@@ -45,15 +45,16 @@ fn mixed(yellow: F64, red: F64, brown: F64) -> Tint { Tint { yellow, red, brown 
 
 // `size` is how many pixels the markings take to repeat, and `slant` is in radians.
 data Stretch { terrain: Terrain, middle: F64, tint: Tint, size: F64, slant: F64 }
-data Plan { stretches: List<Stretch>, noise: Noise }
+data Landscape { stretches: List<Stretch>, noise: Noise }
 
 pub fn generate(habitat: Habitat, seed: Int) -> Picture {
   var rng = random.new(seed)
-  plan = Plan { stretches: plan_stretches(habitat, edit rng), noise: Noise(seed + 1) }
-  var tints = List.filled_by(width * height, i => plan.ground_at(F64(i % width), F64(i / width)))
-  scatter_pebbles(plan, edit tints, edit rng)
-  var ground = Picture((x, y) => (tints[y * width + x] + plan.grit_at(F64(x), F64(y))).color())
-  scenery.add_clumps(edit ground, stretch_width, plan.noise, edit rng)
+  landscape = Landscape { stretches: plan_stretches(habitat, edit rng), noise: Noise(seed + 1) }
+  var tints =
+    List.filled_by(width * height, i => landscape.ground_at(F64(i % width), F64(i / width)))
+  scatter_pebbles(landscape, edit tints, edit rng)
+  var ground = Picture((x, y) => (tints[y * width + x] + landscape.grit_at(F64(x), F64(y))).color())
+  scenery.add_clumps(edit ground, stretch_width, landscape.noise, edit rng)
   ground
 }
 
@@ -88,14 +89,14 @@ fn spread_out(edit rng: Rng) -> List<F64> {
 
 // The two stretches that a point lies between, and how far it is from the first's middle to the
 // second's. The borders wander.
-fn Plan.locate(self, x: F64, y: F64) -> (Int, Int, F64) {
+fn Landscape.locate(self, x: F64, y: F64) -> (Int, Int, F64) {
   wander = 30.0 * (@noise.at(x / 90.0, y / 45.0) - 0.5)
   along = (x + wander) / F64(stretch_width) - 0.5
   left = along.floor().to_int_clamped(0, stretch_count - 2)
   (left, left + 1, along - F64(left))
 }
 
-fn Plan.ground_at(self, x: F64, y: F64) -> Tint {
+fn Landscape.ground_at(self, x: F64, y: F64) -> Tint {
   (left, right, share) = @locate(x, y)
 
   // Colors drift from one stretch to the next, but markings change over near the border.
@@ -109,12 +110,12 @@ fn Plan.ground_at(self, x: F64, y: F64) -> Tint {
   tint
 }
 
-fn Plan.ground_color(self, left: Int, right: Int, share: F64) -> Tint {
+fn Landscape.ground_color(self, left: Int, right: Int, share: F64) -> Tint {
   drift = ease((share - 0.5) * 2.6 + 0.5)
   @stretches[left].tint * (1.0 - drift) + @stretches[right].tint * drift
 }
 
-fn Plan.markings(self, stretch: Stretch, x: F64, y: F64) -> Tint {
+fn Landscape.markings(self, stretch: Stretch, x: F64, y: F64) -> Tint {
   match stretch.terrain {
     :sand => Tint { brown: 0.05 * (@noise.clouds(x / 26.0, y / 18.0) - 0.5) }
     :dunes => @dune_at(stretch, x, y)
@@ -125,43 +126,43 @@ fn Plan.markings(self, stretch: Stretch, x: F64, y: F64) -> Tint {
 }
 
 // One face of a dune, which turns steadily from the light.
-fn Plan.dune_at(self, stretch: Stretch, x: F64, y: F64) -> Tint {
+fn Landscape.dune_at(self, stretch: Stretch, x: F64, y: F64) -> Tint {
   downhill = (x - stretch.middle) * (2.0 * stretch.slant).cos()
     + (y - F64(height / 2)) * (2.0 * stretch.slant).sin()
   Tint { brown: 0.0029 * downhill + 0.04 * (@noise.clouds(x / 26.0, y / 18.0) - 0.5) }
 }
 
-fn Plan.ripple_at(self, stretch: Stretch, x: F64, y: F64) -> Tint {
+fn Landscape.ripple_at(self, stretch: Stretch, x: F64, y: F64) -> Tint {
   across = x * stretch.slant.cos() + y * stretch.slant.sin()
   phase = tau * (across + 11.0 * @noise.at(x / 38.0, y / 38.0)) / stretch.size
   Tint { brown: 0.14 * phase.sin() + 0.025 * (2.0 * phase).sin() }
 }
 
-fn Plan.crust_at(self, stretch: Stretch, x: F64, y: F64) -> Tint {
+fn Landscape.crust_at(self, stretch: Stretch, x: F64, y: F64) -> Tint {
   scale = stretch.size * 0.6
   cover = ease((@noise.clouds(x / scale, y / scale) - 0.5) * 14.0 + 0.5)
   Tint { red: 0.55 * cover, brown: 0.12 * (@noise.clouds(x / 15.0 + 9.0, y / 15.0) - 0.5) }
 }
 
-fn Plan.grit_at(self, x: F64, y: F64) -> Tint {
+fn Landscape.grit_at(self, x: F64, y: F64) -> Tint {
   Tint { brown: 0.06 * (@noise.clouds(x * 0.83, y * 0.83) - 0.5) }
 }
 
 data Pebble { x: F64, y: F64, radius: F64, turn: F64, tint: Tint }
 
 // Drops pebbles at random, and keeps those that don't land on top of another.
-fn scatter_pebbles(plan: Plan, edit tints: List<Tint>, edit rng: Rng) {
-  if not plan.stretches.any(stretch => stretch.terrain == :pebbles) { return }
+fn scatter_pebbles(landscape: Landscape, edit tints: List<Tint>, edit rng: Rng) {
+  if not landscape.stretches.any(stretch => stretch.terrain == :pebbles) { return }
   var laid = List<Pebble>()
   for _ in 0..7000 {
     (x, y) = (rng.float() * F64(width), rng.float() * F64(height))
-    (left, right, share) = plan.locate(x, y)
-    stretch = plan.stretches[if share < 0.5 { left } else { right }]
+    (left, right, share) = landscape.locate(x, y)
+    stretch = landscape.stretches[if share < 0.5 { left } else { right }]
     if stretch.terrain != :pebbles { continue }
     radius = stretch.size * blend(0.42, 0.66, rng.float())
     if laid.any(other => other.crowds(x, y, radius)) { continue }
     variety = mixed(rng.float() - 0.5, 0.5 * rng.float() - 0.25, rng.float() - 0.5) * 0.16
-    tint = plan.ground_color(left, right, share) + variety
+    tint = landscape.ground_color(left, right, share) + variety
     laid.push(Pebble { x, y, radius, turn: pi * rng.float(), tint })
   }
 

@@ -67,11 +67,12 @@ spec fn is_path(wires: Wires, path: [NodeId], from: NodeId, to: NodeId) -> Bool 
     and every step in 1..path.size { feeds(wires, path[step - 1], path[step]) }
 }
 
-spec data Route { path: List<NodeId> }
+// Some nodes in a row, which may or may not be a path along the wires.
+spec data Chain { path: List<NodeId> }
 
 // Whether wires can be followed from one node to the other. Every node leads to itself.
 pub spec fn leads_to(wires: Wires, from: NodeId, to: NodeId) -> Bool {
-  any route: Route { is_path(wires, route.path, from, to) }
+  any chain: Chain { is_path(wires, chain.path, from, to) }
 }
 
 // Runs a wire into a socket, in place of any that was there.
@@ -108,7 +109,7 @@ fn Wiring.split_at(self, start: NodeId) -> (List<NodeId>, List<NodeId>) {
     invariant every reached in downstream { leads_to(@wires, start, reached) }
 
     if node == start {
-      proof route_leads(@wires, Route { path: [node] }, start, node)
+      proof chain_leads(@wires, Chain { path: [node] }, start, node)
       downstream.push(node)
     } else if downstream.first_where(source => feeds(@wires, source, node)) is some(source) {
       proof leads_on(@wires, start, source, node)
@@ -174,16 +175,16 @@ pub proof fn own_wire_closes_no_loop(
 
   claim leads_to(held.wires, to, from) == leads_to(pulled.wires, to, from)
 
-  prove every route: Route {
-    if is_path(pulled.wires, route.path, to, from) { leads_to(held.wires, to, from) }
+  prove every chain: Chain {
+    if is_path(pulled.wires, chain.path, to, from) { leads_to(held.wires, to, from) }
   }
 
-  prove every route: Route {
-    if is_path(held.wires, route.path, to, from) { leads_to(pulled.wires, to, from) }
+  prove every chain: Chain {
+    if is_path(held.wires, chain.path, to, from) { leads_to(pulled.wires, to, from) }
   } by {
     // The path can't pass through `from` on its way there, so it uses no wire out of it.
-    prove every step in 0..route.path.size - 1 { route.path[step] != from } by {
-      never_loops(held, route.path[step..], from)
+    prove every step in 0..chain.path.size - 1 { chain.path[step] != from } by {
+      never_loops(held, chain.path[step..], from)
     }
   }
 }
@@ -200,19 +201,19 @@ pub proof fn wanted_wire_closes_no_loop(present: Wiring, wanted: Wiring, from: N
 
   claim not leads_to(present.wires, to.node, from)
 
-  prove every route: Route { not is_path(present.wires, route.path, to.node, from) } by {
-    if is_path(present.wires, route.path, to.node, from) {
+  prove every chain: Chain { not is_path(present.wires, chain.path, to.node, from) } by {
+    if is_path(present.wires, chain.path, to.node, from) {
       // A path passes through neither of its ends, so it uses none of the wires that differ.
-      prove every step in 0..route.path.size - 1 { route.path[step] != from } by {
-        never_loops(present, route.path[step..], from)
+      prove every step in 0..chain.path.size - 1 { chain.path[step] != from } by {
+        never_loops(present, chain.path[step..], from)
       }
 
-      prove every step in 1..route.path.size { route.path[step] != to.node } by {
-        never_loops(present, route.path[..step + 1], to.node)
+      prove every step in 1..chain.path.size { chain.path[step] != to.node } by {
+        never_loops(present, chain.path[..step + 1], to.node)
       }
 
-      prove is_path(wanted.wires, route.path, to.node, from)
-      never_loops(wanted, route.path + [to.node], to.node)
+      prove is_path(wanted.wires, chain.path, to.node, from)
+      never_loops(wanted, chain.path + [to.node], to.node)
     }
   }
 }

@@ -1,8 +1,8 @@
 // The lemmas about paths that wiring's claims rest on.
 part of wiring
 
-proof fn route_leads(wires: Wires, route: Route, from: NodeId, to: NodeId) {
-  require is_path(wires, route.path, from, to)
+proof fn chain_leads(wires: Wires, chain: Chain, from: NodeId, to: NodeId) {
+  require is_path(wires, chain.path, from, to)
 
   claim leads_to(wires, from, to)
 }
@@ -12,10 +12,10 @@ proof fn leads_on(wires: Wires, from: NodeId, through: NodeId, to: NodeId) {
 
   claim leads_to(wires, from, to)
 
-  prove every route: Route {
-    if is_path(wires, route.path, from, through) { leads_to(wires, from, to) }
+  prove every chain: Chain {
+    if is_path(wires, chain.path, from, through) { leads_to(wires, from, to) }
   } by {
-    route_leads(wires, Route { path: route.path + [to] }, from, to)
+    chain_leads(wires, Chain { path: chain.path + [to] }, from, to)
   }
 }
 
