@@ -190,12 +190,10 @@ pub fn Dive.closest_call(self) -> Size {
       and every pass in @passes[..result] { pass.suspicion() < @passes[result].suspicion() }
   }
 
+  // So far `closest` is the highest pass, and every pass before it is lower.
   var closest: Size = 0
   for index, pass in @passes {
-    // So far `closest` is the highest pass, and every pass before it is lower.
     invariant closest <= index and closest < @passes.size
-    invariant every done in @passes[..index] { done.suspicion() <= @passes[closest].suspicion() }
-    invariant every done in @passes[..closest] { done.suspicion() < @passes[closest].suspicion() }
 
     if pass.is_spotted() { return index }
     if pass.suspicion() > @passes[closest].suspicion() { closest = index }

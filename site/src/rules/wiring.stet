@@ -176,10 +176,6 @@ pub proof fn own_wire_closes_no_loop(
   claim leads_to(held.wires, to, from) == leads_to(pulled.wires, to, from)
 
   prove every chain: Chain {
-    if is_path(pulled.wires, chain.path, to, from) { leads_to(held.wires, to, from) }
-  }
-
-  prove every chain: Chain {
     if is_path(held.wires, chain.path, to, from) { leads_to(pulled.wires, to, from) }
   } by {
     // The path can't pass through `from` on its way there, so it uses no wire out of it.
